@@ -1,12 +1,14 @@
 // weighing --listen HOST:PORT [--data DIR]
 //
 // Ties a workshop's scales to the issue and return of gold. README.md describes the protocol.
+// CLERKS, SCALES and SUPERVISORS each hold comma-separated `name:token` pairs.
 import cli
 import net
 import system
 import tasks
 import server/listener
 import server/saved_state
+import ./identity { Roster }
 import ./state { database }
 import ./talk
 
@@ -15,13 +17,13 @@ data Options is cli.Cli {
   data: cli.File?,      // the folder that holds the jobs (data by default)
 }
 
-fn serve(address: net.Address) {
+fn serve(address: net.Address, roster: Roster) {
   has_listened = listener.serve(
     address.host,
     address.port,
     talk.options,
     port => Console.line("listening on {address.line_with_port(port)}"),
-    connection => talk.handle_connection(edit connection),
+    connection => talk.handle_connection(edit connection, roster),
     talk.send_goodbye,
   )
   if not has_listened { tasks.quit(1) }
@@ -32,8 +34,9 @@ fn serve(address: net.Address) {
 fn main() {
   system.private_file_modes()  // so that this machine's other users can't read what it saves
   options = cli.read<Options>("weighing")
+  roster = Roster.from_env()
   data: Path = options.data?.path() else "data"
   with saved_state.Store = database.open_in(data, saved_state.Options {}) {
-    database.upkeep().run(() => serve(options.listen))
+    database.upkeep().run(() => serve(options.listen, roster))
   }
 }

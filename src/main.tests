@@ -1,10 +1,23 @@
 // These tests run the real main on a simulated network, disk and clock.
-import server/scenarios { checkpoint, send_sigterm, write_bytes }
+import server/scenarios { checkpoint, send_sigterm, start, wait, write_bytes }
 
 with scenarios
 
-fn with_server(scenario: fn()) {
-  scenarios.run(main, settings: ["--listen", "127.0.0.1:8090"], scenario)
+fn token(name: Str) -> Text { "the-secret-token-of-{name}" }
+
+fn with_server(scenario: fn(), autostart: Bool = true) {
+  scenarios.run(
+    main,
+    autostart,
+    settings: [
+      "--listen",
+      "127.0.0.1:8090",
+      "CLERKS=ann:{token("ann")},bob:{token("bob")}",
+      "SCALES=left:{token("left")},right:{token("right")}",
+      "SUPERVISORS=sue:{token("sue")},sam:{token("sam")}",
+    ],
+    scenario,
+  )
 }
 
 // Sends a line on the named connection, which stays open, and returns all that then arrives.
@@ -16,10 +29,23 @@ fn receive(connection: Str) -> Text {
   write_bytes(connection, "", 1s).bytes().utf8_lossy().trim_end()
 }
 
+// Sends text, and returns the reply if the server then closes the connection.
+fn last_words(connection: Str, text: Str) -> Text {
+  reply = write_bytes(connection, text, 1s)
+  expect reply.is_closed()
+  reply.bytes().utf8_lossy().trim_end()
+}
+
+// The connection is named after the client.
+fn log_in(role: Str, name: Str) {
+  expect send(name, "LOGIN {role} {token(name)}") == "OK {name}"
+}
+
 // ## Connections
 
 test "a bad argument is refused, and the connection carries on" {
   with_server(() => {
+    log_in("clerk", "ann")
     for line in ["JOB", "JOB a b", "JOB a=b", "JOB {"a".repeat(65)}"] {
       expect send("ann", line) == "ERR malformed"
     }
@@ -30,9 +56,8 @@ test "a bad argument is refused, and the connection carries on" {
 
 test "a line that isn't a command closes the connection, and the lines after it aren't run" {
   with_server(() => {
-    reply = write_bytes("ann", "HELLO\nJOB ring-1\n", 1s)
-    expect reply.bytes() == "ERR unknown_command\n"
-    expect reply.is_closed()
+    log_in("clerk", "ann")
+    expect last_words("ann", "HELLO\nJOB ring-1\n") == "ERR unknown_command"
   })
 }
 
@@ -44,11 +69,54 @@ test "a line that's too long closes the connection" {
 
 test "a shutdown doesn't wait for an idle client" {
   with_server(() => {
-    expect send("ann", "JOB ring-1") == "ERR unknown_job"
+    log_in("clerk", "ann")
     since = checkpoint()
     send_sigterm()
     expect since.exit_codes() == [0]
     expect checkpoint().at - since.at < 1000
     expect receive("ann") == "BYE shutdown"
+  })
+}
+
+// ## Signing in
+
+test "a client has one try, and 30 seconds, to sign in with a token of its own role" {
+  with_server(() => {
+    expect last_words("a", "JOB ring-1\nPING\n") == "ERR login_required"
+    expect last_words("b", "LOGIN clerk guess\nPING\n") == "ERR bad_token"
+    expect last_words("c", "LOGIN owner {token("sue")}\nPING\n") == "ERR malformed"
+    expect last_words("d", "LOGIN supervisor {token("ann")}\nPING\n") == "ERR bad_token"
+    expect last_words("e", "LOGIN scale {token("ann")}\nPING\n") == "ERR bad_token"
+    expect last_words("f", "LOGIN clerk {token("left")}\nPING\n") == "ERR bad_token"
+
+    expect receive("silent") == ""
+    wait(30s)
+    expect receive("silent") == "BYE idle"
+  })
+}
+
+test "a client can't change its role, and a scale can't read jobs" {
+  with_server(() => {
+    log_in("supervisor", "sue")
+    expect send("sue", "JOB ring-1") == "ERR unknown_job"
+    expect send("sue", "LOGIN clerk {token("ann")}") == "ERR forbidden"
+
+    log_in("scale", "left")
+    expect send("left", "JOB ring-1") == "ERR forbidden"
+    expect send("left", "PING") == "OK"
+  })
+}
+
+test "the server doesn't start with a token in two roles, or a name that isn't one word" {
+  setting = each(
+    "SUPERVISORS=sue:{token("ann")}",
+    "SUPERVISORS=sue:{token("left")}",
+    "SCALES=left:{token("ann")}",
+    "CLERKS=ann lee:{token("ann")}",
+  )
+  with_server(autostart: false, () => {
+    since = checkpoint()
+    start([setting])
+    expect since.exit_codes() == [2]
   })
 }

@@ -1,5 +1,9 @@
 // Why a line was refused. The client gets "ERR" and the case's name.
 pub type Refusal =
   | unknown_command
-  | malformed  // An argument is missing, extra, misspelled or out of range.
+  | malformed       // An argument is missing, extra, misspelled or out of range.
+  | login_required  // The first line has to be LOGIN.
+  | bad_token
+  | try_later  // Too many wrong tokens have come from this address.
+  | forbidden  // The command isn't for this kind of client.
   | unknown_job

@@ -1,8 +1,16 @@
 // Answers questions about the saved jobs.
 import ./job { Job, Weighing }
+import ./protocol { Query }
+import ./state { database }
 import ./values { JobId }
 
-pub fn describe_job(id: JobId, job: Job) -> Text {
+pub fn answer(query: Query) -> Text {
+  match query {
+    :job(id) => "OK {describe_job(id, database.state().job(id))}"
+  }
+}
+
+fn describe_job(id: JobId, job: Job) -> Text {
   "job={id} goldsmith={job.goldsmith} {describe_weighing("issue", job.issued)}"
 }
 

@@ -1,38 +1,52 @@
-// Handles one connection: it reads each line, parses it, and sends the reply.
+// Signs a new connection in, and then serves it as a clerk's, a scale's or a supervisor's.
 import net
 import tasks
 import server/listener
+import ./identity { Client, Roster }
 import ./protocol
+import ./refusal { Refusal }
 import ./report
-import ./state { database }
-
-const max_line_size = 512
+import ./wire
 
 pub const options: listener.Options = listener.Options {
+  idle_timeout: 30s,  // This is the time to sign in. Each kind of client then has its own.
+  request_read_timeout: 30s,
   shutdown_timeout: 4s,
   files_per_connection: 0,
   limits: tasks.Limits { cpu: :per_slice(10s), memory: 4 << 20 },
 }
 
-pub fn handle_connection(edit connection: listener.Connection) {
-  loop {
-    connection.mark_idle()  // A shutdown doesn't wait for a connection that is between requests.
-    line = connection.read_line(max_line_size)
-    reply = respond(line) catch reason {
-      connection.send("ERR {reason.name}\n")
+pub fn handle_connection(edit connection: listener.Connection, roster: Roster) {
+  connection.mark_idle()  // A shutdown doesn't wait for a connection that is between requests.
+  line = connection.read_line(wire.max_line_size)
+  client = sign_in(connection.socket, line, roster) catch reason {
+    return wire.refuse(edit connection, reason)
+  }
 
-      // The client may be speaking another protocol, so its later lines mustn't run as commands.
-      if reason is :unknown_command { return }
-      continue
-    }
-
-    connection.send("{reply}\n")
+  match client {
+    :clerk(clerk) => serve(edit connection, clerk.name, may_query: true)
+    :scale(scale) => serve(edit connection, Str(scale.name), may_query: false)
+    :supervisor(supervisor) => serve(edit connection, supervisor.name, may_query: true)
   }
 }
 
-fn respond(line: [u8]) -> Text {
-  match protocol.parse(line) {
-    :job(id) => "OK {report.describe_job(id, database.state().job(id))}"
+fn sign_in(socket: net.Conn, line: [u8], roster: Roster) -> Client {
+  :login(role, token) = protocol.parse(line) else fail Refusal.login_required
+  roster.sign_in(socket, role, token)
+}
+
+fn serve(edit connection: listener.Connection, name: Str, may_query: Bool) {
+  connection.send("OK {name}\n")
+  loop {
+    connection.mark_idle()
+    line = connection.read_line(wire.max_line_size)
+    stays_open = wire.answer(edit connection, line, request => match request {
+      :ping => "OK"
+      :query(query) if may_query => report.answer(query)
+      :query(_) | :login(_, _) => fail Refusal.forbidden
+    })
+
+    if not stays_open { return }
   }
 }
 

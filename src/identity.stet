@@ -1,0 +1,59 @@
+// Who a client is. Each clerk, scale and supervisor proves that with a token of their own.
+import net
+import server/auth_throttle
+import server/config
+import ./refusal { Refusal }
+import ./values { Name, ScaleName }
+
+pub type Role = clerk | scale | supervisor
+
+// Only `sign_in` creates these, so a function that takes one can't be reached without the token.
+pub check Clerk { pub name: Name }
+pub check Scale { pub name: ScaleName }
+pub check Supervisor { pub name: Name }
+
+pub type Client = clerk(Clerk) | scale(Scale) | supervisor(Supervisor)
+
+pub type Roster { clerks: config.Tokens, scales: config.Tokens, supervisors: config.Tokens }
+
+pub fn Roster.from_env() -> Roster {
+  clerks = config.tokens_from_env("CLERKS")
+  scales = config.tokens_from_env("SCALES")
+  supervisors = config.tokens_from_env("SUPERVISORS")
+  check_names("CLERKS", clerks)
+  check_names("SCALES", scales)
+  check_names("SUPERVISORS", supervisors)
+
+  // With a shared token, a clerk could sign off a loss, or make up a scale's readings.
+  if supervisors.overlaps(clerks) or supervisors.overlaps(scales) {
+    fail config.invalid("SUPERVISORS", "has a token that's also a clerk's or a scale's")
+  }
+
+  if scales.overlaps(clerks) {
+    fail config.invalid("SCALES", "has a token that's also a clerk's")
+  }
+
+  Roster { clerks, scales, supervisors }
+}
+
+fn check_names(setting: Literal, tokens: config.Tokens) {
+  if tokens.names().any(name => Name.of(name) is none) {
+    fail config.invalid(setting, "has a name that isn't 1 to 64 letters, digits or any of -_./")
+  }
+}
+
+pub fn Roster.sign_in(self, socket: net.Conn, role: Role, token: Str) -> Client {
+  match role {
+    :clerk => :clerk(Clerk { name: owner_of(socket, token, @clerks) })
+    :scale => :scale(Scale { name: ScaleName(owner_of(socket, token, @scales)) })
+    :supervisor => :supervisor(Supervisor { name: owner_of(socket, token, @supervisors) })
+  }
+}
+
+fn owner_of(socket: net.Conn, token: Str, tokens: config.Tokens) -> Name {
+  match auth_throttle.verify_token_text(socket, token, tokens) {
+    :valid(name) => Name.of(name) else panic("the names were checked at startup")
+    :invalid => fail Refusal.bad_token
+    :try_later => fail Refusal.try_later
+  }
+}
