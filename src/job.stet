@@ -1,8 +1,9 @@
 // One job, from the issue of its gold until it's closed. Other modules can't write its fields.
-must not panic
 
 import server/store
-import ./values { Name, ScaleName, Weight }
+import ./identity { Supervisor }
+import ./refusal { Refusal }
+import ./values { Grams, Name, ScaleName, Weight }
 
 // A recorded weight, with the reading that it came from.
 pub data Weighing {
@@ -14,8 +15,81 @@ pub data Weighing {
   at: Moment,
 }
 
-pub type Job { pub readonly goldsmith: Name, pub readonly issued: Weighing }
+// The tolerance is saved with the return, so that a later setting can't close or reopen the job.
+pub data Return { weighing: Weighing, tolerance: Weight }
 
-pub Job is store.Row
+pub data SignOff { supervisor: Name, at: Moment }
 
-pub fn Job.new(goldsmith: Name, issued: Weighing) -> Job { Job { goldsmith, issued } }
+// A job is open while its gold is `issued`, and while its loss is `held` for a supervisor.
+pub type Status = issued | held | closed
+
+pub type Job {
+  pub readonly goldsmith: Name,
+  pub readonly issued: Weighing,
+  pub readonly returned: Return? = none,
+  pub readonly signed_off: SignOff? = none,
+} where signed_off is none or returned is not none
+
+pub Job is store.Row, Equal
+
+pub fn Job.new(goldsmith: Name, issued: Weighing) -> Job {
+  // An empty tray is never recorded as an issue.
+  claim succeeds == (issued.grams > 0)
+  claim if succeeds {
+    result == Job { goldsmith, issued, returned: none, signed_off: none }
+  }
+
+  if issued.grams == 0 { fail Refusal.empty_tray }
+  Job { goldsmith, issued }
+}
+
+// This is negative if more came back than was issued.
+pub fn Job.loss(self) -> Grams? {
+  // Every milligram that was issued either came back or is counted as lost.
+  claim match @returned {
+    some(back) => result is some(loss) and back.weighing.grams + loss == @issued.grams
+    none => result is none
+  }
+
+  @issued.grams - (try @returned).weighing.grams
+}
+
+pub fn Job.status(self) -> Status {
+  claim (result is :issued) == (@returned is none)
+
+  // A job is closed exactly when all but the tolerance came back, or a supervisor signed it off.
+  claim (result is :closed)
+    == (@returned is some(back)
+      and (back.weighing.grams + back.tolerance >= @issued.grams or @signed_off is not none))
+
+  back = @returned else return :issued
+  is_excess = @loss() is some(loss) and loss > back.tolerance
+  if is_excess and @signed_off is none { :held } else { :closed }
+}
+
+pub fn Job.record_return(edit self, weighing: Weighing, tolerance: Weight) {
+  // Gold comes back once, and a return never arrives already signed off.
+  claim succeeds == (old @returned is none)
+  claim if succeeds {
+    self == Job { ..old self, returned: Return { weighing, tolerance }, signed_off: none }
+  } else {
+    self == old self
+  }
+
+  if @returned is not none { fail Refusal.already_returned }
+  @returned = Return { weighing, tolerance }
+}
+
+pub fn Job.sign_off(edit self, supervisor: Supervisor, at: Moment) {
+  // A supervisor can close any held job and no other, and doing so changes no weight.
+  claim succeeds == ((old self).status() is :held)
+  claim if succeeds {
+    self == Job { ..old self, signed_off: SignOff { supervisor: supervisor.name, at } }
+      and @status() is :closed
+  } else {
+    self == old self
+  }
+
+  if @status() is not :held { fail Refusal.not_held }
+  @signed_off = SignOff { supervisor: supervisor.name, at }
+}
