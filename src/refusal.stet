@@ -7,6 +7,7 @@ pub type Refusal =
   | try_later  // Too many wrong tokens have come from this address.
   | forbidden  // The command isn't for this kind of client.
   | unknown_job
+  | already_issued
   | already_returned
   | not_held    // The job isn't waiting for a sign-off.
   | empty_tray  // There's no gold on the scale to issue.

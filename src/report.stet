@@ -11,10 +11,24 @@ pub fn answer(query: Query) -> Text {
 }
 
 fn describe_job(id: JobId, job: Job) -> Text {
-  "job={id} goldsmith={job.goldsmith} {describe_weighing("issue", job.issued)}"
+  var text = "{summarize(id, job)} {describe_weighing("issue", job.issued)}"
+  if job.returned is some(back) { text.add(" {describe_weighing("return", back.weighing)}") }
+  if job.signed_off is some(sign_off) { text.add(" signed_at={sign_off.at}") }
+  text
+}
+
+pub fn summarize(id: JobId, job: Job) -> Text {
+  var text = "job={id} status={job.status().name} goldsmith={job.goldsmith}"
+  text.add(" issued={job.issued.grams}")
+  if job.returned is some(back) and job.loss() is some(loss) {
+    text.add(" returned={back.weighing.grams} loss={loss} tolerance={back.tolerance}")
+  }
+
+  if job.signed_off is some(sign_off) { text.add(" signed_by={sign_off.supervisor}") }
+  text
 }
 
 fn describe_weighing(label: Str, weighing: Weighing) -> Text {
-  "{label}={weighing.grams} {label}_scale={weighing.scale} {label}_tare={weighing.tare} "
+  "{label}_scale={weighing.scale} {label}_tare={weighing.tare} "
     + "{label}_reading={weighing.reading} {label}_clerk={weighing.clerk} {label}_at={weighing.at}"
 }

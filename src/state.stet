@@ -1,9 +1,13 @@
 // The saved data, and the rules that every change to it has to follow.
 import server/saved_state
 import server/store
-import ./job { Job }
+import ./identity { Supervisor }
+import ./job { Job, Weighing }
 import ./refusal { Refusal }
-import ./values { JobId }
+import ./values { JobId, Name, Weight }
+
+// What a session's weight is for.
+pub type Purpose = issue(goldsmith: Name) | take_back
 
 pub type State { jobs: store.Table<JobId, Job> = store.Table() }
 
@@ -12,7 +16,73 @@ pub State is store.Tables
 pub const database = saved_state.Database<State>.new()
 
 pub State is saved_state.Stored {
-  fn rules(_before: State, _after: State, edit _tx: saved_state.Tx) {}
+  // This runs after every change, and nothing is saved if a rule is broken.
+  fn rules(before: State, after: State, edit tx: saved_state.Tx) {
+    records_are_final = tx.keeps_rule(
+      "a recorded weight or sign-off is never changed or removed",
+      after.jobs.all_changes(before.jobs, (_, was, now) => only_adds_to(was, now)),
+    )
+    proved require records_are_final
+  }
+}
+
+fn only_adds_to(before: Job?, after: Job?) -> Bool {
+  was = before else return true
+  now = after else return false
+  now.goldsmith == was.goldsmith
+    and now.issued == was.issued
+    and (was.returned is none or now.returned == was.returned)
+    and (was.signed_off is none or now.signed_off == was.signed_off)
 }
 
 pub fn State.job(self, id: JobId) -> Job { @jobs.get(id) else fail Refusal.unknown_job }
+
+// Lets a clerk know before any weighing if `record` would refuse this job.
+pub fn State.check_ready_for(self, id: JobId, purpose: Purpose) {
+  match purpose {
+    :issue(_) => if @jobs.has(id) { fail Refusal.already_issued }
+    :take_back => if @job(id).returned is not none { fail Refusal.already_returned }
+  }
+}
+
+// Returns the job as it is afterward.
+pub fn State.record(
+  edit self,
+  id: JobId,
+  purpose: Purpose,
+  weighing: Weighing,
+  tolerance: Weight,
+) -> Job {
+  // The weight goes to this job, as the issue or the return that it was taken for.
+  claim if succeeds {
+    @jobs.row(id) == some(result) and match purpose {
+      :issue(goldsmith) => result.goldsmith == goldsmith and result.issued == weighing
+      :take_back =>
+        result.returned is some(back) and back.weighing == weighing and back.tolerance == tolerance
+    }
+  }
+
+  claim if succeeds { result.signed_off is none }
+  claim @jobs.differs_only_at(old @jobs, id)
+
+  @check_ready_for(id, purpose)
+  match purpose {
+    :issue(goldsmith) => @jobs.insert(id, Job(goldsmith, weighing))
+    :take_back => _ = @jobs.update(id, job => job.record_return(weighing, tolerance))
+  }
+
+  @job(id)
+}
+
+// Returns the job as it is afterward.
+pub fn State.sign_off(edit self, id: JobId, supervisor: Supervisor, at: Moment) -> Job {
+  // A sign-off closes the one job that it names.
+  claim succeeds == ((old @jobs).row(id) is some(job) and job.status() is :held)
+  claim if succeeds { @jobs.row(id) == some(result) and result.status() is :closed }
+  claim @jobs.differs_only_at(old @jobs, id)
+
+  var job = @job(id)
+  job.sign_off(supervisor, at)
+  @jobs.put(id, job)
+  job
+}

@@ -1,0 +1,50 @@
+import ./identity
+import ./job { fake_weighing }
+
+// Has one job that's been signed off, with 10 g issued and 9 g returned.
+fn state_with_ring() -> State {
+  var state = State {}
+  _ = state.record("ring", :issue("gil"), fake_weighing(10), 0.050)
+  _ = state.record("ring", :take_back, fake_weighing(9), 0.050)
+  _ = state.sign_off("ring", identity.fake_supervisor("sue"), Moment.epoch())
+  state
+}
+
+test "a job is issued once, and then returned once" {
+  var state = state_with_ring()
+  expect state.record("ring", :issue("gil"), fake_weighing(9), 0) fails :already_issued
+  expect state.record("ring", :take_back, fake_weighing(10), 0) fails :already_returned
+  expect state.record("chain", :take_back, fake_weighing(10), 0) fails :unknown_job
+  expect state.job("ring").loss() == some(1)
+}
+
+// ## The rules, broken on purpose
+
+fn is_allowed(make_edit: fn(edit State) fails Refusal) -> Bool {
+  before = state_with_ring()
+  var after = copy before, tx = saved_state.fake_tx("", Moment.epoch())
+  tx.skip_proof()
+  make_edit(edit after)
+  saved_state.run_rules(before, after, edit tx)
+  tx.broken_rule is none
+}
+
+// Replaces the ring with a job that has these details.
+fn may_rewrite(goldsmith: Name, issued: Weight, returned: Weight, signer: Name?) -> Bool {
+  is_allowed(state => {
+    var job = Job(goldsmith, fake_weighing(issued))
+    job.record_return(fake_weighing(returned), 0.050)
+    if signer is some(name) { job.sign_off(identity.fake_supervisor(name), Moment.epoch()) }
+    state.jobs.put("ring", job)
+  })
+}
+
+test "nothing that's recorded can be changed or removed" {
+  expect may_rewrite("gil", 10, 9, "sue")
+  expect not may_rewrite("guy", 10, 9, "sue")
+  expect not may_rewrite("gil", 11, 9, "sue")
+  expect not may_rewrite("gil", 10, 8, "sue")
+  expect not may_rewrite("gil", 10, 9, "sam")
+  expect not may_rewrite("gil", 10, 9, none)
+  expect not is_allowed(state => state.jobs.remove("ring"))
+}
