@@ -9,5 +9,11 @@ pub type Refusal =
   | unknown_job
   | already_issued
   | already_returned
-  | not_held    // The job isn't waiting for a sign-off.
-  | empty_tray  // There's no gold on the scale to issue.
+  | not_held           // The job isn't waiting for a sign-off.
+  | empty_tray         // There's no gold on the scale to issue.
+  | already_connected  // Another connection has signed in as this scale.
+  | job_busy           // Another terminal has a session open for this job.
+  | no_session
+  | already_paired
+  | scale_offline
+  | scale_busy  // The scale is serving another session.

@@ -1,0 +1,71 @@
+// The scales that are connected and the sessions that are open. None of this is saved, since each
+// lasts only as long as its connection.
+//
+// All connections edit one Bench in place, where a panic would end the server.
+must not panic
+
+import ./pairing { Pairing }
+import ./refusal { Refusal }
+import ./values { JobId, ScaleName }
+
+pub type ScaleUse = free | serving(JobId)
+type Session = unpaired | paired(Pairing)
+
+// A job has at most one session, so a session goes by its job's id.
+pub type Bench { scales: Map<ScaleName, ScaleUse> = Map(), sessions: Map<JobId, Session> = Map() }
+  // A session is only ever paired with a connected scale, and that scale serves no other session.
+  claim every job, session in @sessions {
+    if session is :paired(pairing) { @scales.get(pairing.scale) == some(:serving(job)) }
+  }
+  // A scale is never kept busy by a session that has ended, or that isn't using it.
+  claim every scale, use in @scales {
+    if use is :serving(job) {
+      @sessions.get(job) is some(:paired(it)) and it.scale == scale
+    }
+  }
+
+pub fn Bench.new() -> Bench { Bench {} }
+
+pub fn Bench.scale_uses(self) -> List<(ScaleName, ScaleUse)> {
+  @scales.map((scale, use) => (scale, use))
+}
+
+pub fn Bench.pairing_of(self, job: JobId) -> Pairing? {
+  if @sessions.get(job) is some(:paired(pairing)) { pairing } else { none }
+}
+
+// ## Scales
+
+pub fn Bench.connect_scale(edit self, scale: ScaleName) {
+  if @scales.has(scale) { fail Refusal.already_connected }
+  @scales[scale] = :free
+}
+
+pub fn Bench.disconnect_scale(edit self, scale: ScaleName) {
+  if @scales.swap_remove(scale) is some(:serving(job)) { @sessions[job] = :unpaired }
+}
+
+// ## Sessions
+
+pub fn Bench.open_session(edit self, job: JobId) {
+  if @sessions.has(job) { fail Refusal.job_busy }
+  @sessions[job] = :unpaired
+}
+
+// Returns the scale that this frees.
+pub fn Bench.close_session(edit self, job: JobId) -> ScaleName? {
+  some(:paired(pairing)) = @sessions.swap_remove(job) else return none
+  @scales[pairing.scale] = :free
+  pairing.scale
+}
+
+pub fn Bench.pair(edit self, job: JobId, scale: ScaleName) -> Pairing {
+  session = @sessions.get(job) else fail Refusal.no_session
+  if session is :paired(_) { fail Refusal.already_paired }
+  use = @scales.get(scale) else fail Refusal.scale_offline
+  if use is not :free { fail Refusal.scale_busy }
+
+  @scales[scale] = :serving(job)
+  @sessions[job] = :paired(Pairing(scale))
+  Pairing(scale)
+}
