@@ -4,9 +4,25 @@
 // All connections edit one Bench in place, where a panic would end the server.
 must not panic
 
+import tasks
 import ./pairing { Pairing }
 import ./refusal { Refusal }
 import ./values { JobId, ScaleName }
+
+pub shared port Workshop = Bench {
+  scale_uses,
+  pairing_of,
+  connect_scale,
+  disconnect_scale,
+  open_session,
+  close_session,
+  pair,
+}
+
+const scale_changed = tasks.Notify.new()
+
+// This is woken whenever a scale's pairing changes.
+pub fn news_of(scale: ScaleName) -> tasks.Notify { scale_changed.derive_from_text(Str(scale)) }
 
 pub type ScaleUse = free | serving(JobId)
 type Session = unpaired | paired(Pairing)
@@ -36,30 +52,30 @@ pub fn Bench.pairing_of(self, job: JobId) -> Pairing? {
 
 // ## Scales
 
-pub fn Bench.connect_scale(edit self, scale: ScaleName) {
+pub fn Bench.connect_scale(edit self, scale: ScaleName) fails Refusal {
   if @scales.has(scale) { fail Refusal.already_connected }
   @scales[scale] = :free
 }
 
 pub fn Bench.disconnect_scale(edit self, scale: ScaleName) {
   if @scales.swap_remove(scale) is some(:serving(job)) { @sessions[job] = :unpaired }
+  news_of(scale).wake_all()
 }
 
 // ## Sessions
 
-pub fn Bench.open_session(edit self, job: JobId) {
+pub fn Bench.open_session(edit self, job: JobId) fails Refusal {
   if @sessions.has(job) { fail Refusal.job_busy }
   @sessions[job] = :unpaired
 }
 
-// Returns the scale that this frees.
-pub fn Bench.close_session(edit self, job: JobId) -> ScaleName? {
-  some(:paired(pairing)) = @sessions.swap_remove(job) else return none
+pub fn Bench.close_session(edit self, job: JobId) {
+  some(:paired(pairing)) = @sessions.swap_remove(job) else return
   @scales[pairing.scale] = :free
-  pairing.scale
+  news_of(pairing.scale).wake_all()
 }
 
-pub fn Bench.pair(edit self, job: JobId, scale: ScaleName) -> Pairing {
+pub fn Bench.pair(edit self, job: JobId, scale: ScaleName) -> Pairing fails Refusal {
   session = @sessions.get(job) else fail Refusal.no_session
   if session is :paired(_) { fail Refusal.already_paired }
   use = @scales.get(scale) else fail Refusal.scale_offline

@@ -14,7 +14,7 @@ test "a scale serves one session at a time, and a session has one scale" {
   expect bench.pair("chain", "left") fails :scale_busy
   expect bench.pair("ring", "right") fails :already_paired
 
-  expect bench.close_session("ring") == some("left")
+  bench.close_session("ring")
   expect bench.pair("chain", "left").scale == "left"
 }
 

@@ -8,6 +8,7 @@ import system
 import tasks
 import server/listener
 import server/saved_state
+import ./bench { Bench, Workshop }
 import ./identity { Roster }
 import ./state { database }
 import ./talk
@@ -36,7 +37,7 @@ fn main() {
   options = cli.read<Options>("weighing")
   roster = Roster.from_env()
   data: Path = options.data?.path() else "data"
-  with saved_state.Store = database.open_in(data, saved_state.Options {}) {
+  with saved_state.Store = database.open_in(data, saved_state.Options {}), Workshop = Bench() {
     database.upkeep().run(() => serve(options.listen, roster))
   }
 }

@@ -1,5 +1,6 @@
 // These tests run the real main on a simulated network, disk and clock.
-import server/scenarios { checkpoint, send_sigterm, start, wait, write_bytes }
+import tasks
+import server/scenarios { checkpoint, close, send_sigterm, start, wait, write_bytes }
 
 with scenarios
 
@@ -118,5 +119,94 @@ test "the server doesn't start with a token in two roles, or a name that isn't o
     since = checkpoint()
     start([setting])
     expect since.exit_codes() == [2]
+  })
+}
+
+// ## Sessions
+
+// Starts the server with two clerks, two scales and a supervisor signed in.
+fn with_workshop(scenario: fn()) {
+  with_server(() => {
+    for name in ["ann", "bob"] { log_in("clerk", name) }
+    for name in ["left", "right"] { log_in("scale", name) }
+    log_in("supervisor", "sue")
+    scenario()
+  })
+}
+
+fn expect_ok(connection: Str, lines: [Str]) {
+  for line in lines { expect send(connection, line) == "OK" }
+}
+
+test "a scale is busy until its session ends" {
+  with_workshop(() => {
+    expect_ok("ann", ["OPEN ring issue gil", "PAIR left"])
+    expect_ok("bob", ["OPEN chain issue guy"])
+    expect send("bob", "PAIR left") == "ERR scale_busy"
+    expect send("bob", "SCALES") == "OK 2\nscale=left status=busy job=ring\nscale=right status=free"
+
+    expect_ok("ann", ["CANCEL"])
+    expect_ok("bob", ["PAIR left"])
+
+    close("bob")
+    wait(1s)
+    expect_ok("ann", ["OPEN chain issue guy", "PAIR left"])
+  })
+}
+
+test "a session's commands are refused out of order, and from anyone but a clerk" {
+  with_workshop(() => {
+    for line in ["PAIR left", "CANCEL"] { expect send("ann", line) == "ERR no_session" }
+    expect send("ann", "OPEN ring return") == "ERR unknown_job"
+    expect_ok("ann", ["OPEN ring issue gil"])
+    expect send("ann", "OPEN chain issue gil") == "ERR session_open"
+    expect send("ann", "PAIR middle") == "ERR scale_offline"
+    expect send("bob", "OPEN ring issue guy") == "ERR job_busy"
+    for other in ["sue", "left"] {
+      expect send(other, "OPEN chain issue gil") == "ERR forbidden"
+    }
+  })
+}
+
+test "of two clerks who ask for the same job or scale at once, one gets it" {
+  with_workshop(() => {
+    simulate(only: [], () => {
+      clerks = ["ann", "bob"]
+      opened = tasks.map(clerks, name => send(name, "OPEN ring issue gil"))
+      expect opened.sorted() == ["ERR job_busy", "OK"]
+
+      expect_ok(if opened[0] == "OK" { "bob" } else { "ann" }, ["OPEN chain issue gil"])
+      expect tasks.map(clerks, name => send(name, "PAIR left")).sorted() == ["ERR scale_busy", "OK"]
+    })
+  })
+}
+
+test "a second connection can't take a scale's place" {
+  with_workshop(() => {
+    expect last_words("copy", "LOGIN scale {token("left")}\n") == "ERR already_connected"
+    expect_ok("ann", ["OPEN ring issue gil", "PAIR left"])
+  })
+}
+
+test "a scale that falls silent is dropped, and its clerk can choose another" {
+  with_workshop(() => {
+    expect_ok("ann", ["OPEN ring issue gil", "PAIR left"])
+    wait(20s)
+    expect_ok("right", ["PING"])
+    wait(20s)
+    expect receive("left") == "BYE idle"
+    expect receive("ann") == "EVENT DISCONNECTED left"
+    expect_ok("ann", ["PAIR right"])
+  })
+}
+
+test "a terminal that's left alone is signed out, and its session ends" {
+  with_workshop(() => {
+    expect_ok("ann", ["OPEN ring issue gil"])
+    wait(14m, jumps: 5)
+    expect send("bob", "OPEN ring issue gil") == "ERR job_busy"
+    wait(2m, jumps: 5)
+    for name in ["ann", "sue"] { expect receive(name) == "BYE idle" }
+    expect_ok("bob", ["OPEN ring issue gil"])
   })
 }

@@ -1,12 +1,15 @@
 // Parses the lines that clients send. README.md describes them.
 import ./identity { Role }
 import ./refusal { Refusal }
-import ./values { JobId }
+import ./state { Purpose }
+import ./values { JobId, Name, ScaleName }
 
-pub type Request = login(role: Role, token: Text) | ping | query(Query)
+pub type Request = login(role: Role, token: Text) | ping | query(Query) | clerk(ClerkCommand)
 
 // Clerks and supervisors may ask these.
-pub type Query = job(JobId)
+pub type Query = job(JobId) | scales
+
+pub type ClerkCommand = open(JobId, Purpose) | pair(ScaleName) | cancel
 
 pub fn parse(line: [u8]) -> Request {
   text = line.utf8() else fail Refusal.unknown_command
@@ -14,11 +17,21 @@ pub fn parse(line: [u8]) -> Request {
     ["LOGIN", role, token] => :login(Role.from_name(role) else fail Refusal.malformed, token)
     ["PING"] => :ping
     ["JOB", id] => :query(:job(parse_job_id(id)))
+    ["SCALES"] => :query(:scales)
+    ["OPEN", id, "issue", goldsmith] =>
+      :clerk(:open(parse_job_id(id), :issue(parse_name(goldsmith))))
+    ["OPEN", id, "return"] => :clerk(:open(parse_job_id(id), :take_back))
+    ["PAIR", scale] => :clerk(:pair(ScaleName(parse_name(scale))))
+    ["CANCEL"] => :clerk(:cancel)
     [word, ..] if is_command(word) => fail Refusal.malformed
     else => fail Refusal.unknown_command
   }
 }
 
-fn is_command(word: Str) -> Bool { word is "LOGIN" | "PING" | "JOB" }
+fn is_command(word: Str) -> Bool {
+  word is "LOGIN" | "PING" | "JOB" | "SCALES" | "OPEN" | "PAIR" | "CANCEL"
+}
 
 fn parse_job_id(word: Str) -> JobId { JobId.of(word) else fail Refusal.malformed }
+
+fn parse_name(word: Str) -> Name { Name.of(word) else fail Refusal.malformed }

@@ -13,6 +13,7 @@ pub type Refusal =
   | empty_tray         // There's no gold on the scale to issue.
   | already_connected  // Another connection has signed in as this scale.
   | job_busy           // Another terminal has a session open for this job.
+  | session_open       // This terminal already has a session.
   | no_session
   | already_paired
   | scale_offline

@@ -1,12 +1,29 @@
-// Answers questions about the saved jobs.
+// Answers questions about jobs and scales.
+import ./bench { ScaleUse, Workshop }
 import ./job { Job, Weighing }
 import ./protocol { Query }
 import ./state { database }
-import ./values { JobId }
+import ./values { JobId, ScaleName }
 
 pub fn answer(query: Query) -> Text {
   match query {
     :job(id) => "OK {describe_job(id, database.state().job(id))}"
+    :scales =>
+      listing(Workshop.scale_uses().map(((scale, use)) => describe_scale(scale, use)).sorted())
+  }
+}
+
+fn listing(rows: List<Text>) -> Text {
+  var text = "OK {rows.size}"
+  for row in rows { text.add("\n{row}") }
+
+  text
+}
+
+fn describe_scale(scale: ScaleName, use: ScaleUse) -> Text {
+  match use {
+    :free => "scale={scale} status=free"
+    :serving(job) => "scale={scale} status=busy job={job}"
   }
 }
 

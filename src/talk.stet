@@ -2,10 +2,12 @@
 import net
 import tasks
 import server/listener
+import ./clerk
 import ./identity { Client, Roster }
 import ./protocol
 import ./refusal { Refusal }
-import ./report
+import ./scale
+import ./supervisor
 import ./wire
 
 pub const options: listener.Options = listener.Options {
@@ -24,30 +26,15 @@ pub fn handle_connection(edit connection: listener.Connection, roster: Roster) {
   }
 
   match client {
-    :clerk(clerk) => serve(edit connection, clerk.name, may_query: true)
-    :scale(scale) => serve(edit connection, Str(scale.name), may_query: false)
-    :supervisor(supervisor) => serve(edit connection, supervisor.name, may_query: true)
+    :clerk(who) => clerk.serve(edit connection, who)
+    :scale(who) => scale.serve(edit connection, who)
+    :supervisor(who) => supervisor.serve(edit connection, who)
   }
 }
 
 fn sign_in(socket: net.Conn, line: [u8], roster: Roster) -> Client {
   :login(role, token) = protocol.parse(line) else fail Refusal.login_required
   roster.sign_in(socket, role, token)
-}
-
-fn serve(edit connection: listener.Connection, name: Str, may_query: Bool) {
-  connection.send("OK {name}\n")
-  loop {
-    connection.mark_idle()
-    line = connection.read_line(wire.max_line_size)
-    stays_open = wire.answer(edit connection, line, request => match request {
-      :ping => "OK"
-      :query(query) if may_query => report.answer(query)
-      :query(_) | :login(_, _) => fail Refusal.forbidden
-    })
-
-    if not stays_open { return }
-  }
 }
 
 // The listener calls this whenever a connection ends, unless handle_connection returned normally.

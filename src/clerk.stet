@@ -1,0 +1,97 @@
+// A clerk's connection, which has at most one session open.
+import server/listener
+import ./bench { Workshop }
+import ./identity { Clerk }
+import ./pairing { Pairing }
+import ./protocol { ClerkCommand, Request }
+import ./refusal { Refusal }
+import ./report
+import ./state { database, Purpose }
+import ./values { JobId, ScaleName }
+import ./wire
+
+// A terminal that's left alone for this long is signed out, which frees its scale.
+const idle_timeout = 15m
+
+// Dropping this closes the session and frees its scale, even if the connection ends in a panic.
+unique type Session {
+  job: JobId,
+  purpose: Purpose,
+  shown: Pairing? = none,  // The pairing as the clerk last heard of it.
+} cleanup Workshop.close_session(job)
+
+type Terminal { session: Session? = none }
+
+pub fn serve(edit connection: listener.Connection, clerk: Clerk) {
+  connection.idle_timeout = idle_timeout
+  connection.send("OK {clerk.name}\n")
+
+  var terminal = Terminal {}
+  loop {
+    for event in terminal.take_events() { connection.send("EVENT {event}\n") }
+
+    connection.mark_idle()
+    line = terminal.read_line_or_event(edit connection) else continue
+    if not wire.answer(edit connection, line, request => terminal.run(request)) { return }
+  }
+}
+
+// ## Events
+
+// Events are worked out from how the pairing has changed, so nothing piles up for a slow terminal.
+fn Terminal.take_events(edit self) -> List<Text> {
+  edit session = @session else return []
+  shown = session.shown else return []
+  session.shown = Workshop.pairing_of(session.job)
+  if session.shown is none { ["DISCONNECTED {shown.scale}"] } else { [] }
+}
+
+// Returns none if there's an event to send.
+fn Terminal.read_line_or_event(self, edit connection: listener.Connection) -> List<u8>? {
+  session = @session else return connection.read_line(wire.max_line_size)
+  shown = session.shown else return connection.read_line(wire.max_line_size)
+  connection.read_line_or(
+    wire.max_line_size,
+    bench.news_of(shown.scale),
+    () => Workshop.pairing_of(session.job) != some(shown),
+  )
+}
+
+// ## Commands
+
+fn Terminal.run(edit self, request: Request) -> Text {
+  match request {
+    :ping => "OK"
+    :query(query) => report.answer(query)
+    :clerk(command) => @run_command(command)
+    :login(_, _) => fail Refusal.forbidden
+  }
+}
+
+fn Terminal.run_command(edit self, command: ClerkCommand) -> Text {
+  match command {
+    :open(job, purpose) => @open(job, purpose)
+    :pair(scale) => @pair(scale)
+    :cancel => @cancel()
+  }
+}
+
+fn Terminal.open(edit self, job: JobId, purpose: Purpose) -> Text {
+  if @session is not none { fail Refusal.session_open }
+  database.state().check_ready_for(job, purpose)
+  Workshop.open_session(job)
+  @session = Session { job, purpose }
+  "OK"
+}
+
+fn Terminal.pair(edit self, scale: ScaleName) -> Text {
+  edit session = @session else fail Refusal.no_session
+  session.shown = Workshop.pair(session.job, scale)
+  "OK"
+}
+
+fn Terminal.cancel(edit self) -> Text {
+  if @session is none { fail Refusal.no_session }
+  @session = none
+  "OK"
+}

@@ -1,0 +1,28 @@
+// A supervisor's connection.
+import server/listener
+import ./identity { Supervisor }
+import ./protocol { Request }
+import ./refusal { Refusal }
+import ./report
+import ./wire
+
+// A terminal that's left alone for this long is signed out.
+const idle_timeout = 15m
+
+pub fn serve(edit connection: listener.Connection, supervisor: Supervisor) {
+  connection.idle_timeout = idle_timeout
+  connection.send("OK {supervisor.name}\n")
+  loop {
+    connection.mark_idle()
+    line = connection.read_line(wire.max_line_size)
+    if not wire.answer(edit connection, line, request => run(request)) { return }
+  }
+}
+
+fn run(request: Request) -> Text {
+  match request {
+    :ping => "OK"
+    :query(query) => report.answer(query)
+    :login(_, _) | :clerk(_) => fail Refusal.forbidden
+  }
+}
