@@ -7,7 +7,7 @@ must not panic
 import tasks
 import ./pairing { Pairing }
 import ./refusal { Refusal }
-import ./values { JobId, ScaleName }
+import ./values { JobId, ScaleName, TareNumber }
 
 pub shared port Workshop = Bench {
   scale_uses,
@@ -17,6 +17,9 @@ pub shared port Workshop = Bench {
   open_session,
   close_session,
   pair,
+  wanted_tare,
+  request_tare,
+  confirm_tare,
 }
 
 const scale_changed = tasks.Notify.new()
@@ -84,4 +87,31 @@ pub fn Bench.pair(edit self, job: JobId, scale: ScaleName) -> Pairing fails Refu
   @scales[scale] = :serving(job)
   @sessions[job] = :paired(Pairing(scale))
   Pairing(scale)
+}
+
+// ## Tares
+
+// The number of the current tare, if the scale's session has asked for one.
+pub fn Bench.wanted_tare(self, scale: ScaleName) -> TareNumber? {
+  (try @pairing_of(try @job_served_by(scale))).tare.number()
+}
+
+fn Bench.job_served_by(self, scale: ScaleName) -> JobId? {
+  if @scales.get(scale) is some(:serving(job)) { job } else { none }
+}
+
+pub fn Bench.request_tare(edit self, job: JobId, number: TareNumber) -> Pairing fails Refusal {
+  var pairing = @pairing_of(job) else fail Refusal.not_paired
+  pairing.request_tare(number)
+  @sessions[job] = :paired(pairing)
+  news_of(pairing.scale).wake_all()
+  pairing
+}
+
+pub fn Bench.confirm_tare(edit self, scale: ScaleName, number: TareNumber) fails Refusal {
+  job = @job_served_by(scale) else fail Refusal.not_paired
+  var pairing = @pairing_of(job) else panic("a busy scale's session is paired with it")
+  pairing.confirm_tare(number)
+  @sessions[job] = :paired(pairing)
+  news_of(scale).wake_all()
 }

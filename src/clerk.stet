@@ -43,7 +43,11 @@ fn Terminal.take_events(edit self) -> List<Text> {
   edit session = @session else return []
   shown = session.shown else return []
   session.shown = Workshop.pairing_of(session.job)
-  if session.shown is none { ["DISCONNECTED {shown.scale}"] } else { [] }
+  now = session.shown else return ["DISCONNECTED {shown.scale}"]
+
+  var events = List<Text>()
+  if now.tare != shown.tare and now.tare is :confirmed(number) { events.push("TARED {number}") }
+  events
 }
 
 // Returns none if there's an event to send.
@@ -64,7 +68,7 @@ fn Terminal.run(edit self, request: Request) -> Text {
     :ping => "OK"
     :query(query) => report.answer(query)
     :clerk(command) => @run_command(command)
-    :login(_, _) => fail Refusal.forbidden
+    :login(_, _) | :scale(_) => fail Refusal.forbidden
   }
 }
 
@@ -72,6 +76,7 @@ fn Terminal.run_command(edit self, command: ClerkCommand) -> Text {
   match command {
     :open(job, purpose) => @open(job, purpose)
     :pair(scale) => @pair(scale)
+    :tare => @tare()
     :cancel => @cancel()
   }
 }
@@ -88,6 +93,14 @@ fn Terminal.pair(edit self, scale: ScaleName) -> Text {
   edit session = @session else fail Refusal.no_session
   session.shown = Workshop.pair(session.job, scale)
   "OK"
+}
+
+fn Terminal.tare(edit self) -> Text {
+  edit session = @session else fail Refusal.no_session
+  if session.shown is none { fail Refusal.not_paired }
+  number = state.save((saved, _) => saved.next_tare())
+  session.shown = Workshop.request_tare(session.job, number)
+  "OK {number}"
 }
 
 fn Terminal.cancel(edit self) -> Text {

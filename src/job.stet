@@ -3,13 +3,13 @@
 import server/store
 import ./identity { Supervisor }
 import ./refusal { Refusal }
-import ./values { Grams, Name, ScaleName, Weight }
+import ./values { Grams, Name, ScaleName, TareNumber, Weight }
 
 // A recorded weight, with the reading that it came from.
 pub data Weighing {
   grams: Weight,
   scale: ScaleName,
-  tare: Int,
+  tare: TareNumber,
   reading: Int,
   clerk: Name,
   at: Moment,

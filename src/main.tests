@@ -1,6 +1,6 @@
 // These tests run the real main on a simulated network, disk and clock.
 import tasks
-import server/scenarios { checkpoint, close, send_sigterm, start, wait, write_bytes }
+import server/scenarios { checkpoint, close, power_loss, send_sigterm, start, wait, write_bytes }
 
 with scenarios
 
@@ -208,5 +208,53 @@ test "a terminal that's left alone is signed out, and its session ends" {
     wait(2m, jumps: 5)
     for name in ["ann", "sue"] { expect receive(name) == "BYE idle" }
     expect_ok("bob", ["OPEN ring issue gil"])
+  })
+}
+
+// ## Tares
+
+// Has Ann request a tare, which the left scale is told of.
+fn request_tare(number: Int) {
+  expect send("ann", "TARE") == "OK {number}"
+  expect receive("left") == "TARE {number}"
+}
+
+fn confirm_tare(number: Int) {
+  expect_ok("left", ["TARED {number}"])
+  expect receive("ann") == "EVENT TARED {number}"
+}
+
+test "only the paired scale can confirm a tare, and only the latest one" {
+  with_workshop(() => {
+    expect_ok("ann", ["OPEN ring issue gil"])
+    expect send("ann", "TARE") == "ERR not_paired"
+    expect_ok("ann", ["PAIR left"])
+    expect send("left", "TARED 1") == "ERR stale_tare"
+    request_tare(1)
+    request_tare(2)
+
+    expect send("left", "TARED 1") == "ERR stale_tare"
+    expect send("right", "TARED 2") == "ERR not_paired"
+    expect send("ann", "TARED 2") == "ERR forbidden"
+    confirm_tare(2)
+
+    expect_ok("ann", ["CANCEL"])
+    expect receive("left") == "STOP"
+  })
+}
+
+test "a tare's number isn't used again after a power cut" {
+  with_workshop(() => {
+    expect_ok("ann", ["OPEN ring issue gil", "PAIR left"])
+    request_tare(1)
+
+    power_loss()
+    start([])
+    for name in ["ann", "left"] { close(name) }
+    log_in("clerk", "ann")
+    log_in("scale", "left")
+    expect_ok("ann", ["OPEN ring issue gil", "PAIR left"])
+    request_tare(2)
+    expect send("left", "TARED 1") == "ERR stale_tare"
   })
 }

@@ -2,14 +2,21 @@
 import ./identity { Role }
 import ./refusal { Refusal }
 import ./state { Purpose }
-import ./values { JobId, Name, ScaleName }
+import ./values { JobId, Name, ScaleName, TareNumber }
 
-pub type Request = login(role: Role, token: Text) | ping | query(Query) | clerk(ClerkCommand)
+pub type Request =
+  | login(role: Role, token: Text)
+  | ping
+  | query(Query)
+  | clerk(ClerkCommand)
+  | scale(ScaleMessage)
 
 // Clerks and supervisors may ask these.
 pub type Query = job(JobId) | scales
 
-pub type ClerkCommand = open(JobId, Purpose) | pair(ScaleName) | cancel
+pub type ClerkCommand = open(JobId, Purpose) | pair(ScaleName) | tare | cancel
+
+pub type ScaleMessage = tared(TareNumber)
 
 pub fn parse(line: [u8]) -> Request {
   text = line.utf8() else fail Refusal.unknown_command
@@ -22,16 +29,20 @@ pub fn parse(line: [u8]) -> Request {
       :clerk(:open(parse_job_id(id), :issue(parse_name(goldsmith))))
     ["OPEN", id, "return"] => :clerk(:open(parse_job_id(id), :take_back))
     ["PAIR", scale] => :clerk(:pair(ScaleName(parse_name(scale))))
+    ["TARE"] => :clerk(:tare)
     ["CANCEL"] => :clerk(:cancel)
+    ["TARED", tare] => :scale(:tared(TareNumber(parse_number(tare))))
     [word, ..] if is_command(word) => fail Refusal.malformed
     else => fail Refusal.unknown_command
   }
 }
 
 fn is_command(word: Str) -> Bool {
-  word is "LOGIN" | "PING" | "JOB" | "SCALES" | "OPEN" | "PAIR" | "CANCEL"
+  word is "LOGIN" | "PING" | "JOB" | "SCALES" | "OPEN" | "PAIR" | "TARE" | "CANCEL" | "TARED"
 }
 
 fn parse_job_id(word: Str) -> JobId { JobId.of(word) else fail Refusal.malformed }
 
 fn parse_name(word: Str) -> Name { Name.of(word) else fail Refusal.malformed }
+
+fn parse_number(word: Str) -> Int { word.parse_digits(10) else fail Refusal.malformed }

@@ -18,3 +18,7 @@ pub type Refusal =
   | already_paired
   | scale_offline
   | scale_busy  // The scale is serving another session.
+  | not_paired
+  | stale_tare   // That isn't the number of the current tare.
+  | not_saved    // The disk or the memory failed, and nothing has changed.
+  | maybe_saved  // The disk failed partway, so ask for the job to see what happened.

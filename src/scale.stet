@@ -1,10 +1,10 @@
-// A scale's connection.
+// A scale's connection. The server tells the scale when to tare, and the scale reports back.
 import server/listener
 import ./bench { Workshop }
 import ./identity { Scale }
 import ./protocol { Request }
 import ./refusal { Refusal }
-import ./values { ScaleName }
+import ./values { ScaleName, TareNumber }
 import ./wire
 
 // A scale that's silent for this long is taken to have disconnected.
@@ -19,16 +19,31 @@ pub fn serve(edit connection: listener.Connection, scale: Scale) {
 
   connection.idle_timeout = idle_timeout
   connection.send("OK {online.scale}\n")
+
+  var told: TareNumber? = none
   loop {
+    wanted = Workshop.wanted_tare(scale.name)
+    if wanted != told {
+      connection.send(if wanted is some(number) { "TARE {number}\n" } else { "STOP\n" })
+      told = wanted
+    }
+
     connection.mark_idle()
-    line = connection.read_line(wire.max_line_size)
-    if not wire.answer(edit connection, line, request => run(request)) { return }
+    line = connection.read_line_or(
+      wire.max_line_size,
+      bench.news_of(scale.name),
+      () => Workshop.wanted_tare(online.scale) != wanted,
+    ) else continue
+    if not wire.answer(edit connection, line, request => run(scale, request)) { return }
   }
 }
 
-fn run(request: Request) -> Text {
+fn run(scale: Scale, request: Request) -> Text {
   match request {
-    :ping => "OK"
+    :ping => {}
+    :scale(:tared(number)) => Workshop.confirm_tare(scale.name, number)
     :login(_, _) | :query(_) | :clerk(_) => fail Refusal.forbidden
   }
+
+  "OK"
 }

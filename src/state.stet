@@ -1,15 +1,21 @@
 // The saved data, and the rules that every change to it has to follow.
+import error
+import server/rules
 import server/saved_state
 import server/store
 import ./identity { Supervisor }
 import ./job { Job, Weighing }
 import ./refusal { Refusal }
-import ./values { JobId, Name, Weight }
+import ./values { JobId, Name, TareNumber, Weight }
 
 // What a session's weight is for.
 pub type Purpose = issue(goldsmith: Name) | take_back
 
-pub type State { jobs: store.Table<JobId, Job> = store.Table() }
+pub type State {
+  jobs: store.Table<JobId, Job> = store.Table(),
+  // This is saved so that a reading from before a restart can't match a tare from after it.
+  last_tare: TareNumber = 0,
+}
 
 pub State is store.Tables
 
@@ -23,6 +29,10 @@ pub State is saved_state.Stored {
       after.jobs.all_changes(before.jobs, (_, was, now) => only_adds_to(was, now)),
     )
     proved require records_are_final
+
+    tares_only_rise =
+      tx.keeps_rule("the count of tares never goes back", after.last_tare >= before.last_tare)
+    proved require tares_only_rise
   }
 }
 
@@ -33,6 +43,28 @@ fn only_adds_to(before: Job?, after: Job?) -> Bool {
     and now.issued == was.issued
     and (was.returned is none or now.returned == was.returned)
     and (was.signed_off is none or now.signed_off == was.signed_off)
+}
+
+// Runs `apply` on a draft of the State, and returns once its edits are on disk. If it fails,
+// they're discarded. It's also given the time of the change.
+pub inline fn save<T: Copy + Owned>(
+  apply: pure fn(edit State, Moment) -> T fails Refusal uses nothing,
+) -> T fails Refusal {
+  database.change(
+    rules.no_caller(),
+    (state, tx) => apply(edit state, tx.now),
+  ) catch error.Error(e) {
+    Log.line("can't save a change: {e}")
+    fail if e.had_no_effect() { Refusal.not_saved } else { Refusal.maybe_saved }
+  }
+}
+
+pub fn State.next_tare(edit self) -> TareNumber {
+  // Each tare's number is higher than all of the earlier ones.
+  claim result > old @last_tare and @last_tare == result
+
+  @last_tare += 1
+  @last_tare
 }
 
 pub fn State.job(self, id: JobId) -> Job { @jobs.get(id) else fail Refusal.unknown_job }

@@ -4,6 +4,7 @@ import ./job { fake_weighing }
 // Has one job that's been signed off, with 10 g issued and 9 g returned.
 fn state_with_ring() -> State {
   var state = State {}
+  _ = state.next_tare()
   _ = state.record("ring", :issue("gil"), fake_weighing(10), 0.050)
   _ = state.record("ring", :take_back, fake_weighing(9), 0.050)
   _ = state.sign_off("ring", identity.fake_supervisor("sue"), Moment.epoch())
@@ -47,4 +48,8 @@ test "nothing that's recorded can be changed or removed" {
   expect not may_rewrite("gil", 10, 9, "sam")
   expect not may_rewrite("gil", 10, 9, none)
   expect not is_allowed(state => state.jobs.remove("ring"))
+}
+
+test "the count of tares can't go back" {
+  expect not is_allowed(state => { state.last_tare = 0 })
 }

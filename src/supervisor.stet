@@ -23,6 +23,6 @@ fn run(request: Request) -> Text {
   match request {
     :ping => "OK"
     :query(query) => report.answer(query)
-    :login(_, _) | :clerk(_) => fail Refusal.forbidden
+    :login(_, _) | :clerk(_) | :scale(_) => fail Refusal.forbidden
   }
 }
