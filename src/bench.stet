@@ -5,7 +5,7 @@
 must not panic
 
 import tasks
-import ./pairing { Pairing }
+import ./pairing { Pairing, Reading }
 import ./refusal { Refusal }
 import ./values { JobId, ScaleName, TareNumber }
 
@@ -20,6 +20,7 @@ pub shared port Workshop = Bench {
   wanted_tare,
   request_tare,
   confirm_tare,
+  accept_reading,
 }
 
 const scale_changed = tasks.Notify.new()
@@ -89,7 +90,7 @@ pub fn Bench.pair(edit self, job: JobId, scale: ScaleName) -> Pairing fails Refu
   Pairing(scale)
 }
 
-// ## Tares
+// ## Tares and readings
 
 // The number of the current tare, if the scale's session has asked for one.
 pub fn Bench.wanted_tare(self, scale: ScaleName) -> TareNumber? {
@@ -109,9 +110,22 @@ pub fn Bench.request_tare(edit self, job: JobId, number: TareNumber) -> Pairing 
 }
 
 pub fn Bench.confirm_tare(edit self, scale: ScaleName, number: TareNumber) fails Refusal {
+  @edit_pairing_with(scale, pairing => pairing.confirm_tare(number))
+}
+
+pub fn Bench.accept_reading(edit self, scale: ScaleName, reading: Reading) fails Refusal {
+  @edit_pairing_with(scale, pairing => pairing.accept(reading))
+}
+
+// A scale never names a session. What it sends goes to the one that it's serving.
+inline fn Bench.edit_pairing_with(
+  edit self,
+  scale: ScaleName,
+  make_edit: fn(edit Pairing) fails Refusal,
+) {
   job = @job_served_by(scale) else fail Refusal.not_paired
   var pairing = @pairing_of(job) else panic("a busy scale's session is paired with it")
-  pairing.confirm_tare(number)
+  make_edit(edit pairing)
   @sessions[job] = :paired(pairing)
   news_of(scale).wake_all()
 }

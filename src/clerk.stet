@@ -39,6 +39,7 @@ pub fn serve(edit connection: listener.Connection, clerk: Clerk) {
 // ## Events
 
 // Events are worked out from how the pairing has changed, so nothing piles up for a slow terminal.
+// It skips to the latest reading.
 fn Terminal.take_events(edit self) -> List<Text> {
   edit session = @session else return []
   shown = session.shown else return []
@@ -47,6 +48,11 @@ fn Terminal.take_events(edit self) -> List<Text> {
 
   var events = List<Text>()
   if now.tare != shown.tare and now.tare is :confirmed(number) { events.push("TARED {number}") }
+  if now.latest != shown.latest and now.latest is some(reading) {
+    motion = if reading.is_stable { "stable" } else { "settling" }
+    events.push("READING {reading.tare} {reading.number} {reading.grams} {motion}")
+  }
+
   events
 }
 

@@ -258,3 +258,48 @@ test "a tare's number isn't used again after a power cut" {
     expect send("left", "TARED 1") == "ERR stale_tare"
   })
 }
+
+// ## Readings
+
+// Has the left scale send a reading, which Ann is shown.
+fn show(reading: Str) {
+  expect_ok("left", ["READING {reading}"])
+  expect receive("ann") == "EVENT READING {reading}"
+}
+
+// Has Ann open a session on the left scale, and tare it.
+fn begin_session(open: Str, tare: Int) {
+  expect_ok("ann", ["OPEN {open}", "PAIR left"])
+  request_tare(tare)
+  confirm_tare(tare)
+}
+
+test "a reading is refused unless it's the paired scale's newest since the confirmed tare" {
+  with_workshop(() => {
+    begin_session("ring issue gil", 1)
+    show("1 7 -0.020 settling")
+    show("1 9 12.500 stable")
+    expect send("left", "READING 1 8 12.400 stable") == "ERR out_of_order"
+    expect send("left", "READING 1 9 12.400 stable") == "ERR out_of_order"
+    expect send("right", "READING 1 10 12.400 stable") == "ERR not_paired"
+    expect send("ann", "READING 1 10 12.400 stable") == "ERR forbidden"
+
+    request_tare(2)
+    expect send("left", "READING 1 10 12.500 stable") == "ERR stale_tare"
+    expect send("left", "READING 2 11 12.500 stable") == "ERR not_tared"
+    confirm_tare(2)
+    expect send("left", "READING 1 12 12.500 stable") == "ERR stale_tare"
+    show("2 1 0.000 stable")
+  })
+}
+
+test "a burst from the scale ends with the clerk seeing the tare and the last reading" {
+  with_workshop(() => {
+    expect_ok("ann", ["OPEN ring issue gil", "PAIR left"])
+    request_tare(1)
+    expect send("left", "TARED 1\nREADING 1 1 3 settling\nREADING 1 2 5 stable") == "OK\nOK\nOK"
+    events = receive("ann")
+    expect events.starts_with("EVENT TARED 1\n")
+    expect events.ends_with("\nEVENT READING 1 2 5.000 stable")
+  })
+}

@@ -1,8 +1,9 @@
 // Parses the lines that clients send. README.md describes them.
 import ./identity { Role }
+import ./pairing { Reading }
 import ./refusal { Refusal }
 import ./state { Purpose }
-import ./values { JobId, Name, ScaleName, TareNumber }
+import ./values { Grams, JobId, Name, ScaleGrams, ScaleName, TareNumber }
 
 pub type Request =
   | login(role: Role, token: Text)
@@ -16,7 +17,7 @@ pub type Query = job(JobId) | scales
 
 pub type ClerkCommand = open(JobId, Purpose) | pair(ScaleName) | tare | cancel
 
-pub type ScaleMessage = tared(TareNumber)
+pub type ScaleMessage = tared(TareNumber) | reading(Reading)
 
 pub fn parse(line: [u8]) -> Request {
   text = line.utf8() else fail Refusal.unknown_command
@@ -32,6 +33,12 @@ pub fn parse(line: [u8]) -> Request {
     ["TARE"] => :clerk(:tare)
     ["CANCEL"] => :clerk(:cancel)
     ["TARED", tare] => :scale(:tared(TareNumber(parse_number(tare))))
+    ["READING", tare, number, grams, motion] => :scale(:reading(Reading {
+      tare: TareNumber(parse_number(tare)),
+      number: parse_number(number),
+      grams: ScaleGrams.of(parse_grams(grams)) else fail Refusal.malformed,
+      is_stable: parse_is_stable(motion),
+    }))
     [word, ..] if is_command(word) => fail Refusal.malformed
     else => fail Refusal.unknown_command
   }
@@ -39,6 +46,7 @@ pub fn parse(line: [u8]) -> Request {
 
 fn is_command(word: Str) -> Bool {
   word is "LOGIN" | "PING" | "JOB" | "SCALES" | "OPEN" | "PAIR" | "TARE" | "CANCEL" | "TARED"
+    | "READING"
 }
 
 fn parse_job_id(word: Str) -> JobId { JobId.of(word) else fail Refusal.malformed }
@@ -46,3 +54,14 @@ fn parse_job_id(word: Str) -> JobId { JobId.of(word) else fail Refusal.malformed
 fn parse_name(word: Str) -> Name { Name.of(word) else fail Refusal.malformed }
 
 fn parse_number(word: Str) -> Int { word.parse_digits(10) else fail Refusal.malformed }
+
+// A weight that's finer than a milligram is refused, and never rounded.
+fn parse_grams(word: Str) -> Grams { Grams.read(word) else fail Refusal.malformed }
+
+fn parse_is_stable(word: Str) -> Bool {
+  match word {
+    "stable" => true
+    "settling" => false
+    else => fail Refusal.malformed
+  }
+}

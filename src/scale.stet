@@ -42,6 +42,7 @@ fn run(scale: Scale, request: Request) -> Text {
   match request {
     :ping => {}
     :scale(:tared(number)) => Workshop.confirm_tare(scale.name, number)
+    :scale(:reading(reading)) => Workshop.accept_reading(scale.name, reading)
     :login(_, _) | :query(_) | :clerk(_) => fail Refusal.forbidden
   }
 

@@ -9,6 +9,9 @@ pub const max_grams: Grams = 1_000_000
 
 pub type Weight = Grams where 0 <= it <= max_grams
 
+// A scale shows less than zero when its tray is lifted off.
+pub type ScaleGrams = Grams where -max_grams <= it <= max_grams
+
 // No two tares have the same number, so a number says exactly which tare a reading follows.
 pub type TareNumber = distinct Int
 

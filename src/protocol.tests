@@ -1,0 +1,27 @@
+test "a reading's weight is read exactly" {
+  expect parse("READING 4 17 -12.05 settling")
+    == :scale(:reading(Reading { tare: 4, number: 17, grams: -12.050, is_stable: false }))
+}
+
+test "a reading that's out of range, too fine or not clearly marked is refused" {
+  line = each(
+    "READING 1 1 1000000.001 stable",
+    "READING 1 1 -1000000.001 stable",
+    "READING 1 1 1e999 stable",
+    "READING 1 1 1.0005 stable",
+    "READING 1 1 NaN stable",
+    "READING 1 1 1,5 stable",
+    "READING 1 1 1.000 unstable",
+    "READING 1 1 1.000",
+    "READING 1 -1 1.000 stable",
+    "READING 9223372036854775808 1 1.000 stable",
+  )
+  expect parse(line) fails :malformed
+}
+
+test "any bytes are either a request or refused as a bad line" (line: List<u8>) {
+  _ = parse(line) catch reason {
+    expect reason is :malformed | :unknown_command
+    return
+  }
+}
