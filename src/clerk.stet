@@ -7,7 +7,7 @@ import ./protocol { ClerkCommand, Request }
 import ./refusal { Refusal }
 import ./report
 import ./state { database, Purpose }
-import ./values { JobId, ScaleName }
+import ./values { JobId, Name, ScaleName, Weight }
 import ./wire
 
 // A terminal that's left alone for this long is signed out, which frees its scale.
@@ -20,13 +20,13 @@ unique type Session {
   shown: Pairing? = none,  // The pairing as the clerk last heard of it.
 } cleanup Workshop.close_session(job)
 
-type Terminal { session: Session? = none }
+type Terminal { clerk: Name, tolerance: Weight, session: Session? = none }
 
-pub fn serve(edit connection: listener.Connection, clerk: Clerk) {
+pub fn serve(edit connection: listener.Connection, clerk: Clerk, tolerance: Weight) {
   connection.idle_timeout = idle_timeout
   connection.send("OK {clerk.name}\n")
 
-  var terminal = Terminal {}
+  var terminal = Terminal { clerk: clerk.name, tolerance }
   loop {
     for event in terminal.take_events() { connection.send("EVENT {event}\n") }
 
@@ -83,6 +83,7 @@ fn Terminal.run_command(edit self, command: ClerkCommand) -> Text {
     :open(job, purpose) => @open(job, purpose)
     :pair(scale) => @pair(scale)
     :tare => @tare()
+    :record(grams) => @record(grams)
     :cancel => @cancel()
   }
 }
@@ -107,6 +108,19 @@ fn Terminal.tare(edit self) -> Text {
   number = state.save((saved, _) => saved.next_tare())
   session.shown = Workshop.request_tare(session.job, number)
   "OK {number}"
+}
+
+// The weight is taken before the save begins, and what the scale does during it makes no
+// difference. If the save fails, the session stays open so that the clerk can try again.
+fn Terminal.record(edit self, grams: Weight) -> Text {
+  session = @session else fail Refusal.no_session
+  pairing = Workshop.pairing_of(session.job) else fail Refusal.not_paired
+  weighing = pairing.weigh(grams, @clerk, Clock.now())
+  job = state.save((saved, _) => saved.record(session.job, session.purpose, weighing, @tolerance))
+
+  reply = "OK {report.summarize(session.job, job)}"
+  @session = none
+  reply
 }
 
 fn Terminal.cancel(edit self) -> Text {

@@ -2,18 +2,9 @@
 
 import server/store
 import ./identity { Supervisor }
+import ./pairing { Weighing }
 import ./refusal { Refusal }
-import ./values { Grams, Name, ScaleName, TareNumber, Weight }
-
-// A recorded weight, with the reading that it came from.
-pub data Weighing {
-  grams: Weight,
-  scale: ScaleName,
-  tare: TareNumber,
-  reading: Int,
-  clerk: Name,
-  at: Moment,
-}
+import ./values { Grams, Name, Weight }
 
 // The tolerance is saved with the return, so that a later setting can't close or reopen the job.
 pub data Return { weighing: Weighing, tolerance: Weight }

@@ -1,8 +1,5 @@
 import ./identity
-
-pub fn fake_weighing(grams: Weight) -> Weighing {
-  Weighing { grams, scale: "left", tare: 1, reading: 1, clerk: "ann", at: Moment.epoch() }
-}
+import ./pairing { fake_weighing }
 
 fn returned_job(issued: Weight, returned: Weight, tolerance: Weight) -> Job {
   var job = Job("gil", fake_weighing(issued))

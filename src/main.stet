@@ -1,4 +1,4 @@
-// weighing --listen HOST:PORT [--data DIR]
+// weighing --listen HOST:PORT --tolerance GRAMS [--data DIR]
 //
 // Ties a workshop's scales to the issue and return of gold. README.md describes the protocol.
 // CLERKS, SCALES and SUPERVISORS each hold comma-separated `name:token` pairs.
@@ -12,19 +12,21 @@ import ./bench { Bench, Workshop }
 import ./identity { Roster }
 import ./state { database }
 import ./talk
+import ./values { Weight }
 
 data Options is cli.Cli {
   listen: net.Address,  // where scales and terminals connect
+  tolerance: Weight,    // the most that a job may lose without a sign-off, in grams
   data: cli.File?,      // the folder that holds the jobs (data by default)
 }
 
-fn serve(address: net.Address, roster: Roster) {
+fn serve(address: net.Address, roster: Roster, tolerance: Weight) {
   has_listened = listener.serve(
     address.host,
     address.port,
     talk.options,
     port => Console.line("listening on {address.line_with_port(port)}"),
-    connection => talk.handle_connection(edit connection, roster),
+    connection => talk.handle_connection(edit connection, roster, tolerance),
     talk.send_goodbye,
   )
   if not has_listened { tasks.quit(1) }
@@ -38,6 +40,6 @@ fn main() {
   roster = Roster.from_env()
   data: Path = options.data?.path() else "data"
   with saved_state.Store = database.open_in(data, saved_state.Options {}), Workshop = Bench() {
-    database.upkeep().run(() => serve(options.listen, roster))
+    database.upkeep().run(() => serve(options.listen, roster, options.tolerance))
   }
 }

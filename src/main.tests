@@ -13,6 +13,8 @@ fn with_server(scenario: fn(), autostart: Bool = true) {
     settings: [
       "--listen",
       "127.0.0.1:8090",
+      "--tolerance",
+      "0.050",
       "CLERKS=ann:{token("ann")},bob:{token("bob")}",
       "SCALES=left:{token("left")},right:{token("right")}",
       "SUPERVISORS=sue:{token("sue")},sam:{token("sam")}",
@@ -301,5 +303,91 @@ test "a burst from the scale ends with the clerk seeing the tare and the last re
     events = receive("ann")
     expect events.starts_with("EVENT TARED 1\n")
     expect events.ends_with("\nEVENT READING 1 2 5.000 stable")
+  })
+}
+
+// ## Recording
+
+// Has Ann take a whole session, and returns the reply to her RECORD.
+fn weigh(open: Str, tare: Int, grams: Str) -> Text {
+  begin_session(open, tare)
+  show("{tare} 1 {grams} stable")
+  reply = send("ann", "RECORD {grams}")
+  expect receive("left") == "STOP"
+  reply
+}
+
+// Returns one field of a job, as Bob sees it.
+fn field(job: Str, name: Str) -> Text? {
+  prefix = "{name}="
+  reply = send("bob", "JOB {job}")
+  for word in reply.words() {
+    if word.strip_prefix(prefix) is some(value) { return value }
+  }
+
+  none
+}
+
+test "a job whose loss is within the tolerance closes on its return" {
+  with_workshop(() => {
+    expect weigh("ring issue gil", 1, "12.500")
+      == "OK job=ring status=issued goldsmith=gil issued=12.500"
+    expect send("ann", "OPEN ring issue gil") == "ERR already_issued"
+    expect weigh("ring return", 2, "12.450")
+      == "OK job=ring status=closed goldsmith=gil issued=12.500 returned=12.450 loss=0.050 tolerance=0.050"
+    expect send("ann", "OPEN ring return") == "ERR already_returned"
+
+    for (name, value) in [("scale", "left"), ("tare", "2"), ("reading", "1"), ("clerk", "ann")] {
+      expect field("ring", "return_{name}") == some(value)
+    }
+
+    expect field("ring", "issue_tare") == some("1")
+  })
+}
+
+test "only the latest reading can be recorded, and only if it's stable" {
+  with_workshop(() => {
+    begin_session("ring issue gil", 1)
+    expect send("ann", "RECORD 12.500") == "ERR no_reading"
+    show("1 1 0.000 stable")
+    expect send("ann", "RECORD 12.500") == "ERR weight_differs"
+    expect send("ann", "RECORD 0") == "ERR empty_tray"
+    show("1 2 12.500 stable")
+    show("1 3 12.500 settling")
+    expect send("ann", "RECORD 12.500") == "ERR settling"
+    show("1 4 -3.000 stable")
+    expect send("ann", "RECORD -3.000") == "ERR malformed"
+    expect send("ann", "RECORD 12.500") == "ERR weight_differs"
+    expect send("ann", "JOB ring") == "ERR unknown_job"
+  })
+}
+
+test "a weight from before a new tare can't be recorded, whenever it arrives" {
+  with_workshop(() => {
+    begin_session("ring issue gil", 1)
+    show("1 1 12.500 stable")
+    request_tare(2)
+    expect send("ann", "RECORD 12.500") == "ERR not_tared"
+    confirm_tare(2)
+    expect send("left", "READING 1 2 12.500 stable") == "ERR stale_tare"
+    expect send("ann", "RECORD 12.500") == "ERR no_reading"
+  })
+}
+
+test "a scale that reconnects has to be paired and tared again" {
+  with_workshop(() => {
+    begin_session("ring issue gil", 1)
+    show("1 1 12.500 stable")
+    close("left")
+    expect receive("ann") == "EVENT DISCONNECTED left"
+    log_in("scale", "left")
+    expect send("ann", "RECORD 12.500") == "ERR not_paired"
+
+    expect_ok("ann", ["PAIR left"])
+    for line in ["TARED 1", "READING 1 2 12.500 stable"] {
+      expect send("left", line) == "ERR stale_tare"
+    }
+
+    expect send("ann", "RECORD 12.500") == "ERR not_tared"
   })
 }

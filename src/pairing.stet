@@ -1,8 +1,9 @@
 // A session's use of one scale. It ends with the session, or when the scale disconnects.
 must not panic
 
+import bytes { Bytes }
 import ./refusal { Refusal }
-import ./values { ScaleGrams, ScaleName, TareNumber }
+import ./values { Name, ScaleGrams, ScaleName, TareNumber, Weight }
 
 pub type Tare = untared | requested(TareNumber) | confirmed(TareNumber)
 
@@ -52,4 +53,41 @@ pub fn Pairing.accept(edit self, reading: Reading) {
   if @tare is not :confirmed(_) { fail Refusal.not_tared }
   if @latest is some(latest) and reading.number <= latest.number { fail Refusal.out_of_order }
   @latest = reading
+}
+
+// A weight that counts, with the reading that it came from. Only `Pairing.weigh` creates one.
+pub type Weighing {
+  pub readonly grams: Weight,
+  pub readonly scale: ScaleName,
+  pub readonly tare: TareNumber,
+  pub readonly reading: Int,
+  pub readonly clerk: Name,
+  pub readonly at: Moment,
+}
+
+pub Weighing is Bytes, Equal
+
+// `grams` is the weight that the clerk saw. The empty tray gives stable readings too, so without
+// that, a clerk who was quicker than the scale would record nothing as the job's weight.
+pub fn Pairing.weigh(self, grams: Weight, clerk: Name, at: Moment) -> Weighing {
+  // A weight counts exactly when it's the scale's latest reading, and that's stable.
+  claim succeeds == (@latest is some(reading) and reading.is_stable and reading.grams == grams)
+
+  // What's recorded is that reading, from this scale, after the current tare.
+  claim if succeeds {
+    result.scale == @scale
+      and @tare == :confirmed(result.tare)
+      and @latest == some(Reading {
+        tare: result.tare,
+        number: result.reading,
+        grams: result.grams,
+        is_stable: true,
+      })
+  }
+
+  if @tare is not :confirmed(_) { fail Refusal.not_tared }
+  reading = @latest else fail Refusal.no_reading
+  if not reading.is_stable { fail Refusal.settling }
+  if reading.grams != grams { fail Refusal.weight_differs }
+  Weighing { grams, scale: @scale, tare: reading.tare, reading: reading.number, clerk, at }
 }

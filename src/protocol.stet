@@ -3,7 +3,7 @@ import ./identity { Role }
 import ./pairing { Reading }
 import ./refusal { Refusal }
 import ./state { Purpose }
-import ./values { Grams, JobId, Name, ScaleGrams, ScaleName, TareNumber }
+import ./values { Grams, JobId, Name, ScaleGrams, ScaleName, TareNumber, Weight }
 
 pub type Request =
   | login(role: Role, token: Text)
@@ -15,7 +15,7 @@ pub type Request =
 // Clerks and supervisors may ask these.
 pub type Query = job(JobId) | scales
 
-pub type ClerkCommand = open(JobId, Purpose) | pair(ScaleName) | tare | cancel
+pub type ClerkCommand = open(JobId, Purpose) | pair(ScaleName) | tare | record(Weight) | cancel
 
 pub type ScaleMessage = tared(TareNumber) | reading(Reading)
 
@@ -31,6 +31,7 @@ pub fn parse(line: [u8]) -> Request {
     ["OPEN", id, "return"] => :clerk(:open(parse_job_id(id), :take_back))
     ["PAIR", scale] => :clerk(:pair(ScaleName(parse_name(scale))))
     ["TARE"] => :clerk(:tare)
+    ["RECORD", grams] => :clerk(:record(Weight.of(parse_grams(grams)) else fail Refusal.malformed))
     ["CANCEL"] => :clerk(:cancel)
     ["TARED", tare] => :scale(:tared(TareNumber(parse_number(tare))))
     ["READING", tare, number, grams, motion] => :scale(:reading(Reading {
@@ -45,8 +46,8 @@ pub fn parse(line: [u8]) -> Request {
 }
 
 fn is_command(word: Str) -> Bool {
-  word is "LOGIN" | "PING" | "JOB" | "SCALES" | "OPEN" | "PAIR" | "TARE" | "CANCEL" | "TARED"
-    | "READING"
+  word is "LOGIN" | "PING" | "JOB" | "SCALES" | "OPEN" | "PAIR" | "TARE" | "RECORD" | "CANCEL"
+    | "TARED" | "READING"
 }
 
 fn parse_job_id(word: Str) -> JobId { JobId.of(word) else fail Refusal.malformed }

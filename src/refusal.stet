@@ -19,8 +19,11 @@ pub type Refusal =
   | scale_offline
   | scale_busy  // The scale is serving another session.
   | not_paired
-  | stale_tare    // That isn't the number of the current tare.
-  | not_tared     // The scale hasn't confirmed the current tare.
-  | out_of_order  // The reading's number isn't higher than the last one's.
-  | not_saved     // The disk or the memory failed, and nothing has changed.
-  | maybe_saved   // The disk failed partway, so ask for the job to see what happened.
+  | stale_tare      // That isn't the number of the current tare.
+  | not_tared       // The scale hasn't confirmed the current tare.
+  | out_of_order    // The reading's number isn't higher than the last one's.
+  | no_reading      // The scale hasn't sent a reading since the tare.
+  | settling        // The scale's latest reading isn't stable.
+  | weight_differs  // The scale's latest reading isn't the weight that the clerk gave.
+  | not_saved       // The disk or the memory failed, and nothing has changed.
+  | maybe_saved     // The disk failed partway, so ask for the job to see what happened.

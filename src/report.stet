@@ -1,6 +1,7 @@
 // Answers questions about jobs and scales.
 import ./bench { ScaleUse, Workshop }
-import ./job { Job, Weighing }
+import ./job { Job }
+import ./pairing { Weighing }
 import ./protocol { Query }
 import ./state { database }
 import ./values { JobId, ScaleName }

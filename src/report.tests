@@ -1,4 +1,4 @@
-import ./job { fake_weighing }
+import ./pairing { fake_weighing }
 
 test "a job's summary has as much as has been recorded" {
   var ring = Job("gil", fake_weighing(10))

@@ -4,7 +4,8 @@ import server/rules
 import server/saved_state
 import server/store
 import ./identity { Supervisor }
-import ./job { Job, Weighing }
+import ./job { Job }
+import ./pairing { Weighing }
 import ./refusal { Refusal }
 import ./values { JobId, Name, TareNumber, Weight }
 

@@ -1,5 +1,5 @@
 import ./identity
-import ./job { fake_weighing }
+import ./pairing { fake_weighing }
 
 // Has one job that's been signed off, with 10 g issued and 9 g returned.
 fn state_with_ring() -> State {

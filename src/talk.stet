@@ -8,6 +8,7 @@ import ./protocol
 import ./refusal { Refusal }
 import ./scale
 import ./supervisor
+import ./values { Weight }
 import ./wire
 
 pub const options: listener.Options = listener.Options {
@@ -18,7 +19,7 @@ pub const options: listener.Options = listener.Options {
   limits: tasks.Limits { cpu: :per_slice(10s), memory: 4 << 20 },
 }
 
-pub fn handle_connection(edit connection: listener.Connection, roster: Roster) {
+pub fn handle_connection(edit connection: listener.Connection, roster: Roster, tolerance: Weight) {
   connection.mark_idle()  // A shutdown doesn't wait for a connection that is between requests.
   line = connection.read_line(wire.max_line_size)
   client = sign_in(connection.socket, line, roster) catch reason {
@@ -26,7 +27,7 @@ pub fn handle_connection(edit connection: listener.Connection, roster: Roster) {
   }
 
   match client {
-    :clerk(who) => clerk.serve(edit connection, who)
+    :clerk(who) => clerk.serve(edit connection, who, tolerance)
     :scale(who) => scale.serve(edit connection, who)
     :supervisor(who) => supervisor.serve(edit connection, who)
   }
