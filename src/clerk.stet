@@ -74,7 +74,7 @@ fn Terminal.run(edit self, request: Request) -> Text {
     :ping => "OK"
     :query(query) => report.answer(query)
     :clerk(command) => @run_command(command)
-    :login(_, _) | :scale(_) => fail Refusal.forbidden
+    :login(_, _) | :scale(_) | :sign_off(_) => fail Refusal.forbidden
   }
 }
 

@@ -391,3 +391,43 @@ test "a scale that reconnects has to be paired and tared again" {
     expect send("ann", "RECORD 12.500") == "ERR not_tared"
   })
 }
+
+// ## Sign-off
+
+// Leaves the job "ring" a milligram over the tolerance.
+fn hold_ring() {
+  expect weigh("ring issue gil", 1, "12.500").starts_with("OK")
+  expect weigh("ring return", 2, "12.449")
+    == "OK job=ring status=held goldsmith=gil issued=12.500 returned=12.449 loss=0.051 tolerance=0.050"
+}
+
+test "an excess loss keeps the job open until a supervisor signs it off" {
+  with_workshop(() => {
+    expect send("sue", "SIGNOFF ring") == "ERR unknown_job"
+    hold_ring()
+    for other in ["ann", "left"] { expect send(other, "SIGNOFF ring") == "ERR forbidden" }
+    expect last_words("stranger", "SIGNOFF ring\n") == "ERR login_required"
+    expect send("ann", "OPEN ring return") == "ERR already_returned"
+    expect send("ann", "OPEN ring issue gil") == "ERR already_issued"
+    expect field("ring", "status") == some("held")
+
+    expect send("sue", "SIGNOFF ring")
+      == "OK job=ring status=closed goldsmith=gil issued=12.500 returned=12.449 loss=0.051 tolerance=0.050 signed_by=sue"
+    expect send("sue", "SIGNOFF ring") == "ERR not_held"
+  })
+}
+
+test "when two supervisors sign off at once, the one who is told OK is the one on record" {
+  with_workshop(() => {
+    hold_ring()
+    log_in("supervisor", "sam")
+    simulate(only: [], () => {
+      names = ["sue", "sam"]
+      replies = tasks.map(names, name => send(name, "SIGNOFF ring"))
+      winner = if replies[0].starts_with("OK") { 0 } else { 1 }
+      expect replies[winner].ends_with("signed_by={names[winner]}")
+      expect replies[1 - winner] == "ERR not_held"
+      expect field("ring", "signed_by") == some(names[winner])
+    })
+  })
+}

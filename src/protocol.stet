@@ -11,6 +11,7 @@ pub type Request =
   | query(Query)
   | clerk(ClerkCommand)
   | scale(ScaleMessage)
+  | sign_off(JobId)
 
 // Clerks and supervisors may ask these.
 pub type Query = job(JobId) | scales
@@ -33,6 +34,7 @@ pub fn parse(line: [u8]) -> Request {
     ["TARE"] => :clerk(:tare)
     ["RECORD", grams] => :clerk(:record(Weight.of(parse_grams(grams)) else fail Refusal.malformed))
     ["CANCEL"] => :clerk(:cancel)
+    ["SIGNOFF", id] => :sign_off(parse_job_id(id))
     ["TARED", tare] => :scale(:tared(TareNumber(parse_number(tare))))
     ["READING", tare, number, grams, motion] => :scale(:reading(Reading {
       tare: TareNumber(parse_number(tare)),
@@ -47,7 +49,7 @@ pub fn parse(line: [u8]) -> Request {
 
 fn is_command(word: Str) -> Bool {
   word is "LOGIN" | "PING" | "JOB" | "SCALES" | "OPEN" | "PAIR" | "TARE" | "RECORD" | "CANCEL"
-    | "TARED" | "READING"
+    | "SIGNOFF" | "TARED" | "READING"
 }
 
 fn parse_job_id(word: Str) -> JobId { JobId.of(word) else fail Refusal.malformed }

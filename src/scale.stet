@@ -43,7 +43,7 @@ fn run(scale: Scale, request: Request) -> Text {
     :ping => {}
     :scale(:tared(number)) => Workshop.confirm_tare(scale.name, number)
     :scale(:reading(reading)) => Workshop.accept_reading(scale.name, reading)
-    :login(_, _) | :query(_) | :clerk(_) => fail Refusal.forbidden
+    :login(_, _) | :query(_) | :clerk(_) | :sign_off(_) => fail Refusal.forbidden
   }
 
   "OK"

@@ -4,6 +4,7 @@ import ./identity { Supervisor }
 import ./protocol { Request }
 import ./refusal { Refusal }
 import ./report
+import ./state
 import ./wire
 
 // A terminal that's left alone for this long is signed out.
@@ -15,14 +16,18 @@ pub fn serve(edit connection: listener.Connection, supervisor: Supervisor) {
   loop {
     connection.mark_idle()
     line = connection.read_line(wire.max_line_size)
-    if not wire.answer(edit connection, line, request => run(request)) { return }
+    if not wire.answer(edit connection, line, request => run(supervisor, request)) { return }
   }
 }
 
-fn run(request: Request) -> Text {
+fn run(supervisor: Supervisor, request: Request) -> Text {
   match request {
     :ping => "OK"
     :query(query) => report.answer(query)
+    :sign_off(id) => {
+      job = state.save((saved, now) => saved.sign_off(id, supervisor, now))
+      "OK {report.summarize(id, job)}"
+    }
     :login(_, _) | :clerk(_) | :scale(_) => fail Refusal.forbidden
   }
 }
