@@ -431,3 +431,16 @@ test "when two supervisors sign off at once, the one who is told OK is the one o
     })
   })
 }
+
+test "a supervisor can list the jobs that are waiting" {
+  with_workshop(() => {
+    hold_ring()
+    expect send("sue", "JOBS held")
+      == "OK 1\njob=ring status=held goldsmith=gil issued=12.500 returned=12.449 loss=0.051 tolerance=0.050"
+    expect send("sue", "JOBS held ring") == "OK 0"
+
+    expect send("sue", "SIGNOFF ring").starts_with("OK")
+    expect send("sue", "JOBS held") == "OK 0"
+    expect send("sue", "JOBS closed").starts_with("OK 1\njob=ring ")
+  })
+}

@@ -1,5 +1,6 @@
 // Parses the lines that clients send. README.md describes them.
 import ./identity { Role }
+import ./job { Status }
 import ./pairing { Reading }
 import ./refusal { Refusal }
 import ./state { Purpose }
@@ -14,7 +15,7 @@ pub type Request =
   | sign_off(JobId)
 
 // Clerks and supervisors may ask these.
-pub type Query = job(JobId) | scales
+pub type Query = job(JobId) | jobs(status: Status, after: JobId?) | scales
 
 pub type ClerkCommand = open(JobId, Purpose) | pair(ScaleName) | tare | record(Weight) | cancel
 
@@ -26,6 +27,8 @@ pub fn parse(line: [u8]) -> Request {
     ["LOGIN", role, token] => :login(Role.from_name(role) else fail Refusal.malformed, token)
     ["PING"] => :ping
     ["JOB", id] => :query(:job(parse_job_id(id)))
+    ["JOBS", status] => :query(:jobs(parse_status(status), none))
+    ["JOBS", status, after] => :query(:jobs(parse_status(status), parse_job_id(after)))
     ["SCALES"] => :query(:scales)
     ["OPEN", id, "issue", goldsmith] =>
       :clerk(:open(parse_job_id(id), :issue(parse_name(goldsmith))))
@@ -48,13 +51,15 @@ pub fn parse(line: [u8]) -> Request {
 }
 
 fn is_command(word: Str) -> Bool {
-  word is "LOGIN" | "PING" | "JOB" | "SCALES" | "OPEN" | "PAIR" | "TARE" | "RECORD" | "CANCEL"
-    | "SIGNOFF" | "TARED" | "READING"
+  word is "LOGIN" | "PING" | "JOB" | "JOBS" | "SCALES" | "OPEN" | "PAIR" | "TARE" | "RECORD"
+    | "CANCEL" | "SIGNOFF" | "TARED" | "READING"
 }
 
 fn parse_job_id(word: Str) -> JobId { JobId.of(word) else fail Refusal.malformed }
 
 fn parse_name(word: Str) -> Name { Name.of(word) else fail Refusal.malformed }
+
+fn parse_status(word: Str) -> Status { Status.from_name(word) else fail Refusal.malformed }
 
 fn parse_number(word: Str) -> Int { word.parse_digits(10) else fail Refusal.malformed }
 

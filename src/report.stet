@@ -6,9 +6,15 @@ import ./protocol { Query }
 import ./state { database }
 import ./values { JobId, ScaleName }
 
+const jobs_per_page = 100
+
 pub fn answer(query: Query) -> Text {
   match query {
     :job(id) => "OK {describe_job(id, database.state().job(id))}"
+    :jobs(status, after) => {
+      jobs = database.state().jobs_with(status, after, jobs_per_page)
+      listing(jobs.map(((id, job)) => summarize(id, job)))
+    }
     :scales =>
       listing(Workshop.scale_uses().map(((scale, use)) => describe_scale(scale, use)).sorted())
   }

@@ -4,7 +4,7 @@ import server/rules
 import server/saved_state
 import server/store
 import ./identity { Supervisor }
-import ./job { Job }
+import ./job { Job, Status }
 import ./pairing { Weighing }
 import ./refusal { Refusal }
 import ./values { JobId, Name, TareNumber, Weight }
@@ -12,8 +12,14 @@ import ./values { JobId, Name, TareNumber, Weight }
 // What a session's weight is for.
 pub type Purpose = issue(goldsmith: Name) | take_back
 
+data JobIndexes { status: store.Index<Text> }
+
+JobIndexes is store.Indexes<JobId, Job> {
+  fn add_keys(edit self, _id: JobId, job: Job) { @status.add(job.status().name) }
+}
+
 pub type State {
-  jobs: store.Table<JobId, Job> = store.Table(),
+  jobs: store.Table<JobId, Job, store.InMemory, JobIndexes> = store.Table(),
   // This is saved so that a reading from before a restart can't match a tare from after it.
   last_tare: TareNumber = 0,
 }
@@ -69,6 +75,13 @@ pub fn State.next_tare(edit self) -> TareNumber {
 }
 
 pub fn State.job(self, id: JobId) -> Job { @jobs.get(id) else fail Refusal.unknown_job }
+
+// Returns the first jobs with this status whose ids come after `after`.
+pub fn State.jobs_with(self, status: Status, after: JobId?, limit: Size) -> List<(JobId, Job)> {
+  var rows = @jobs.all_with_key(it => it.status, status.name)
+  if after is some(id) { rows = rows.after(id) }
+  rows.limit(limit).to_list()
+}
 
 // Lets a clerk know before any weighing if `record` would refuse this job.
 pub fn State.check_ready_for(self, id: JobId, purpose: Purpose) {
