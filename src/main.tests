@@ -1,6 +1,8 @@
 // These tests run the real main on a simulated network, disk and clock.
 import tasks
-import server/scenarios { checkpoint, close, power_loss, send_sigterm, start, wait, write_bytes }
+import server/scenarios {
+  checkpoint, close, power_loss, send_sigterm, set_disk_fault, start, wait, write_bytes,
+}
 
 with scenarios
 
@@ -442,5 +444,94 @@ test "a supervisor can list the jobs that are waiting" {
     expect send("sue", "SIGNOFF ring").starts_with("OK")
     expect send("sue", "JOBS held") == "OK 0"
     expect send("sue", "JOBS closed").starts_with("OK 1\njob=ring ")
+  })
+}
+
+// ## Races and failures
+
+// Signs a client in on a new connection, as it would after losing the server.
+fn reconnect(role: Str, name: Str) {
+  close(name)
+  wait(1s)
+  log_in(role, name)
+}
+
+test "a reading that crosses with a new tare is never recorded after it" {
+  with_workshop(() => {
+    begin_session("ring issue gil", 1)
+    simulate(only: [], () => {
+      (heard, _) = tasks.all(
+        () => send("ann", "TARE\nRECORD 12.500"),
+        () => send("left", "READING 1 1 12.500 stable"),
+      )
+      expect heard.ends_with("OK 2\nERR not_tared")
+    })
+  })
+}
+
+test "a scale that drops while a tare is being saved leaves the session unpaired" {
+  with_workshop(() => {
+    expect_ok("ann", ["OPEN ring issue gil", "PAIR left"])
+    set_disk_fault(:slow(1s))
+    (heard, _) = tasks.all(
+      () => send("ann", "TARE"),
+      () => {
+        wait(100ms)
+        close("left")
+      },
+    )
+    expect heard == "ERR not_paired\nEVENT DISCONNECTED left"
+  })
+}
+
+test "a weight that can't be saved isn't recorded, and the clerk can try again" {
+  with_workshop(() => {
+    begin_session("ring issue gil", 1)
+    show("1 1 12.500 stable")
+    set_disk_fault(:full)
+    expect send("ann", "RECORD 12.500") == "ERR not_saved"
+    expect send("bob", "JOB ring") == "ERR unknown_job"
+
+    set_disk_fault(:ok)
+    expect send("ann", "RECORD 12.500").starts_with("OK job=ring status=issued")
+  })
+}
+
+test "whatever fails, a return is saved whole or not at all, and a confirmed one is kept" {
+  with_workshop(() => {
+    expect weigh("ring issue gil", 1, "12.500").starts_with("OK")
+    begin_session("ring return", 2)
+    show("2 1 11.000 stable")
+    reply = simulate(() => send("ann", "RECORD 11.000"))
+
+    power_loss()
+    start([])
+    reconnect("clerk", "bob")
+    expect field("ring", "issued") == some("12.500")
+    saved = (field("ring", "status"), field("ring", "loss"))
+    if saved == (some("held"), some("1.500")) {
+      expect reply != "ERR not_saved"
+    } else {
+      expect saved == (some("issued"), none)
+      expect not reply.starts_with("OK")
+    }
+  })
+}
+
+test "whatever fails, a job closes only with its sign-off, and a confirmed one is kept" {
+  with_workshop(() => {
+    hold_ring()
+    reply = simulate(() => send("sue", "SIGNOFF ring"))
+
+    power_loss()
+    start([])
+    reconnect("clerk", "bob")
+    saved = (field("ring", "status"), field("ring", "signed_by"))
+    if saved == (some("closed"), some("sue")) {
+      expect reply != "ERR not_saved"
+    } else {
+      expect saved == (some("held"), none)
+      expect not reply.starts_with("OK")
+    }
   })
 }
