@@ -51,17 +51,51 @@ pub fn Bench.scale_uses(self) -> List<(ScaleName, ScaleUse)> {
 }
 
 pub fn Bench.pairing_of(self, job: JobId) -> Pairing? {
+  claim every pairing: Pairing {
+    (result == some(pairing)) == (@sessions.get(job) == some(:paired(pairing)))
+  }
+
   if @sessions.get(job) is some(:paired(pairing)) { pairing } else { none }
+}
+
+spec fn Bench.is_using(self, job: JobId, scale: ScaleName) -> Bool {
+  @sessions.get(job) is some(:paired(pairing)) and pairing.scale == scale
+}
+
+// Says that every session but this job's is as it was before.
+spec fn Bench.keeps_others(self, before: Bench, job: JobId) -> Bool {
+  every other: JobId {
+    other == job or @sessions.get(other) == before.sessions.get(other)
+  }
+}
+
+// However the bench is used, two clerks are never weighing on one scale.
+pub proof fn no_scale_is_shared(bench: Bench, first: JobId, second: JobId) {
+  claim if bench.pairing_of(first) is some(a) and bench.pairing_of(second) is some(b) {
+    first == second or a.scale != b.scale
+  }
 }
 
 // ## Scales
 
 pub fn Bench.connect_scale(edit self, scale: ScaleName) fails Refusal {
+  // A scale that connects is free, and no session gets its old pairing back.
+  claim succeeds == not (old @scales).has(scale)
+  claim if succeeds { @scales.get(scale) == some(:free) }
+  claim identical(@sessions, old @sessions)
+
   if @scales.has(scale) { fail Refusal.already_connected }
   @scales[scale] = :free
 }
 
 pub fn Bench.disconnect_scale(edit self, scale: ScaleName) {
+  // The scale's session loses its pairing, with its tare and its reading. No other is affected.
+  claim not @scales.has(scale)
+  claim every job: JobId {
+    @pairing_of(job)
+      == if (old self).is_using(job, scale) { none } else { (old self).pairing_of(job) }
+  }
+
   if @scales.swap_remove(scale) is some(:serving(job)) { @sessions[job] = :unpaired }
   news_of(scale).wake_all()
 }
@@ -69,17 +103,33 @@ pub fn Bench.disconnect_scale(edit self, scale: ScaleName) {
 // ## Sessions
 
 pub fn Bench.open_session(edit self, job: JobId) fails Refusal {
+  claim succeeds == not (old @sessions).has(job)
+  claim every other: JobId { @pairing_of(other) == (old self).pairing_of(other) }
+
   if @sessions.has(job) { fail Refusal.job_busy }
   @sessions[job] = :unpaired
 }
 
 pub fn Bench.close_session(edit self, job: JobId) {
+  claim not @sessions.has(job)
+  claim if (old self).pairing_of(job) is some(pairing) { @scales.get(pairing.scale) == some(:free) }
+  claim @keeps_others(old self, job)
+
   some(:paired(pairing)) = @sessions.swap_remove(job) else return
   @scales[pairing.scale] = :free
   news_of(pairing.scale).wake_all()
 }
 
 pub fn Bench.pair(edit self, job: JobId, scale: ScaleName) -> Pairing fails Refusal {
+  // An unpaired session can have any free scale, and starts on it with no tare.
+  claim succeeds
+    == ((old @sessions).get(job) == some(:unpaired) and (old @scales).get(scale) == some(:free))
+  claim if succeeds {
+    @pairing_of(job) == some(result) and result.scale == scale and result.tare is :untared
+  }
+
+  claim @keeps_others(old self, job)
+
   session = @sessions.get(job) else fail Refusal.no_session
   if session is :paired(_) { fail Refusal.already_paired }
   use = @scales.get(scale) else fail Refusal.scale_offline
@@ -102,6 +152,17 @@ fn Bench.job_served_by(self, scale: ScaleName) -> JobId? {
 }
 
 pub fn Bench.request_tare(edit self, job: JobId, number: TareNumber) -> Pairing fails Refusal {
+  // A new tare discards the session's reading, and has yet to be confirmed.
+  claim succeeds == ((old self).pairing_of(job) is not none)
+  claim if succeeds {
+    @pairing_of(job) == some(result)
+      and (old self).is_using(job, result.scale)
+      and result.tare == :requested(number)
+      and result.latest is none
+  }
+
+  claim @keeps_others(old self, job)
+
   var pairing = @pairing_of(job) else fail Refusal.not_paired
   pairing.request_tare(number)
   @sessions[job] = :paired(pairing)
@@ -110,10 +171,38 @@ pub fn Bench.request_tare(edit self, job: JobId, number: TareNumber) -> Pairing 
 }
 
 pub fn Bench.confirm_tare(edit self, scale: ScaleName, number: TareNumber) fails Refusal {
+  // A scale can confirm only its own session's current tare, and that brings no reading back.
+  claim every job: JobId {
+    if succeeds and (old self).is_using(job, scale) {
+      (old self).pairing_of(job) is some(was)
+        and @pairing_of(job) is some(now)
+        and (was.tare == :requested(number) or was.tare == :confirmed(number))
+        and now.tare == :confirmed(number)
+        and now.scale == scale
+        and now.latest == was.latest
+    } else {
+      @pairing_of(job) == (old self).pairing_of(job)
+    }
+  }
+
   @edit_pairing_with(scale, pairing => pairing.confirm_tare(number))
 }
 
 pub fn Bench.accept_reading(edit self, scale: ScaleName, reading: Reading) fails Refusal {
+  // A reading reaches only the session that's paired with the scale that sent it, and only if it
+  // follows that session's confirmed tare.
+  claim every job: JobId {
+    if succeeds and (old self).is_using(job, scale) {
+      (old self).pairing_of(job) is some(was)
+        and @pairing_of(job) is some(now)
+        and was.tare == :confirmed(reading.tare)
+        and now.scale == scale
+        and now.latest == some(reading)
+    } else {
+      @pairing_of(job) == (old self).pairing_of(job)
+    }
+  }
+
   @edit_pairing_with(scale, pairing => pairing.accept(reading))
 }
 

@@ -2,6 +2,8 @@
 //
 // Ties a workshop's scales to the issue and return of gold. README.md describes the protocol.
 // CLERKS, SCALES and SUPERVISORS each hold comma-separated `name:token` pairs.
+must only panic explicitly
+
 import cli
 import net
 import system

@@ -21,7 +21,7 @@ JobIndexes is store.Indexes<JobId, Job> {
 pub type State {
   jobs: store.Table<JobId, Job, store.InMemory, JobIndexes> = store.Table(),
   // This is saved so that a reading from before a restart can't match a tare from after it.
-  last_tare: TareNumber = 0,
+  last_tare: Size = 0,
 }
 
 pub State is store.Tables
@@ -68,10 +68,10 @@ pub inline fn save<T: Copy + Owned>(
 
 pub fn State.next_tare(edit self) -> TareNumber {
   // Each tare's number is higher than all of the earlier ones.
-  claim result > old @last_tare and @last_tare == result
+  claim Int(result) > old @last_tare and @last_tare == Int(result)
 
   @last_tare += 1
-  @last_tare
+  TareNumber(@last_tare)
 }
 
 pub fn State.job(self, id: JobId) -> Job { @jobs.get(id) else fail Refusal.unknown_job }
