@@ -26,7 +26,7 @@ fn with_server(scenario: fn(), autostart: Bool = true) {
 }
 
 // Sends a line on the named connection, which stays open, and returns all that then arrives.
-fn send(connection: Str, line: Str) -> Text {
+pub fn send(connection: Str, line: Str) -> Text {
   write_bytes(connection, "{line}\n", 5s).bytes().utf8_lossy().trim_end()
 }
 
@@ -42,7 +42,7 @@ fn last_words(connection: Str, text: Str) -> Text {
 }
 
 // The connection is named after the client.
-fn log_in(role: Str, name: Str) {
+pub fn log_in(role: Str, name: Str) {
   expect send(name, "LOGIN {role} {token(name)}") == "OK {name}"
 }
 
@@ -129,7 +129,7 @@ test "the server doesn't start with a token in two roles, or a name that isn't o
 // ## Sessions
 
 // Starts the server with two clerks, two scales and a supervisor signed in.
-fn with_workshop(scenario: fn()) {
+pub fn with_workshop(scenario: fn()) {
   with_server(() => {
     for name in ["ann", "bob"] { log_in("clerk", name) }
     for name in ["left", "right"] { log_in("scale", name) }
@@ -450,7 +450,7 @@ test "a supervisor can list the jobs that are waiting" {
 // ## Races and failures
 
 // Signs a client in on a new connection, as it would after losing the server.
-fn reconnect(role: Str, name: Str) {
+pub fn reconnect(role: Str, name: Str) {
   close(name)
   wait(1s)
   log_in(role, name)
