@@ -1,0 +1,130 @@
+#!/usr/bin/env python3
+"""Checks the built server over real sockets: a kill, the largest values, and many benches at once.
+
+The test runner starts this in an empty folder, and sets PROGRAM and PORT.
+"""
+import contextlib
+import os
+import socket
+import subprocess
+from concurrent.futures import ThreadPoolExecutor
+
+PORT = int(os.environ["PORT"])
+BENCHES = 50
+JOBS_PER_BENCH = 5
+READINGS_PER_WEIGHING = 100
+LONGEST_NAME = "n" * 64
+
+
+def token(role, name):
+    return f"{role}-{name}-secret-token"
+
+
+def roster(role, names):
+    return ",".join(f"{name}:{token(role, name)}" for name in names)
+
+
+NAMES = [LONGEST_NAME] + [f"bench-{i}" for i in range(BENCHES)]
+ENV = {
+    **os.environ,
+    "CLERKS": roster("clerk", NAMES),
+    "SCALES": roster("scale", NAMES),
+    "SUPERVISORS": roster("supervisor", ["sue"]),
+}
+
+
+def command(tolerance):
+    return [os.environ["PROGRAM"], "--listen", f"127.0.0.1:{PORT}", f"--tolerance={tolerance}"]
+
+
+@contextlib.contextmanager
+def server(tolerance):
+    """Runs the server, and kills it at the end."""
+    process = subprocess.Popen(command(tolerance), env=ENV, stdout=subprocess.PIPE, text=True)
+    try:
+        assert process.stdout.readline().startswith("listening on")
+        yield process
+    finally:
+        process.kill()
+        process.wait()
+
+
+class Client:
+    def __init__(self, role, name):
+        self.name = name
+        self.socket = socket.create_connection(("127.0.0.1", PORT), timeout=30)
+        self.lines = self.socket.makefile()
+        self.ok(f"LOGIN {role} {token(role, name)}")
+
+    def read(self):
+        line = self.lines.readline()
+        assert line, "the server closed the connection"
+        return line.rstrip("\n")
+
+    def wait_for(self, wanted):
+        while self.read() != wanted:
+            pass
+
+    def ok(self, line):
+        """Sends a line, and returns what follows the OK in its reply."""
+        self.socket.sendall(f"{line}\n".encode())
+        while not (reply := self.read()).startswith(("OK", "ERR")):
+            pass
+        assert reply.startswith("OK"), f"{line}: {reply}"
+        return reply[3:]
+
+    def listing(self, line):
+        return [self.read() for _ in range(int(self.ok(line)))]
+
+
+def weigh(clerk, scale, session, grams):
+    clerk.ok(f"OPEN {session}")
+    clerk.ok(f"PAIR {scale.name}")
+    tare = clerk.ok("TARE")
+    scale.wait_for(f"TARE {tare}")
+    scale.ok(f"TARED {tare}")
+    for number in range(READINGS_PER_WEIGHING):
+        scale.ok(f"READING {tare} {number} {number}.123 settling")
+
+    reading = f"READING {tare} {2**63 - 1} {grams} stable"
+    scale.ok(reading)
+    clerk.wait_for(f"EVENT {reading}")
+    return clerk.ok(f"RECORD {grams}")
+
+
+def work_at_bench(i):
+    clerk, scale = Client("clerk", f"bench-{i}"), Client("scale", f"bench-{i}")
+    for n in range(JOBS_PER_BENCH):
+        weigh(clerk, scale, f"job-{i}-{n} issue gil", f"{i + 1}.500")
+        job = weigh(clerk, scale, f"job-{i}-{n} return", f"{i + 1}.450")
+        assert f"status=closed goldsmith=gil issued={i + 1}.500 " in job and " loss=0.050 " in job, job
+
+
+for bad in ["-0.001", "0.0005", "1%"]:
+    assert subprocess.run(command(bad), env=ENV, capture_output=True, timeout=30).returncode == 2, bad
+
+with server("0.050"):
+    clerk, scale = Client("clerk", LONGEST_NAME), Client("scale", LONGEST_NAME)
+    weigh(clerk, scale, f"{LONGEST_NAME} issue {LONGEST_NAME}", "1000000.000")
+    held = weigh(clerk, scale, f"{LONGEST_NAME} return", "0.000")
+    assert " status=held " in held and " loss=1000000.000 " in held, held
+
+    with ThreadPoolExecutor(BENCHES) as pool:
+        list(pool.map(work_at_bench, range(BENCHES)))
+
+# Everything survives the kill, and a wider tolerance doesn't release a job that's already held.
+with server("1000000") as process:
+    sue = Client("supervisor", "sue")
+    assert sue.listing("JOBS held") == [held]
+    assert " status=closed " in sue.ok(f"SIGNOFF {LONGEST_NAME}")
+
+    closed = []
+    while page := sue.listing(f"JOBS closed {closed[-1] if closed else ''}"):
+        assert len(page) <= 100
+        closed += [row.split()[0].removeprefix("job=") for row in page]
+    jobs = [f"job-{i}-{n}" for i in range(BENCHES) for n in range(JOBS_PER_BENCH)]
+    assert closed == sorted(jobs + [LONGEST_NAME])
+
+    process.terminate()
+    assert sue.read() == "BYE shutdown"
+    assert process.wait(timeout=10) == 0
