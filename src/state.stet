@@ -99,6 +99,12 @@ pub fn State.record(
   weighing: Weighing,
   tolerance: Weight,
 ) -> Job {
+  // A new job can be issued any gold at all, and an issued one can be returned once.
+  claim succeeds == match purpose {
+    :issue(_) => (old @jobs).row(id) is none and weighing.grams > 0
+    :take_back => (old @jobs).row(id) is some(job) and job.returned is none
+  }
+
   // The weight goes to this job, as the issue or the return that it was taken for.
   claim if succeeds {
     @jobs.row(id) == some(result) and match purpose {
