@@ -1,29 +1,29 @@
 // Why a line was refused. The client gets "ERR" and the case's name.
 pub type Refusal =
-  | unknown_command
-  | malformed       // An argument is missing, extra, misspelled or out of range.
-  | login_required  // The first line has to be LOGIN.
-  | bad_token
-  | try_later  // Too many wrong tokens have come from this address.
-  | forbidden  // The command isn't for this kind of client.
-  | unknown_job
-  | already_issued
-  | already_returned
-  | not_held           // The job isn't waiting for a sign-off.
-  | empty_tray         // There's no gold on the scale to issue.
+  | unknown_command    // The connection is then closed.
+  | malformed          // An argument is missing, extra, misspelled or out of range.
+  | login_required     // The first line has to be LOGIN.
+  | bad_token          // Nobody in that role has that token.
+  | try_later          // Too many wrong tokens have come from this address.
   | already_connected  // Another connection has signed in as this scale.
+  | forbidden          // The command isn't for this kind of client.
+  | unknown_job        // No gold has been issued under that id.
+  | already_issued     // A job with that id exists.
+  | already_returned   // The job's return has been recorded.
+  | not_held           // The job isn't waiting for a sign-off.
   | job_busy           // Another terminal has a session open for this job.
   | session_open       // This terminal already has a session.
-  | no_session
-  | already_paired
-  | scale_offline
-  | scale_busy  // The scale is serving another session.
-  | not_paired
-  | stale_tare      // That isn't the number of the current tare.
-  | not_tared       // The scale hasn't confirmed the current tare.
-  | out_of_order    // The reading's number isn't higher than the last one's.
-  | no_reading      // The scale hasn't sent a reading since the tare.
-  | settling        // The scale's latest reading isn't stable.
-  | weight_differs  // The scale's latest reading isn't the weight that the clerk gave.
-  | not_saved       // The disk or the memory failed, and nothing has changed.
-  | maybe_saved     // The disk failed partway, so ask for the job to see what happened.
+  | no_session         // This terminal has no session.
+  | scale_offline      // No scale with that name is connected.
+  | scale_busy         // The scale is serving another session.
+  | already_paired     // The session already has a scale.
+  | not_paired         // The session has no scale, or the scale has no session.
+  | stale_tare         // That isn't the number of the current tare.
+  | not_tared          // The scale hasn't confirmed the current tare.
+  | out_of_order       // The reading's number isn't higher than the last one's.
+  | no_reading         // The scale hasn't sent a reading since the tare.
+  | settling           // The scale's latest reading isn't stable.
+  | weight_differs     // The scale's latest reading isn't the weight that the clerk gave.
+  | empty_tray         // There's no gold on the scale to issue.
+  | not_saved          // The disk or the memory failed, and nothing has changed.
+  | maybe_saved        // The disk failed partway, so the change may or may not have been saved.
