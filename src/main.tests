@@ -131,11 +131,23 @@ test "the server doesn't start with a token in two roles, or a name that isn't o
 // Starts the server with two clerks, two scales and a supervisor signed in.
 pub fn with_workshop(scenario: fn()) {
   with_server(() => {
-    for name in ["ann", "bob"] { log_in("clerk", name) }
-    for name in ["left", "right"] { log_in("scale", name) }
-    log_in("supervisor", "sue")
+    log_everyone_in()
     scenario()
   })
+}
+
+fn log_everyone_in() {
+  for name in ["ann", "bob"] { log_in("clerk", name) }
+  for name in ["left", "right"] { log_in("scale", name) }
+  log_in("supervisor", "sue")
+}
+
+// Cuts the power, starts the server with this tolerance, and signs everyone in again.
+pub fn restart_workshop(tolerance: Str = "0.050") {
+  power_loss()
+  start(["--listen", "127.0.0.1:8090", "--tolerance", tolerance])
+  for name in ["ann", "bob", "left", "right", "sue"] { close(name) }
+  log_everyone_in()
 }
 
 fn expect_ok(connection: Str, lines: [Str]) {
@@ -252,11 +264,7 @@ test "a tare's number isn't used again after a power cut" {
     expect_ok("ann", ["OPEN ring issue gil", "PAIR left"])
     request_tare(1)
 
-    power_loss()
-    start([])
-    for name in ["ann", "left"] { close(name) }
-    log_in("clerk", "ann")
-    log_in("scale", "left")
+    restart_workshop()
     expect_ok("ann", ["OPEN ring issue gil", "PAIR left"])
     request_tare(2)
     expect send("left", "TARED 1") == "ERR stale_tare"
@@ -444,6 +452,48 @@ test "a supervisor can list the jobs that are waiting" {
     expect send("sue", "SIGNOFF ring").starts_with("OK")
     expect send("sue", "JOBS held") == "OK 0"
     expect send("sue", "JOBS closed").starts_with("OK 1\njob=ring ")
+  })
+}
+
+// ## The tolerance
+
+// Issues 12.500 g for a job and takes it back, which uses two tares. Returns the second reply.
+fn issue_and_return(job: Str, first_tare: Int, returned: Str) -> Text {
+  expect weigh("{job} issue gil", first_tare, "12.500").starts_with("OK")
+  weigh("{job} return", first_tare + 1, returned)
+}
+
+test "a job is held from a milligram over the configured tolerance, whatever that is" {
+  (tolerance, just_within, just_over) = each(
+    ("0.000", "12.500", "12.499"),
+    ("0.001", "12.499", "12.498"),
+    ("0.300", "12.200", "12.199"),
+    ("12.499", "0.001", "0.000"),
+  )
+  with_workshop(() => {
+    restart_workshop(tolerance)
+    expect issue_and_return("ring", 1, just_within).starts_with("OK job=ring status=closed ")
+    expect issue_and_return("chain", 3, just_over).starts_with("OK job=chain status=held ")
+    for job in ["ring", "chain"] { expect field(job, "tolerance") == some(tolerance) }
+  })
+}
+
+test "a job is judged by the tolerance in force at its return, and by no earlier or later one" {
+  (before, status_before, after, status_after) =
+    each(("0.010", "held", "0.200", "closed"), ("0.200", "closed", "0.010", "held"))
+  with_workshop(() => {
+    restart_workshop(before)
+    expect issue_and_return("ring", 1, "12.400").starts_with("OK job=ring status={status_before} ")
+    expect weigh("chain issue gil", 3, "12.500").starts_with("OK")
+
+    restart_workshop(after)
+    expect weigh("chain return", 4, "12.400").starts_with("OK job=chain status={status_after} ")
+
+    weights = "goldsmith=gil issued=12.500 returned=12.400 loss=0.100"
+    expect send("sue", "JOBS {status_before}")
+      == "OK 1\njob=ring status={status_before} {weights} tolerance={before}"
+    expect send("sue", "JOBS {status_after}")
+      == "OK 1\njob=chain status={status_after} {weights} tolerance={after}"
   })
 }
 
