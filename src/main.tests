@@ -1,7 +1,9 @@
 // These tests run the real main on a simulated network, disk and clock.
 import tasks
+import time
 import server/scenarios {
-  checkpoint, close, power_loss, send_sigterm, set_disk_fault, start, wait, write_bytes,
+  checkpoint, close, day, move_clock, power_loss, send_sigterm, set_disk_fault, start, wait,
+  write_bytes,
 }
 
 with scenarios
@@ -494,6 +496,57 @@ test "a job is judged by the tolerance in force at its return, and by no earlier
       == "OK 1\njob=ring status={status_before} {weights} tolerance={before}"
     expect send("sue", "JOBS {status_after}")
       == "OK 1\njob=chain status={status_after} {weights} tolerance={after}"
+  })
+}
+
+// ## Who and when
+
+// Sends a line that has to be accepted, and checks that the job's field has the time of that.
+fn expect_stamp(connection: Str, line: Str, job: Str, name: Str) -> Moment {
+  wait(5s)  // so that the time of an earlier step won't do
+  sent = checkpoint().at
+  expect send(connection, line).starts_with("OK job={job} ")
+  answered = checkpoint().at
+
+  stamp = time.parse(field(job, name) else "") else panic("{name} isn't a time")
+  expect sent <= stamp.ms() <= answered
+  stamp
+}
+
+// Has the clerk open a session on the scale, which shows a stable weight.
+fn put_on_scale(clerk: Str, scale: Str, open: Str, tare: Int, reading: Int, grams: Str) {
+  expect_ok(clerk, ["OPEN {open}", "PAIR {scale}"])
+  expect send(clerk, "TARE") == "OK {tare}"
+  expect receive(scale) == "TARE {tare}"
+  expect_ok(scale, ["TARED {tare}", "READING {tare} {reading} {grams} stable"])
+  expect receive(clerk) == "EVENT TARED {tare}\nEVENT READING {tare} {reading} {grams} stable"
+}
+
+test "a job keeps its goldsmith, and who weighed and signed it, when, and from which reading" {
+  (issuer, receiver, goldsmith) = each(("ann", "bob", "guy"), ("bob", "ann", "Zoe_9"))
+  with_workshop(() => {
+    put_on_scale(issuer, "right", "ring issue {goldsmith}", tare: 1, reading: 17, "12.500")
+    issued_at = expect_stamp(issuer, "RECORD 12.500", "ring", "issue_at")
+
+    move_clock(day * 3)
+    put_on_scale(receiver, "left", "ring return", tare: 2, reading: 40, "11.000")
+    returned_at = expect_stamp(receiver, "RECORD 11.000", "ring", "return_at")
+
+    move_clock(day)
+    log_in("supervisor", "sam")
+    signed_at = expect_stamp("sam", "SIGNOFF ring", "ring", "signed_at")
+
+    whole_job = [
+      "OK job=ring status=closed goldsmith={goldsmith} issued=12.500 returned=11.000 loss=1.500",
+      "tolerance=0.050 signed_by=sam",
+      "issue_scale=right issue_tare=1 issue_reading=17 issue_clerk={issuer} issue_at={issued_at}",
+      "return_scale=left return_tare=2 return_reading=40 return_clerk={receiver}",
+      "return_at={returned_at} signed_at={signed_at}",
+    ].join(" ")
+    expect send("sue", "JOB ring") == whole_job
+
+    restart_workshop()
+    expect send("sue", "JOB ring") == whole_job
   })
 }
 

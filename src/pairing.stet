@@ -85,6 +85,8 @@ pub fn Pairing.weigh(self, grams: Weight, clerk: Name, at: Moment) -> Weighing {
       })
   }
 
+  claim if succeeds { result.clerk == clerk and result.at == at }
+
   if @tare is not :confirmed(_) { fail Refusal.not_tared }
   reading = @latest else fail Refusal.no_reading
   if not reading.is_stable { fail Refusal.settling }

@@ -131,6 +131,10 @@ pub fn State.sign_off(edit self, id: JobId, supervisor: Supervisor, at: Moment) 
   // A sign-off closes the one job that it names.
   claim succeeds == ((old @jobs).row(id) is some(job) and job.status() is :held)
   claim if succeeds { @jobs.row(id) == some(result) and result.status() is :closed }
+  claim if succeeds {
+    result.signed_off is some(signed) and signed.supervisor == supervisor.name and signed.at == at
+  }
+
   claim @jobs.differs_only_at(old @jobs, id)
 
   var job = @job(id)
