@@ -2,8 +2,8 @@
 import tasks
 import time
 import server/scenarios {
-  checkpoint, close, day, move_clock, power_loss, send_sigterm, set_disk_fault, start, wait,
-  write_bytes,
+  DiskFault, checkpoint, close, day, move_clock, power_loss, send_sigterm, set_disk_fault, start,
+  wait, write_bytes,
 }
 
 with scenarios
@@ -597,6 +597,82 @@ test "a weight that can't be saved isn't recorded, and the clerk can try again" 
 
     set_disk_fault(:ok)
     expect send("ann", "RECORD 12.500").starts_with("OK job=ring status=issued")
+  })
+}
+
+test "a tare that can't be saved is refused, and the earlier tare and its reading stay current" {
+  (fault, refusal) = each((DiskFault.full, "ERR not_saved"), (DiskFault.error, "ERR maybe_saved"))
+  with_workshop(() => {
+    begin_session("ring issue gil", 1)
+    show("1 5 12.500 stable")
+    set_disk_fault(fault)
+    expect send("ann", "TARE") == refusal
+    expect receive("left") == ""
+    expect send("left", "TARED 2") == "ERR stale_tare"
+    expect send("left", "READING 2 6 12.400 stable") == "ERR stale_tare"
+    expect send("left", "READING 1 5 12.400 stable") == "ERR out_of_order"
+
+    set_disk_fault(:ok)
+    wait(5s)
+    expect send("ann", "RECORD 12.500").starts_with("OK job=ring status=issued")
+    expect (field("ring", "issue_tare"), field("ring", "issue_reading")) == (some("1"), some("5"))
+  })
+}
+
+test "whatever fails, a tare's number that anyone has heard isn't used again" {
+  with_workshop(() => {
+    begin_session("ring issue gil", 1)
+    (reply, order) = simulate(() => tasks.all(() => send("ann", "TARE"), () => receive("left")))
+
+    restart_workshop()
+    expect_ok("ann", ["OPEN ring issue gil", "PAIR left"])
+    next = send("ann", "TARE")
+    if reply.starts_with("OK") or order.starts_with("TARE") {
+      expect next == "OK 3"
+    } else if reply == "ERR not_saved" {
+      expect next == "OK 2"
+    } else {
+      expect next is "OK 2" | "OK 3"
+    }
+  })
+}
+
+test "whatever fails, an issue is saved whole or not at all, and it's safe to weigh it again" {
+  with_workshop(() => {
+    begin_session("ring issue guy", 1)
+    show("1 1 12.500 stable")
+    reply = simulate(() => send("ann", "RECORD 12.500"))
+
+    restart_workshop()
+    saved = send("bob", "JOB ring")
+    if saved == "ERR unknown_job" {
+      expect not reply.starts_with("OK")
+      expect weigh("ring issue guy", 2, "12.500").starts_with("OK job=ring status=issued")
+    } else {
+      expect reply != "ERR not_saved"
+      expect saved.starts_with(
+        "OK job=ring status=issued goldsmith=guy issued=12.500 "
+          + "issue_scale=left issue_tare=1 issue_reading=1 issue_clerk=ann issue_at="
+      )
+      expect send("ann", "OPEN ring issue guy") == "ERR already_issued"
+    }
+  })
+}
+
+test "after a failed sync, repeating a RECORD leaves one weight, which outlasts a power cut" {
+  with_workshop(() => {
+    begin_session("ring issue gil", 1)
+    show("1 1 12.500 stable")
+    set_disk_fault(:error)
+    expect send("ann", "RECORD 12.500") == "ERR maybe_saved"
+
+    set_disk_fault(:ok)
+    wait(5s)
+    show("1 2 12.400 stable")
+    expect send("ann", "RECORD 12.400") == "OK job=ring status=issued goldsmith=gil issued=12.400"
+
+    restart_workshop()
+    expect field("ring", "issued") == some("12.400")
   })
 }
 
