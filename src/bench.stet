@@ -7,7 +7,7 @@ must not panic
 import tasks
 import ./pairing { Pairing, Reading }
 import ./refusal { Refusal }
-import ./values { JobId, ScaleName, TareNumber }
+import ./values { JobId, Name, ScaleName, TareNumber, Weight }
 
 pub shared port Workshop = Bench {
   scale_uses,
@@ -69,6 +69,22 @@ spec fn Bench.keeps_others(self, before: Bench, job: JobId) -> Bool {
   }
 }
 
+// Says that every scale but this one is as it was before.
+spec fn Bench.keeps_other_scales(self, before: Bench, scale: ScaleName) -> Bool {
+  every other: ScaleName {
+    other == scale or @scales.get(other) == before.scales.get(other)
+  }
+}
+
+// The pairing of the session that this scale is serving, if any.
+spec fn Bench.pairing_on(self, scale: ScaleName) -> Pairing? {
+  if @scales.get(scale) is some(:serving(job)) and @sessions.get(job) is some(:paired(pairing)) {
+    pairing
+  } else {
+    none
+  }
+}
+
 // However the bench is used, two clerks are never weighing on one scale.
 pub proof fn no_scale_is_shared(bench: Bench, first: JobId, second: JobId) {
   claim if bench.pairing_of(first) is some(a) and bench.pairing_of(second) is some(b) {
@@ -83,6 +99,8 @@ pub fn Bench.connect_scale(edit self, scale: ScaleName) fails Refusal {
   claim succeeds == not (old @scales).has(scale)
   claim if succeeds { @scales.get(scale) == some(:free) }
   claim identical(@sessions, old @sessions)
+  claim @keeps_other_scales(old self, scale)
+  claim if fails { identical(self, old self) }
 
   if @scales.has(scale) { fail Refusal.already_connected }
   @scales[scale] = :free
@@ -96,6 +114,10 @@ pub fn Bench.disconnect_scale(edit self, scale: ScaleName) {
       == if (old self).is_using(job, scale) { none } else { (old self).pairing_of(job) }
   }
 
+  // The session itself stays open, and the other scales stay connected.
+  claim every job: JobId { @sessions.has(job) == (old @sessions).has(job) }
+  claim @keeps_other_scales(old self, scale)
+
   if @scales.swap_remove(scale) is some(:serving(job)) { @sessions[job] = :unpaired }
   news_of(scale).wake_all()
 }
@@ -104,6 +126,7 @@ pub fn Bench.disconnect_scale(edit self, scale: ScaleName) {
 
 pub fn Bench.open_session(edit self, job: JobId) fails Refusal {
   claim succeeds == not (old @sessions).has(job)
+  claim if succeeds { @sessions.get(job) == some(:unpaired) } else { identical(self, old self) }
   claim every other: JobId { @pairing_of(other) == (old self).pairing_of(other) }
 
   if @sessions.has(job) { fail Refusal.job_busy }
@@ -129,6 +152,7 @@ pub fn Bench.pair(edit self, job: JobId, scale: ScaleName) -> Pairing fails Refu
   }
 
   claim @keeps_others(old self, job)
+  claim if fails { identical(self, old self) }
 
   session = @sessions.get(job) else fail Refusal.no_session
   if session is :paired(_) { fail Refusal.already_paired }
@@ -144,6 +168,11 @@ pub fn Bench.pair(edit self, job: JobId, scale: ScaleName) -> Pairing fails Refu
 
 // The number of the current tare, if the scale's session has asked for one.
 pub fn Bench.wanted_tare(self, scale: ScaleName) -> TareNumber? {
+  claim result == match @pairing_on(scale)?.tare {
+    some(:requested(number)) | some(:confirmed(number)) => some(number)
+    some(:untared) | none => none
+  }
+
   (try @pairing_of(try @job_served_by(scale))).tare.number()
 }
 
@@ -162,6 +191,7 @@ pub fn Bench.request_tare(edit self, job: JobId, number: TareNumber) -> Pairing 
   }
 
   claim @keeps_others(old self, job)
+  claim if fails { identical(self, old self) }
 
   var pairing = @pairing_of(job) else fail Refusal.not_paired
   pairing.request_tare(number)
@@ -171,6 +201,12 @@ pub fn Bench.request_tare(edit self, job: JobId, number: TareNumber) -> Pairing 
 }
 
 pub fn Bench.confirm_tare(edit self, scale: ScaleName, number: TareNumber) fails Refusal {
+  // A scale's confirmation is accepted exactly when it names its session's current tare.
+  claim succeeds
+    == ((old self).pairing_on(scale) is some(was)
+      and (was.tare == :requested(number) or was.tare == :confirmed(number)))
+  claim if fails { identical(self, old self) }
+
   // A scale can confirm only its own session's current tare, and that brings no reading back.
   claim every job: JobId {
     if succeeds and (old self).is_using(job, scale) {
@@ -189,6 +225,14 @@ pub fn Bench.confirm_tare(edit self, scale: ScaleName, number: TareNumber) fails
 }
 
 pub fn Bench.accept_reading(edit self, scale: ScaleName, reading: Reading) fails Refusal {
+  // A scale's reading is accepted exactly when it follows its session's confirmed tare, and is
+  // numbered higher than the one before it.
+  claim succeeds
+    == ((old self).pairing_on(scale) is some(was)
+      and was.tare == :confirmed(reading.tare)
+      and (was.latest is none or (was.latest is some(last) and last.number < reading.number)))
+  claim if fails { identical(self, old self) }
+
   // A reading reaches only the session that's paired with the scale that sent it, and only if it
   // follows that session's confirmed tare.
   claim every job: JobId {
@@ -217,4 +261,69 @@ inline fn Bench.edit_pairing_with(
   make_edit(edit pairing)
   @sessions[job] = :paired(pairing)
   news_of(scale).wake_all()
+}
+
+// ## Whole sessions
+//
+// Nothing calls these. Each takes a few steps in a row, and is proved from any bench at all.
+
+// A clerk with a free scale can always get a stable weight, whatever the other sessions are doing.
+pub fn stable_weight_counts(
+  edit bench: Bench,
+  job: JobId,
+  scale: ScaleName,
+  tare: TareNumber,
+  number: Int,
+  grams: Weight,
+  clerk: Name,
+  at: Moment,
+) -> Bool {
+  claim succeeds and result
+
+  if bench.sessions.has(job) or bench.scales.get(scale) != some(:free) { return true }
+  bench.open_session(job)
+  _ = bench.pair(job, scale)
+  _ = bench.request_tare(job, tare)
+  bench.confirm_tare(scale, tare)
+  bench.accept_reading(scale, Reading { tare, number, grams, is_stable: true })
+  pairing = bench.pairing_of(job) else return false
+  pairing.weigh(grams, clerk, at).grams == grams
+}
+
+// After a new tare, the session has no reading to record, even if one from another tare or another
+// scale arrives before the confirmation or after it.
+pub fn delayed_reading_is_lost(
+  edit bench: Bench,
+  job: JobId,
+  tare: TareNumber,
+  sender: ScaleName,
+  delayed: Reading,
+) -> Bool {
+  claim succeeds and result
+
+  scale = (bench.pairing_of(job) else return true).scale
+  if sender == scale and delayed.tare == tare { return true }
+  _ = bench.request_tare(job, tare)
+  bench.accept_reading(sender, delayed) catch _ {}
+  bench.confirm_tare(scale, tare)
+  bench.accept_reading(sender, delayed) catch _ {}
+  bench.pairing_of(job) is some(pairing) and pairing.latest is none
+}
+
+// A scale that comes back can't give its session a weight without a new tare, whatever it sends.
+pub fn reconnected_scale_needs_tare(
+  edit bench: Bench,
+  job: JobId,
+  tare: TareNumber,
+  reading: Reading,
+) -> Bool {
+  claim succeeds and result
+
+  scale = (bench.pairing_of(job) else return true).scale
+  bench.disconnect_scale(scale)
+  bench.connect_scale(scale)
+  _ = bench.pair(job, scale)
+  bench.confirm_tare(scale, tare) catch _ {}
+  bench.accept_reading(scale, reading) catch _ {}
+  bench.pairing_of(job) is some(pairing) and pairing.latest is none
 }
