@@ -89,6 +89,11 @@ fn Terminal.run_command(edit self, command: ClerkCommand) -> Text {
 }
 
 fn Terminal.open(edit self, job: JobId, purpose: Purpose) -> Text {
+  // The session is for the job, the purpose and the goldsmith that the clerk named.
+  claim if succeeds {
+    @session is some(session) and session.job == job and session.purpose == purpose
+  }
+
   if @session is not none { fail Refusal.session_open }
   database.state().check_ready_for(job, purpose)
   Workshop.open_session(job)
@@ -103,9 +108,14 @@ fn Terminal.pair(edit self, scale: ScaleName) -> Text {
 }
 
 fn Terminal.tare(edit self) -> Text {
+  // A tare becomes current only for this terminal's session, and only once its number is saved.
+  claim before Workshop.request_tare(job, number) {
+    (old @session) is some(session) and job == session.job and state.save_next_tare returned number
+  }
+
   edit session = @session else fail Refusal.no_session
   if session.shown is none { fail Refusal.not_paired }
-  number = state.save((saved, _) => saved.next_tare())
+  number = state.save_next_tare()
   session.shown = Workshop.request_tare(session.job, number)
   "OK {number}"
 }
@@ -113,10 +123,26 @@ fn Terminal.tare(edit self) -> Text {
 // The weight is taken before the save begins, and what the scale does during it makes no
 // difference. If the save fails, the session stays open so that the clerk can try again.
 fn Terminal.record(edit self, grams: Weight) -> Text {
+  // What's saved is the stable reading of this session's own pairing, as weighed now by this clerk.
+  claim before state.save_weighing(job, purpose, weighing, tolerance) {
+    (old @session) is some(session)
+      and job == session.job
+      and purpose == session.purpose
+      and tolerance == old @tolerance
+      and weighing.grams == grams
+      and weighing.clerk == old @clerk
+      and Clock.now returned weighing.at
+      and last Workshop.pairing_of(job) returned some(pairing)
+      and pairing.is_source_of(weighing)
+  }
+
+  // The clerk is told OK only once the weight has been saved.
+  claim if succeeds { state.save_weighing returned _ }
+
   session = @session else fail Refusal.no_session
   pairing = Workshop.pairing_of(session.job) else fail Refusal.not_paired
   weighing = pairing.weigh(grams, @clerk, Clock.now())
-  job = state.save((saved, _) => saved.record(session.job, session.purpose, weighing, @tolerance))
+  job = state.save_weighing(session.job, session.purpose, weighing, @tolerance)
 
   reply = "OK {report.summarize(session.job, job)}"
   @session = none

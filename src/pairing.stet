@@ -67,25 +67,28 @@ pub type Weighing {
 
 pub Weighing is Bytes, Equal
 
+// Says that the weighing is this scale's latest reading, which is stable and follows the current
+// tare.
+pub spec fn Pairing.is_source_of(self, weighing: Weighing) -> Bool {
+  weighing.scale == @scale
+    and @tare == :confirmed(weighing.tare)
+    and @latest == some(Reading {
+      tare: weighing.tare,
+      number: weighing.reading,
+      grams: weighing.grams,
+      is_stable: true,
+    })
+}
+
 // `grams` is the weight that the clerk saw. The empty tray gives stable readings too, so without
 // that, a clerk who was quicker than the scale would record nothing as the job's weight.
 pub fn Pairing.weigh(self, grams: Weight, clerk: Name, at: Moment) -> Weighing {
   // A weight counts exactly when it's the scale's latest reading, and that's stable.
   claim succeeds == (@latest is some(reading) and reading.is_stable and reading.grams == grams)
 
-  // What's recorded is that reading, from this scale, after the current tare.
   claim if succeeds {
-    result.scale == @scale
-      and @tare == :confirmed(result.tare)
-      and @latest == some(Reading {
-        tare: result.tare,
-        number: result.reading,
-        grams: result.grams,
-        is_stable: true,
-      })
+    @is_source_of(result) and result.clerk == clerk and result.at == at
   }
-
-  claim if succeeds { result.clerk == clerk and result.at == at }
 
   if @tare is not :confirmed(_) { fail Refusal.not_tared }
   reading = @latest else fail Refusal.no_reading

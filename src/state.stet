@@ -52,9 +52,45 @@ fn only_adds_to(before: Job?, after: Job?) -> Bool {
     and (was.signed_off is none or now.signed_off == was.signed_off)
 }
 
+// ## Saving
+//
+// These are all of the changes. Each returns only once the store has saved it, and returns what was
+// saved.
+
+pub fn save_next_tare() -> TareNumber {
+  claim if succeeds { State.next_tare returned result }
+  claim if succeeds {
+    saved_state.Database<State>.change<TareNumber> returned result
+  }
+
+  save((saved, _) => saved.next_tare())
+}
+
+pub fn save_weighing(id: JobId, purpose: Purpose, weighing: Weighing, tolerance: Weight) -> Job {
+  claim before State.record(_, its_id, its_purpose, its_weighing, its_tolerance) {
+    (its_id, its_purpose, its_weighing, its_tolerance) == (id, purpose, weighing, tolerance)
+  }
+
+  claim if succeeds { State.record returned result }
+  claim if succeeds { saved_state.Database<State>.change<Job> returned result }
+
+  save((saved, _) => saved.record(id, purpose, weighing, tolerance))
+}
+
+pub fn save_sign_off(id: JobId, supervisor: Supervisor) -> Job {
+  claim before State.sign_off(_, its_id, signer, _) {
+    its_id == id and signer.name == supervisor.name
+  }
+
+  claim if succeeds { State.sign_off returned result }
+  claim if succeeds { saved_state.Database<State>.change<Job> returned result }
+
+  save((saved, now) => saved.sign_off(id, supervisor, now))
+}
+
 // Runs `apply` on a draft of the State, and returns once its edits are on disk. If it fails,
 // they're discarded. It's also given the time of the change.
-pub inline fn save<T: Copy + Owned>(
+inline fn save<T: Copy + Owned>(
   apply: pure fn(edit State, Moment) -> T fails Refusal uses nothing,
 ) -> T fails Refusal {
   database.change(
@@ -66,7 +102,9 @@ pub inline fn save<T: Copy + Owned>(
   }
 }
 
-pub fn State.next_tare(edit self) -> TareNumber {
+// ## Tares and jobs
+
+fn State.next_tare(edit self) -> TareNumber {
   // Each tare's number is higher than all of the earlier ones.
   claim Int(result) > old @last_tare and @last_tare == Int(result)
 
@@ -92,7 +130,7 @@ pub fn State.check_ready_for(self, id: JobId, purpose: Purpose) {
 }
 
 // Returns the job as it is afterward.
-pub fn State.record(
+fn State.record(
   edit self,
   id: JobId,
   purpose: Purpose,
@@ -127,7 +165,7 @@ pub fn State.record(
 }
 
 // Returns the job as it is afterward.
-pub fn State.sign_off(edit self, id: JobId, supervisor: Supervisor, at: Moment) -> Job {
+fn State.sign_off(edit self, id: JobId, supervisor: Supervisor, at: Moment) -> Job {
   // A sign-off closes the one job that it names.
   claim succeeds == ((old @jobs).row(id) is some(job) and job.status() is :held)
   claim if succeeds { @jobs.row(id) == some(result) and result.status() is :closed }

@@ -21,13 +21,18 @@ pub fn serve(edit connection: listener.Connection, supervisor: Supervisor) {
 }
 
 fn run(supervisor: Supervisor, request: Request) -> Text {
+  // A job is signed off only if this supervisor asked for that, and they're told OK only once it's
+  // been saved.
+  claim before state.save_sign_off(id, signer) {
+    request == :sign_off(id) and signer.name == supervisor.name
+  }
+
+  claim if succeeds and request is :sign_off(id) { state.save_sign_off(id) returned _ }
+
   match request {
     :ping => "OK"
     :query(query) => report.answer(query)
-    :sign_off(id) => {
-      job = state.save((saved, now) => saved.sign_off(id, supervisor, now))
-      "OK {report.summarize(id, job)}"
-    }
+    :sign_off(id) => "OK {report.summarize(id, state.save_sign_off(id, supervisor))}"
     :login(_, _) | :clerk(_) | :scale(_) => fail Refusal.forbidden
   }
 }
