@@ -23,6 +23,9 @@ unique type Session {
 type Terminal { clerk: Name, tolerance: Weight, session: Session? = none }
 
 pub fn serve(edit connection: listener.Connection, clerk: Clerk, tolerance: Weight) {
+  // Every weight is saved in the name of the clerk who signed in.
+  claim before state.save_weighing(_, _, weighing, _) { weighing.clerk == clerk.name }
+
   connection.idle_timeout = idle_timeout
   connection.send("OK {clerk.name}\n")
 

@@ -11,8 +11,11 @@ import tasks
 import server/listener
 import server/saved_state
 import ./bench { Bench, Workshop }
+import ./clerk
 import ./identity { Roster }
+import ./scale
 import ./state { database }
+import ./supervisor
 import ./talk
 import ./values { Weight }
 
@@ -21,6 +24,25 @@ data Options is cli.Cli {
   tolerance: Weight,    // the most that a job may lose without a sign-off, in grams
   data: cli.File?,      // the folder that holds the jobs (data by default)
 }
+
+// Every weight is saved with the tolerance that the server was started with.
+claim before state.save_weighing(_, _, _, tolerance) {
+  any cli.read<Options> returned options { tolerance == options.tolerance }
+}
+
+// There's one way to each thing that the rules rest on, and that function has claims of its own. So
+// a new command can't make up a reading, skip a tare or save a weight that wasn't taken.
+claim never uses Workshop.accept_reading except [scale.run]
+claim never uses Workshop.confirm_tare except [scale.run]
+claim never uses Workshop.request_tare except [clerk.Terminal.tare]
+claim never uses state.save_weighing except [clerk.Terminal.record]
+claim never uses state.save_sign_off except [supervisor.run]
+
+claim never uses saved_state.Database.change except [
+  state.save_next_tare,
+  state.save_weighing,
+  state.save_sign_off,
+]
 
 fn serve(address: net.Address, roster: Roster, tolerance: Weight) {
   has_listened = listener.serve(

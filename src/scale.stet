@@ -39,6 +39,15 @@ pub fn serve(edit connection: listener.Connection, scale: Scale) {
 }
 
 fn run(scale: Scale, request: Request) -> Text {
+  // The bench hears just what this scale sent, and under this scale's name.
+  claim before Workshop.confirm_tare(name, number) {
+    name == scale.name and request == :scale(:tared(number))
+  }
+
+  claim before Workshop.accept_reading(name, reading) {
+    name == scale.name and request == :scale(:reading(reading))
+  }
+
   match request {
     :ping => {}
     :scale(:tared(number)) => Workshop.confirm_tare(scale.name, number)
