@@ -21,6 +21,12 @@ unique type Session {
 } cleanup Workshop.close_session(job)
 
 type Terminal { clerk: Name, tolerance: Weight, session: Session? = none }
+  // An open session never changes its job, its purpose or its goldsmith.
+  claim every method {
+    if (old @session) is some(was) and @session is some(now) {
+      now.job == was.job and now.purpose == was.purpose
+    }
+  }
 
 pub fn serve(edit connection: listener.Connection, clerk: Clerk, tolerance: Weight) {
   // Every weight is saved in the name of the clerk who signed in.
@@ -73,6 +79,14 @@ fn Terminal.read_line_or_event(self, edit connection: listener.Connection) -> Li
 // ## Commands
 
 fn Terminal.run(edit self, request: Request) -> Text {
+  // The job, the goldsmith, the scale and the weight are the ones that the clerk gave.
+  claim before Terminal.open(_, job, purpose) { request == :clerk(:open(job, purpose)) }
+  claim before Workshop.pair(job, scale) {
+    (old @session) is some(session) and job == session.job and request == :clerk(:pair(scale))
+  }
+
+  claim before Terminal.record(_, grams) { request == :clerk(:record(grams)) }
+
   match request {
     :ping => "OK"
     :query(query) => report.answer(query)

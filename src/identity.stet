@@ -43,10 +43,25 @@ fn check_names(setting: Literal, tokens: config.Tokens) {
 }
 
 pub fn Roster.sign_in(self, socket: net.Conn, role: Role, token: Str) -> Client {
+  // A client gets only the role that it asked for, under the name that its token has in that role.
+  claim if succeeds {
+    match result {
+      :clerk(who) => role is :clerk and was_verified(token, @clerks, who.name)
+      :scale(who) => role is :scale and was_verified(token, @scales, Str(who.name))
+      :supervisor(who) => role is :supervisor and was_verified(token, @supervisors, who.name)
+    }
+  }
+
   match role {
     :clerk => :clerk(Clerk { name: owner_of(socket, token, @clerks) })
     :scale => :scale(Scale { name: ScaleName(owner_of(socket, token, @scales)) })
     :supervisor => :supervisor(Supervisor { name: owner_of(socket, token, @supervisors) })
+  }
+}
+
+spec fn was_verified(token: Str, tokens: config.Tokens, name: Str) -> Bool {
+  any auth_throttle.verify_token_text(_, given, known) returned :valid(owner) {
+    given == token and identical(known, tokens) and owner == name
   }
 }
 
