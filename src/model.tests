@@ -3,54 +3,89 @@
 // searches that history whenever a clerk tries to record a weight.
 import random
 import server/scenarios
-import ./main { reconnect, send, with_workshop }
+import ./main { reconnect, restart_workshop, send, with_workshop }
 
 with scenarios
 
 const clerks: List<Text> = ["ann", "bob"]
 const scales: List<Text> = ["left", "right"]
-const tolerance_mg = 50
+const goldsmiths: List<Text> = ["gil", "guy", "zoe"]
+const tolerances_mg: List<Int> = [0, 50, 9_949]
 
-// These are 0.050 g and 0.051 g apart, which is just within the tolerance and just over it.
+// The gaps between these are just within each tolerance, and just over it.
 const weights_mg: List<Int> = [0, 9_949, 9_950, 10_000]
 
-type Message = tared(tare: Int) | reading(tare: Int, number: Int, mg: Int, is_stable: Bool)
+data Reading { tare: Int, number: Int, mg: Int, is_stable: Bool }
 
-data Session { job: Text, scale: Text? = none, tare: Int? = none, history_at_tare: Size = 0 }
+type Message = tared(tare: Int) | reading(Reading)
 
-data Job { issued_mg: Int, returned_mg: Int? = none, is_signed: Bool = false }
+data Session {
+  job: Text,
+  goldsmith: Text,
+  scale: Text? = none,
+  tare: Int? = none,
+  history_at_tare: Size = 0,
+}
+
+data Weighing { clerk: Text, scale: Text, reading: Reading, tolerance_mg: Int }
+
+data Job { goldsmith: Text, issued: Weighing, returned: Weighing? = none, is_signed: Bool = false }
 
 data Model {
   sessions: Map<Text, Session> = Map(),  // by clerk
   jobs: Map<Text, Job> = Map(),
   history: List<(Text, Message)> = [],
   tares: Int = 0,
+  tolerance_mg: Int = 50,
 }
 
-fn grams(mg: Int) -> Text { "{mg / 1000}.{(mg % 1000).zero_pad(3)}" }
+fn grams(mg: Int) -> Text {
+  "{if mg < 0 { "-" } else { "" }}{mg.abs() / 1000}.{(mg.abs() % 1000).zero_pad(3)}"
+}
 
 fn Job.status(self) -> Text {
-  returned = @returned_mg else return "issued"
-  if @issued_mg - returned > tolerance_mg and not @is_signed { "held" } else { "closed" }
+  back = @returned else return "issued"
+  is_excess = @issued.reading.mg - back.reading.mg > back.tolerance_mg
+  if is_excess and not @is_signed { "held" } else { "closed" }
 }
 
-// The weight of the highest-numbered reading since the tare was confirmed, if that's stable.
-fn Model.weight_that_counts(self, session: Session) -> Int? {
-  var is_confirmed = false, highest = -1, weight: Int? = none
+// The reply to JOB, without its times.
+fn Job.description(self, id: Str) -> Text {
+  var text = "OK job={id} status={@status()} goldsmith={@goldsmith}"
+  text.add(" issued={grams(@issued.reading.mg)}")
+  if @returned is some(back) {
+    text.add(" returned={grams(back.reading.mg)}")
+    text.add(" loss={grams(@issued.reading.mg - back.reading.mg)}")
+    text.add(" tolerance={grams(back.tolerance_mg)}")
+  }
+
+  if @is_signed { text.add(" signed_by=sue") }
+  text.add(@issued.description("issue"))
+  if @returned is some(back) { text.add(back.description("return")) }
+  text
+}
+
+fn Weighing.description(self, label: Str) -> Text {
+  " {label}_scale={@scale} {label}_tare={@reading.tare} {label}_reading={@reading.number}"
+    + " {label}_clerk={@clerk}"
+}
+
+// The first of the highest-numbered readings since the tare was confirmed.
+fn Model.latest_reading(self, session: Session) -> Reading? {
+  var is_confirmed = false, latest: Reading? = none
   for (sender, message) in @history[session.history_at_tare..] {
     if some(sender) != session.scale { continue }
     match message {
       :tared(tare) => if some(tare) == session.tare { is_confirmed = true }
-      :reading(tare, number, mg, is_stable) => if is_confirmed
-          and some(tare) == session.tare
-          and number > highest {
-        highest = number
-        weight = if is_stable { mg } else { none }
+      :reading(reading) => if is_confirmed
+          and some(reading.tare) == session.tare
+          and reading.number > (latest?.number else -1) {
+        latest = reading
       }
     }
   }
 
-  weight
+  latest
 }
 
 // Sends a line, and returns its reply without the lines that the server sent unasked.
@@ -67,10 +102,25 @@ fn attempt(client: Str, line: Str, is_allowed: Bool) -> Bool {
   is_allowed
 }
 
-fn Model.open(edit self, clerk: Str, job: Str) {
-  purpose = if @jobs.has(job) { "return" } else { "issue gil" }
-  is_allowed = @jobs.get(job)?.returned_mg is none and not @sessions.any((_, it) => it.job == job)
-  if attempt(clerk, "OPEN {job} {purpose}", is_allowed) { @sessions[clerk] = Session { job } }
+// Checks all that the server says of a job, apart from its times.
+fn Model.compare(self, id: Str) {
+  shown = reply_to("sue", "JOB {id}").words().filter(word => not word.contains("_at=")).join(" ")
+  expect shown == @jobs[id].description(id)
+}
+
+fn Model.open(edit self, clerk: Str, job: Str, goldsmith: Str) {
+  (purpose, wrong_purpose) = if @jobs.has(job) {
+    ("return", "issue {goldsmith}")
+  } else {
+    ("issue {goldsmith}", "return")
+  }
+
+  _ = attempt(clerk, "OPEN {job} {wrong_purpose}", false)
+
+  is_allowed = @jobs.get(job)?.returned is none and not @sessions.any((_, it) => it.job == job)
+  if attempt(clerk, "OPEN {job} {purpose}", is_allowed) {
+    @sessions[clerk] = Session { job, goldsmith }
+  }
 }
 
 fn Model.pair(edit self, clerk: Str, scale: Str) {
@@ -88,34 +138,47 @@ fn Model.tare(edit self, clerk: Str) {
 }
 
 fn Model.send_from(edit self, scale: Str, message: Message) {
-  _ = reply_to(scale, match message {
-    :tared(tare) => "TARED {tare}"
-    :reading(tare, number, mg, is_stable) =>
-      "READING {tare} {number} {grams(mg)} {if is_stable { "stable" } else { "settling" }}"
-  })
-
+  session = @sessions.values().filter(it => it.scale == some(scale)).pop()
+  before = if session is some(it) { @latest_reading(it) } else { none }
   @history.push((scale, message))
+  _ = match message {
+    :tared(tare) => attempt(scale, "TARED {tare}", session?.tare == some(tare))
+    :reading(it) => {
+      motion = if it.is_stable { "stable" } else { "settling" }
+      is_latest = session is some(served) and @latest_reading(served) != before
+      attempt(scale, "READING {it.tare} {it.number} {grams(it.mg)} {motion}", is_latest)
+    }
+  }
 }
 
 fn Model.record(edit self, clerk: Str, mg: Int) {
   session = @sessions[clerk]
   is_return = @jobs.has(session.job)
-  counts = @weight_that_counts(session) == some(mg)
+  latest = @latest_reading(session)
+  counts = latest is some(it) and it.is_stable and it.mg == mg
   if not attempt(clerk, "RECORD {grams(mg)}", counts and (is_return or mg > 0)) { return }
-  if is_return {
-    @jobs[session.job].returned_mg = mg
-  } else {
-    @jobs[session.job] = Job { issued_mg: mg }
+
+  weighing = Weighing {
+    clerk,
+    scale: session.scale else panic("a reading comes from a scale"),
+    reading: latest else panic("a weight comes from a reading"),
+    tolerance_mg: @tolerance_mg,
   }
 
+  if is_return {
+    @jobs[session.job].returned = weighing
+  } else {
+    @jobs[session.job] = Job { goldsmith: session.goldsmith, issued: weighing }
+  }
+
+  @compare(session.job)
   _ = @sessions.swap_remove(clerk)
 }
 
 fn Model.drop_scale(edit self, scale: Str) {
   reconnect("scale", scale)
-  for clerk in @sessions.keys() {
-    session = @sessions[clerk]
-    if session.scale == some(scale) { @sessions[clerk] = Session { job: session.job } }
+  for _, edit session in @sessions {
+    if session.scale == some(scale) { session = Session { ..session, scale: none, tare: none } }
   }
 }
 
@@ -124,10 +187,16 @@ fn Model.sign_off(edit self, job: Str) {
   if attempt("sue", "SIGNOFF {job}", is_held) { @jobs[job].is_signed = true }
 }
 
+fn Model.restart(edit self, tolerance_mg: Int) {
+  restart_workshop(grams(tolerance_mg))
+  @tolerance_mg = tolerance_mg
+  @sessions.clear()
+}
+
 // Picks a job near the oldest one whose gold hasn't come back, so that clerks often want the same.
 fn Model.pick_job(self, edit rng: random.Rng) -> Text {
   var oldest = 1
-  while @jobs.get("job-{oldest}")?.returned_mg is not none { oldest += 1 }
+  while @jobs.get("job-{oldest}")?.returned is not none { oldest += 1 }
 
   "job-{oldest - 1 + rng.below(3)}"
 }
@@ -138,7 +207,7 @@ fn Model.take_step(edit self, edit rng: random.Rng) {
 
   clerk = clerks[rng.below(2)]
   job = @pick_job(edit rng)
-  session = @sessions.get(clerk) else return @open(clerk, job)
+  session = @sessions.get(clerk) else return @open(clerk, job, goldsmiths[rng.below(3)])
 
   // Most messages are the ones that the session needs, or few sessions would get far.
   any_scale = scales[rng.below(2)]
@@ -150,8 +219,9 @@ fn Model.take_step(edit self, edit rng: random.Rng) {
     0..=3 => @pair(clerk, scale)
     4..=6 => @tare(clerk)
     7..=14 => @send_from(scale, :tared(tare))
-    15..=26 => @send_from(scale, :reading(tare, number, mg, is_stable: rng.below(4) > 0))
-    27..=32 => @record(clerk, @weight_that_counts(session) else mg)
+    15..=26 =>
+      @send_from(scale, :reading(Reading { tare, number, mg, is_stable: rng.below(4) > 0 }))
+    27..=32 => @record(clerk, @latest_reading(session)?.mg else mg)
     33..=35 => @record(clerk, mg)
     36..=37 => @sign_off(job)
     38 => @drop_scale(scale)
@@ -162,20 +232,19 @@ fn Model.take_step(edit self, edit rng: random.Rng) {
   }
 }
 
-test "the server agrees with the model through a long day" {
+test "the server agrees with the model through a long day of power cuts and new tolerances" {
   set_time_limit(120s)
   seed = each(1..=4)
   with_workshop(() => {
     var model = Model {}, rng = random.new(seed)
-    for _ in 0..4000 { model.take_step(edit rng) }
+    for _ in 0..8 {
+      for _ in 0..500 { model.take_step(edit rng) }
 
-    for id, job in model.jobs {
-      reply = reply_to("sue", "JOB {id}")
-      expect reply.contains(" status={job.status()} goldsmith=gil issued={grams(job.issued_mg)} ")
-      if job.returned_mg is some(mg) { expect reply.contains(" returned={grams(mg)} ") }
+      model.restart(tolerances_mg[rng.below(tolerances_mg.size)])
+      for id, _ in model.jobs { model.compare(id) }
     }
 
     // A day in which little was recorded would show little.
-    expect model.jobs.count((_, job) => job.returned_mg is not none) >= 5
+    expect model.jobs.count((_, job) => job.returned is not none) >= 5
   })
 }
