@@ -2,8 +2,8 @@
 import tasks
 import time
 import server/scenarios {
-  DiskFault, checkpoint, close, day, move_clock, power_loss, send_sigterm, set_disk_fault, start,
-  wait, write_bytes,
+  DiskFault, checkpoint, close, count_writes_containing, day, move_clock, power_loss, send_sigterm,
+  set_disk_fault, start, wait, write_bytes,
 }
 
 with scenarios
@@ -114,8 +114,9 @@ test "a client can't change its role, and a scale can't read jobs" {
   })
 }
 
-test "the server doesn't start with a token in two roles, or a name that isn't one word" {
+test "the server doesn't start with a token that's used twice, or a name that isn't one word" {
   setting = each(
+    "CLERKS=ann:{token("ann")},bob:{token("ann")}",
     "SUPERVISORS=sue:{token("ann")}",
     "SUPERVISORS=sue:{token("left")}",
     "SCALES=left:{token("ann")}",
@@ -125,6 +126,14 @@ test "the server doesn't start with a token in two roles, or a name that isn't o
     since = checkpoint()
     start([setting])
     expect since.exit_codes() == [2]
+  })
+}
+
+test "a token that's withdrawn doesn't work after the restart" {
+  with_server(() => {
+    start(["SUPERVISORS=sam:{token("sam")}"])
+    expect last_words("sue", "LOGIN supervisor {token("sue")}\n") == "ERR bad_token"
+    log_in("supervisor", "sam")
   })
 }
 
@@ -547,6 +556,64 @@ test "a job keeps its goldsmith, and who weighed and signed it, when, and from w
 
     restart_workshop()
     expect send("sue", "JOB ring") == whole_job
+  })
+}
+
+// ## Who may see and do what
+
+test "every command of another role is refused, in the same words whether or not its job exists" {
+  job = each("ring", "missing")
+  queries: List<Text> = ["JOB {job}", "JOBS held", "SCALES"]
+  clerks_only: List<Text> = [
+    "OPEN {job} issue gil",
+    "OPEN {job} return",
+    "PAIR left",
+    "TARE",
+    "RECORD 1",
+    "CANCEL",
+  ]
+  scales_only: List<Text> = ["TARED 2", "READING 2 9 1 stable"]
+  supervisors_only: List<Text> = ["SIGNOFF {job}"]
+  with_workshop(() => {
+    hold_ring()
+    for (client, lines) in [
+      ("ann", scales_only + supervisors_only),
+      ("left", queries + clerks_only + supervisors_only),
+      ("sue", clerks_only + scales_only),
+    ] {
+      for line in lines + ["LOGIN supervisor {token("sam")}"] {
+        expect (client, line, send(client, line)) == (client, line, "ERR forbidden")
+      }
+    }
+
+    for i, line in queries + clerks_only + scales_only + supervisors_only {
+      expect last_words("stranger-{i}", "{line}\n") == "ERR login_required"
+    }
+
+    expect field("ring", "status") == some("held")
+  })
+}
+
+test "no token is logged, saved or sent back, even from a line that's refused" {
+  with_server(autostart: false, () => {
+    since = checkpoint()
+    start([])
+    log_everyone_in()
+    hold_ring()
+    expect send("sue", "SIGNOFF ring").starts_with("OK")
+
+    expect last_words("a", "LOGIN clerk {token("sue")}\n") == "ERR bad_token"
+    expect last_words("b", "LOGIN {token("sue")}\n") == "ERR malformed"
+    expect last_words("c", "{token("sue")}\n") == "ERR unknown_command"
+    start(["SUPERVISORS=sue:{token("ann")}"])
+    expect since.exit_codes() == [0, 2]
+
+    // The first two show that these searches do find a text.
+    expect since.places_reached("SUPERVISORS") == [:log]
+    expect count_writes_containing("ring") > 0
+    expect since.places_reached(token("")) == []
+    expect count_writes_containing(token("")) == 0
+    expect not since.output().contains(token(""))
   })
 }
 
