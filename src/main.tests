@@ -183,7 +183,10 @@ test "a scale is busy until its session ends" {
 
 test "a session's commands are refused out of order, and from anyone but a clerk" {
   with_workshop(() => {
-    for line in ["PAIR left", "CANCEL"] { expect send("ann", line) == "ERR no_session" }
+    for line in ["PAIR left", "TARE", "RECORD 1", "CANCEL"] {
+      expect send("ann", line) == "ERR no_session"
+    }
+
     expect send("ann", "OPEN ring return") == "ERR unknown_job"
     expect_ok("ann", ["OPEN ring issue gil"])
     expect send("ann", "OPEN chain issue gil") == "ERR session_open"
@@ -395,12 +398,23 @@ test "a weight from before a new tare can't be recorded, whenever it arrives" {
   })
 }
 
-test "a scale that reconnects has to be paired and tared again" {
+type Departure = hangs_up | falls_silent | sends_nonsense | sends_too_much
+
+test "a scale that reconnects has to be paired and tared again, however it left" {
+  departure = each(Departure.all)
   with_workshop(() => {
     begin_session("ring issue gil", 1)
     show("1 1 12.500 stable")
-    close("left")
+    match departure {
+      :hangs_up => close("left")
+      :falls_silent => wait(31s)
+      :sends_nonsense => expect send("left", "HELLO") == "ERR unknown_command"
+      :sends_too_much => expect send("left", "a".repeat(600)) == "BYE too_long"
+    }
+
     expect receive("ann") == "EVENT DISCONNECTED left"
+    expect send("ann", "RECORD 12.500") == "ERR not_paired"
+    if departure is not :hangs_up { close("left") }
     log_in("scale", "left")
     expect send("ann", "RECORD 12.500") == "ERR not_paired"
 
@@ -410,6 +424,51 @@ test "a scale that reconnects has to be paired and tared again" {
     }
 
     expect send("ann", "RECORD 12.500") == "ERR not_tared"
+  })
+}
+
+test "a refused reading, or a second confirmation of the tare, leaves the latest reading alone" {
+  with_workshop(() => {
+    begin_session("ring issue gil", 1)
+    show("1 5 12.500 stable")
+    expect_ok("left", ["TARED 1"])
+    expect send("left", "READING 1 4 9.000 settling") == "ERR out_of_order"
+    expect send("left", "READING 2 6 9.000 settling") == "ERR stale_tare"
+    expect send("left", "READING 1 6 9.0001 settling") == "ERR malformed"
+    expect receive("ann") == ""
+    expect send("ann", "RECORD 12.500").ends_with(" issued=12.500")
+    expect field("ring", "issue_reading") == some("5")
+  })
+}
+
+test "names that differ only in case are different jobs and scales" {
+  with_workshop(() => {
+    expect weigh("ring issue gil", 1, "12.500").starts_with("OK")
+    expect weigh("Ring issue Gil", 2, "3.000")
+      == "OK job=Ring status=issued goldsmith=Gil issued=3.000"
+    expect field("ring", "issued") == some("12.500")
+    expect_ok("ann", ["OPEN ring return"])
+    expect send("ann", "PAIR Left") == "ERR scale_offline"
+  })
+}
+
+test "a terminal stays signed in by its own lines, and not by its scale's readings" {
+  with_workshop(() => {
+    begin_session("ring issue gil", 1)
+    for number in 0..35 {
+      wait(25s)
+      show("1 {number} 12.500 stable")
+    }
+
+    for name in ["bob", "sue"] { expect_ok(name, ["PING"]) }
+    for _ in 0..2 {
+      _ = send("left", "PING")
+      wait(20s)
+    }
+
+    expect receive("ann") == "BYE idle"
+    expect send("sue", "SCALES") == "OK 1\nscale=left status=free"
+    expect_ok("bob", ["OPEN ring issue gil", "PAIR left"])
   })
 }
 
@@ -636,6 +695,31 @@ test "a reading that crosses with a new tare is never recorded after it" {
       )
       expect heard.ends_with("OK 2\nERR not_tared")
     })
+  })
+}
+
+test "two benches that tare and record at once each get their own number and weight" {
+  benches = [("ann", "left", "ring", "12.500"), ("bob", "right", "chain", "3.000")]
+  with_workshop(() => {
+    for (clerk, scale, job, _) in benches {
+      expect_ok(clerk, ["OPEN {job} issue gil", "PAIR {scale}"])
+    }
+
+    tares = simulate(only: [], () => tasks.map(benches, ((clerk, scale, job, grams)) => {
+      tare: Text = send(clerk, "TARE").trim_prefix("OK ")
+      expect receive(scale) == "TARE {tare}"
+      expect_ok(scale, ["TARED {tare}", "READING {tare} 1 {grams} stable"])
+      expect receive(clerk) == "EVENT TARED {tare}\nEVENT READING {tare} 1 {grams} stable"
+      expect send(clerk, "RECORD {grams}")
+        == "OK job={job} status=issued goldsmith=gil issued={grams}"
+      tare
+    }))
+
+    expect tares.sorted() == ["1", "2"]
+    for i, (clerk, scale, job, _) in benches {
+      expect send("sue", "JOB {job}")
+        .contains(" issue_scale={scale} issue_tare={tares[i]} issue_reading=1 issue_clerk={clerk} ")
+    }
   })
 }
 

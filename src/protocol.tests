@@ -3,6 +3,29 @@ test "a reading's weight is read exactly" {
     == :scale(:reading(Reading { tare: 4, number: 17, grams: -12.050, is_stable: false }))
 }
 
+test "any reading that a scale may send is read as it was written" (reading: Reading) {
+  Reading { tare, number, grams, is_stable } = copy reading
+  line = "READING {tare} {number} {grams} {if is_stable { "stable" } else { "settling" }}"
+  if Int(tare) < 0 or number < 0 {
+    expect parse(line) fails :malformed
+  } else {
+    expect parse(line) == :scale(:reading(reading))
+  }
+}
+
+test "a name or a weight that would spoil a record is refused" {
+  line = each(
+    "OPEN ring issue status=closed",
+    "OPEN ring issue gil smith",
+    "OPEN ring issue",
+    "OPEN ring return gil",
+    "RECORD 12.5004",
+    "RECORD 1000000.001",
+    "JOBS open",
+  )
+  expect parse(line) fails :malformed
+}
+
 test "a reading that's out of range, too fine or not clearly marked is refused" {
   line = each(
     "READING 1 1 1000000.001 stable",

@@ -43,10 +43,16 @@ fn is_allowed(make_edit: fn(edit State) fails Refusal) -> Bool {
 }
 
 // Replaces the ring with a job that has these details.
-fn may_rewrite(goldsmith: Name, issued: Weight, returned: Weight, signer: Name?) -> Bool {
+fn may_rewrite(
+  goldsmith: Name,
+  issued: Weight,
+  returned: Weight,
+  signer: Name?,
+  tolerance: Weight = 0.050,
+) -> Bool {
   is_allowed(state => {
     var job = Job(goldsmith, fake_weighing(issued))
-    job.record_return(fake_weighing(returned), 0.050)
+    job.record_return(fake_weighing(returned), tolerance)
     if signer is some(name) { job.sign_off(identity.fake_supervisor(name), Moment.epoch()) }
     state.jobs.put("ring", job)
   })
@@ -59,6 +65,8 @@ test "nothing that's recorded can be changed or removed" {
   expect not may_rewrite("gil", 10, 8, "sue")
   expect not may_rewrite("gil", 10, 9, "sam")
   expect not may_rewrite("gil", 10, 9, none)
+  expect not may_rewrite("gil", 10, 9, "sue", tolerance: 0.051)
+  expect not is_allowed(state => state.jobs.put("ring", Job("gil", fake_weighing(10))))
   expect not is_allowed(state => state.jobs.remove("ring"))
 }
 
