@@ -87,6 +87,10 @@ fn Terminal.run(edit self, request: Request) -> Text {
 
   claim before Terminal.record(_, grams) { request == :clerk(:record(grams)) }
 
+  // A TARE or a RECORD that didn't happen is never answered with OK.
+  claim if succeeds and request is :clerk(:tare) { Workshop.request_tare returned _ }
+  claim if succeeds and request is :clerk(:record(_)) { state.save_weighing returned _ }
+
   match request {
     :ping => "OK"
     :query(query) => report.answer(query)
@@ -153,8 +157,9 @@ fn Terminal.record(edit self, grams: Weight) -> Text {
       and pairing.is_source_of(weighing)
   }
 
-  // The clerk is told OK only once the weight has been saved.
-  claim if succeeds { state.save_weighing returned _ }
+  // The session ends once the weight has been saved, and not before.
+  claim succeeds == (state.save_weighing returned _)
+  claim if succeeds { @session is none } else { (@session is none) == (old @session is none) }
 
   session = @session else fail Refusal.no_session
   pairing = Workshop.pairing_of(session.job) else fail Refusal.not_paired
