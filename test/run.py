@@ -10,6 +10,7 @@ import subprocess
 from concurrent.futures import ThreadPoolExecutor
 
 PORT = int(os.environ["PORT"])
+DATA = "ledger"
 BENCHES = 50
 JOBS_PER_BENCH = 5
 READINGS_PER_WEIGHING = 100
@@ -33,8 +34,9 @@ ENV = {
 }
 
 
-def command(tolerance):
-    return [os.environ["PROGRAM"], "--listen", f"127.0.0.1:{PORT}", f"--tolerance={tolerance}"]
+def command(tolerance, port=PORT):
+    flags = [f"--listen=127.0.0.1:{port}", f"--tolerance={tolerance}", f"--data={DATA}"]
+    return [os.environ["PROGRAM"], *flags]
 
 
 @contextlib.contextmanager
@@ -111,6 +113,12 @@ with server("0.050"):
 
     with ThreadPoolExecutor(BENCHES) as pool:
         list(pool.map(work_at_bench, range(BENCHES)))
+
+    # The jobs are where --data says, and neither another user nor a second server can get at them.
+    assert os.listdir(DATA) and not os.path.exists("data")
+    assert os.stat(DATA).st_mode & 0o077 == 0
+    second = subprocess.run(command("0.050", PORT + 1), env=ENV, capture_output=True, timeout=60)
+    assert second.returncode == 3, second
 
 # Everything survives the kill, and a wider tolerance doesn't release a job that's already held.
 with server("1000000") as process:
