@@ -21,6 +21,7 @@
 - A weight that's finer than a milligram is refused, and never rounded.
 - A loss that equals the tolerance needs no sign-off. The tolerance that counts is the one in force at the return, so changing it later neither closes nor reopens a job.
 - A refused reading changes nothing, so the reading before it is still the latest. Confirming the current tare a second time changes nothing either.
+- A reading doesn't expire. While its scale stays connected, the latest one can be recorded however old it is, and the weighing has the time of the RECORD.
 - A scale has one connection. A second is refused until the first has closed or timed out.
 - A client has 30 seconds to sign in, and a supervisor who is silent for 15 minutes is signed out.
 - If a weight can't be saved, the session stays open so that the clerk can try again. A tare is saved too, so it's refused while the disk is failing, and the earlier tare stays current.

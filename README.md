@@ -88,14 +88,31 @@ The server also sends lines unasked, between replies.
 If a scale disconnects, or is silent for 30 seconds, its session stays open but has to be paired and tared again. If a clerk disconnects, or is silent for 15 minutes, the session ends and its scale is free. A restart ends all sessions and keeps all jobs. After `ERR maybe_saved`, or no reply, it's safe to repeat a weighing or a sign-off, since it's refused if the first was saved.
 
 ## What's proved
-- A weight can be taken from a pairing exactly when it's the latest reading and is stable. That reading carries the number of the current tare, which the scale has confirmed.
-- A scale's readings and confirmations reach only the session that it's paired with. A new tare discards the reading, and a disconnection discards the pairing.
+The proofs begin at a line that has been parsed, and end at the change that's handed to the store.
+
+**Weights**
+- A scale's confirmation is accepted exactly when it names the current tare of the session that the scale serves. Its reading is accepted exactly when it follows that tare, once confirmed, and is numbered higher than the last. Neither reaches any other session, and one that's refused changes nothing.
+- A weight can be taken exactly when it's the latest reading and is stable. A new session on a free scale can always get one.
+- A new tare discards the reading, and one that's marked with another tare or comes from another scale can't take its place. A tare becomes current only after the store has accepted its number. That no number comes twice, even after a crash, is only tested.
+- A disconnection discards the pairing, and the scale then gives no reading until it's paired and tared again. Noticing the disconnection is only tested.
+- A weight is saved only by RECORD, and is the latest stable reading of that session's own scale. It's saved for the job and the goldsmith that OPEN named, with the name of the clerk who signed in, the clock's time, and the tolerance that the server was started with.
+
+**Scales**
 - No two sessions ever have the same scale. An unpaired session can have any free one, and closing a session frees its scale.
+
+**Jobs**
 - The loss is exactly what was issued less what came back. A job is closed exactly when its gold is back and either the loss is within the tolerance saved with the return, or it has been signed off. Any held job can be signed off, and no other.
+- A sign-off is saved only by a supervisor's SIGNOFF, for the job that it names and in that supervisor's name. Signing in gives a role only if the token was found among that role's, and the search itself is the library's.
+- RECORD and SIGNOFF succeed only after the store has accepted their change.
 - No change to the saved data alters or removes a recorded weight or sign-off, or lowers the count of tares. Both are also checked on every change.
 
-The types ensure that a new weight can only come from a pairing, and a sign-off only from a client that signed in as a supervisor.
+The proofs assume that the store and the other libraries work as their authors say. The server also has to trust a scale to mark each reading with the right tare, and to say truly whether it's stable.
 
-The rest is only tested. That includes reading and writing lines, checking tokens, that each command uses its own session, scale and the configured tolerance, that each tare gets a new number, that a lost connection is noticed, and that confirmed records survive crashes and disk faults. The tests also compare the whole server with a plain model.
+## What's only tested
+- **Lines:** parsing them, the wording of replies, events and listings, and the TARE and STOP that a scale is sent.
+- **Connections:** timeouts, and that a lost one ends its session or its pairing.
+- **The disk:** that a confirmed tare, issue, return or sign-off survives crashes, power cuts and disk faults, and that an unconfirmed one is saved whole or not at all.
+- **Tokens:** that a wrong, shared or withdrawn one is refused, and that none is logged, saved or sent back.
+- **The time of a sign-off.**
 
-The server has to trust a scale to mark each reading with the right tare, and to say truly whether it's stable.
+The tests also race clients against each other, and compare the whole server with a plain model through power cuts and changes of tolerance. Nothing tests `BYE full` or `ERR try_later`.
