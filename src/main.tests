@@ -1,4 +1,5 @@
 // These tests run the real main on a simulated network, disk and clock.
+import net
 import tasks
 import time
 import server/scenarios {
@@ -424,6 +425,34 @@ test "a scale that reconnects has to be paired and tared again, however it left"
     }
 
     expect send("ann", "RECORD 12.500") == "ERR not_tared"
+  })
+}
+
+// Has Ann's session show a stable weight from a left scale that never reads its connection.
+fn weigh_on_deaf_scale() -> net.Conn {
+  close("left")
+  wait(1s)
+  scale = net.connect("127.0.0.1", scenarios.port)
+  expect Net.write(scale, "LOGIN scale {token("left")}\n") is :sent
+  wait(1s)
+
+  expect_ok("ann", ["OPEN ring issue gil", "PAIR left"])
+  expect send("ann", "TARE") == "OK 1"
+  expect Net.write(scale, "TARED 1\nREADING 1 1 12.500 stable\n") is :sent
+  expect receive("ann") == "EVENT TARED 1\nEVENT READING 1 1 12.500 stable"
+  scale
+}
+
+test "a scale that has stopped reading is dropped after 30 silent seconds too" {
+  with_workshop(() => {
+    scale = weigh_on_deaf_scale()
+
+    // The server is stuck on its replies to these, so it never hears that the weight has changed.
+    lines = "PING\n".repeat(50_000) + "READING 1 2 3.000 settling\n"
+    _ = tasks.limit_waits(1s, () => Net.write(scale, lines))
+    wait(30s)
+    expect send("ann", "RECORD 12.500") == "EVENT DISCONNECTED left\nERR not_paired"
+    Net.close(scale)
   })
 }
 
