@@ -456,6 +456,23 @@ test "a scale that has stopped reading is dropped after 30 silent seconds too" {
   })
 }
 
+test "a scale is dropped 30 seconds after it falls silent, whatever it left unread or unfinished" {
+  line = each("PING\n", "TARED 1\n", "READING 1 1 3 settling\n", "JOB ring\n")
+  count = each(0, 1, 3_000, 10_000, 30_000)
+  unfinished = each("", "READING 1 2")
+  with_workshop(() => {
+    scale = weigh_on_deaf_scale()
+    _ = tasks.limit_waits(500ms, () => Net.write(scale, line.repeat(count) + unfinished))
+
+    wait(28s)
+    expect send("ann", "PAIR left") == "ERR already_paired"
+    wait(2s)
+    expect send("ann", "RECORD 12.500") == "EVENT DISCONNECTED left\nERR not_paired"
+    log_in("scale", "left")
+    Net.close(scale)
+  })
+}
+
 test "a refused reading, or a second confirmation of the tare, leaves the latest reading alone" {
   with_workshop(() => {
     begin_session("ring issue gil", 1)
