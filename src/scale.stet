@@ -18,6 +18,7 @@ pub fn serve(edit connection: listener.Connection, scale: Scale) {
   online = Online { scale: scale.name }
 
   connection.idle_timeout = idle_timeout
+  connection.write_timeout = idle_timeout  // Nothing is heard from the scale while a write waits.
   connection.send("OK {online.scale}\n")
 
   var told: TareNumber? = none
