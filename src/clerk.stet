@@ -91,6 +91,16 @@ fn Terminal.run(edit self, request: Request) -> Text {
   claim if succeeds and request is :clerk(:tare) { Workshop.request_tare returned _ }
   claim if succeeds and request is :clerk(:record(_)) { state.save_weighing returned _ }
 
+  // A session's PAIR always reaches the bench, and is answered with OK exactly when that agrees.
+  claim if request is :clerk(:pair(scale)) and (old @session) is some(session) {
+    Workshop.pair(session.job, scale) called and succeeds == (Workshop.pair returned _)
+  }
+
+  // No RECORD is turned away before its reading is looked at, or after its weight is saved.
+  claim if request is :clerk(:record(grams)) {
+    Terminal.record(_, grams) called and succeeds == (state.save_weighing returned _)
+  }
+
   match request {
     :ping => "OK"
     :query(query) => report.answer(query)
@@ -155,6 +165,14 @@ fn Terminal.record(edit self, grams: Weight) -> Text {
       and Clock.now returned weighing.at
       and last Workshop.pairing_of(job) returned some(pairing)
       and pairing.is_source_of(weighing)
+  }
+
+  // A stable latest reading that shows the clerk's weight is always passed on to be saved.
+  claim if (old @session) is some(session) { Workshop.pairing_of(session.job) called }
+  claim after Workshop.pairing_of(_) returned some(pairing) {
+    if pairing.latest is some(reading) and reading.is_stable and reading.grams == grams {
+      state.save_weighing called
+    }
   }
 
   // The session ends once the weight has been saved, and not before.

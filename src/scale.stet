@@ -54,6 +54,12 @@ fn run(scale: Scale, request: Request) -> Text {
     Workshop.accept_reading(scale.name, reading) called
   }
 
+  claim if request is :scale(:tared(number)) { Workshop.confirm_tare(scale.name, number) called }
+
+  // The scale is told OK exactly when the bench accepted what it sent.
+  claim if request is :scale(:reading(_)) { succeeds == (Workshop.accept_reading returned _) }
+  claim if request is :scale(:tared(_)) { succeeds == (Workshop.confirm_tare returned _) }
+
   match request {
     :ping => {}
     :scale(:tared(number)) => Workshop.confirm_tare(scale.name, number)

@@ -29,6 +29,11 @@ fn run(supervisor: Supervisor, request: Request) -> Text {
 
   claim if succeeds and request is :sign_off(id) { state.save_sign_off(id) returned _ }
 
+  // No supervisor's sign-off is refused here. Only the job or the store can refuse it.
+  claim if request is :sign_off(id) {
+    state.save_sign_off(id) called and succeeds == (state.save_sign_off returned _)
+  }
+
   match request {
     :ping => "OK"
     :query(query) => report.answer(query)
