@@ -69,6 +69,11 @@ spec fn Bench.keeps_others(self, before: Bench, job: JobId) -> Bool {
   }
 }
 
+// Says that no session has opened or closed.
+spec fn Bench.has_same_sessions(self, before: Bench) -> Bool {
+  every job: JobId { @sessions.has(job) == before.sessions.has(job) }
+}
+
 // Says that every scale but this one is as it was before.
 spec fn Bench.keeps_other_scales(self, before: Bench, scale: ScaleName) -> Bool {
   every other: ScaleName {
@@ -115,7 +120,7 @@ pub fn Bench.disconnect_scale(edit self, scale: ScaleName) {
   }
 
   // The session itself stays open, and the other scales stay connected.
-  claim every job: JobId { @sessions.has(job) == (old @sessions).has(job) }
+  claim @has_same_sessions(old self)
   claim @keeps_other_scales(old self, scale)
 
   if @scales.swap_remove(scale) is some(:serving(job)) { @sessions[job] = :unpaired }
@@ -128,6 +133,7 @@ pub fn Bench.open_session(edit self, job: JobId) fails Refusal {
   claim succeeds == not (old @sessions).has(job)
   claim if succeeds { @sessions.get(job) == some(:unpaired) } else { identical(self, old self) }
   claim every other: JobId { @pairing_of(other) == (old self).pairing_of(other) }
+  claim @keeps_others(old self, job)
 
   if @sessions.has(job) { fail Refusal.job_busy }
   @sessions[job] = :unpaired
@@ -206,6 +212,7 @@ pub fn Bench.confirm_tare(edit self, scale: ScaleName, number: TareNumber) fails
     == ((old self).pairing_on(scale) is some(was)
       and (was.tare == :requested(number) or was.tare == :confirmed(number)))
   claim if fails { identical(self, old self) }
+  claim @has_same_sessions(old self)
 
   // A scale can confirm only its own session's current tare, and that brings no reading back.
   claim every job: JobId {
@@ -232,6 +239,7 @@ pub fn Bench.accept_reading(edit self, scale: ScaleName, reading: Reading) fails
       and was.tare == :confirmed(reading.tare)
       and (was.latest is none or (was.latest is some(last) and last.number < reading.number)))
   claim if fails { identical(self, old self) }
+  claim @has_same_sessions(old self)
 
   // A reading reaches only the session that's paired with the scale that sent it, and only if it
   // follows that session's confirmed tare.

@@ -91,6 +91,17 @@ fn Terminal.run(edit self, request: Request) -> Text {
   claim if succeeds and request is :clerk(:tare) { Workshop.request_tare returned _ }
   claim if succeeds and request is :clerk(:record(_)) { state.save_weighing returned _ }
 
+  // CANCEL closes the terminal's session, and no command that succeeds closes another terminal's.
+  claim if request is :clerk(:cancel) and (old @session) is some(session) {
+    succeeds and @session is none and Workshop.close_session(session.job) called
+  }
+
+  claim if succeeds {
+    every Workshop.close_session(job) returned _ {
+      (old @session) is some(session) and job == session.job and @session is none
+    }
+  }
+
   // A session's PAIR always reaches the bench, and is answered with OK exactly when that agrees.
   claim if request is :clerk(:pair(scale)) and (old @session) is some(session) {
     Workshop.pair(session.job, scale) called and succeeds == (Workshop.pair returned _)
@@ -124,6 +135,10 @@ fn Terminal.open(edit self, job: JobId, purpose: Purpose) -> Text {
   claim if succeeds {
     @session is some(session) and session.job == job and session.purpose == purpose
   }
+
+  // A terminal gets a session only if the bench gave it one, so it never joins another's.
+  claim succeeds == (Workshop.open_session(job) returned _)
+  claim if fails { (@session is none) == (old @session is none) }
 
   if @session is not none { fail Refusal.session_open }
   database.state().check_ready_for(job, purpose)

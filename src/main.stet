@@ -35,6 +35,8 @@ claim before state.save_weighing(_, _, _, tolerance) {
 claim never uses Workshop.accept_reading except [scale.run]
 claim never uses Workshop.confirm_tare except [scale.run]
 claim never uses Workshop.request_tare except [clerk.Terminal.tare]
+claim never uses Workshop.open_session except [clerk.Terminal.open]
+claim never uses Workshop.close_session except [clerk.serve]
 claim never uses state.save_weighing except [clerk.Terminal.record]
 claim never uses state.save_sign_off except [supervisor.run]
 
