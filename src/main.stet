@@ -13,6 +13,7 @@ import server/saved_state
 import ./bench { Bench, Workshop }
 import ./clerk
 import ./identity { Roster }
+import ./job
 import ./scale
 import ./state { database }
 import ./supervisor
@@ -45,6 +46,13 @@ claim never uses saved_state.Database.change except [
   state.save_weighing,
   state.save_sign_off,
 ]
+
+// Within those changes, only the one for a weight can add a weight, and likewise for a sign-off.
+claim never uses state.State.record except [state.save_weighing]
+claim never uses state.State.sign_off except [state.save_sign_off]
+claim never uses job.Job.new except [state.State.record]
+claim never uses job.Job.record_return except [state.State.record]
+claim never uses job.Job.sign_off except [state.State.sign_off]
 
 fn serve(address: net.Address, roster: Roster, tolerance: Weight) {
   has_listened = listener.serve(

@@ -107,6 +107,7 @@ inline fn save<T: Copy + Owned>(
 fn State.next_tare(edit self) -> TareNumber {
   // Each tare's number is higher than all of the earlier ones.
   claim Int(result) > old @last_tare and @last_tare == Int(result)
+  claim identical(@jobs, old @jobs)
 
   @last_tare += 1
   TareNumber(@last_tare)
