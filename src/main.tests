@@ -242,6 +242,23 @@ test "a terminal that's left alone is signed out, and its session ends" {
   })
 }
 
+test "a terminal that stops reading delays nobody, and loses its session after a minute" {
+  with_workshop(() => {
+    terminal = net.connect("127.0.0.1", scenarios.port)
+    lines = "LOGIN clerk {token("ann")}\nOPEN ring issue gil\nPAIR left\n" + "PING\n".repeat(50_000)
+    _ = tasks.limit_waits(500ms, () => Net.write(terminal, lines))
+    for _ in 0..3 {
+      wait(19s)
+      expect_ok("left", ["PING"])
+      expect send("bob", "OPEN ring issue gil") == "ERR job_busy"
+    }
+
+    wait(3s)
+    expect_ok("bob", ["OPEN ring issue gil", "PAIR left"])
+    Net.close(terminal)
+  })
+}
+
 // ## Tares
 
 // Has Ann request a tare, which the left scale is told of.

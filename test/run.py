@@ -1,10 +1,11 @@
 #!/usr/bin/env python3
-"""Checks the built server over real sockets: a kill, the largest values, and many benches at once.
+"""Checks the built server over real sockets: a kill, the largest values, many benches, and no room.
 
 The test runner starts this in an empty folder, and sets PROGRAM and PORT.
 """
 import contextlib
 import os
+import resource
 import socket
 import subprocess
 from concurrent.futures import ThreadPoolExecutor
@@ -14,6 +15,7 @@ DATA = "ledger"
 BENCHES = 50
 JOBS_PER_BENCH = 5
 READINGS_PER_WEIGHING = 100
+FEW_FILES = 128
 LONGEST_NAME = "n" * 64
 
 
@@ -40,9 +42,11 @@ def command(tolerance, port=PORT):
 
 
 @contextlib.contextmanager
-def server(tolerance):
+def server(tolerance, set_limits=None):
     """Runs the server, and kills it at the end."""
-    process = subprocess.Popen(command(tolerance), env=ENV, stdout=subprocess.PIPE, text=True)
+    process = subprocess.Popen(
+        command(tolerance), env=ENV, stdout=subprocess.PIPE, text=True, preexec_fn=set_limits
+    )
     try:
         assert process.stdout.readline().startswith("listening on")
         yield process
@@ -102,6 +106,20 @@ def work_at_bench(i):
         assert f"status=closed goldsmith=gil issued={i + 1}.500 " in job and " loss=0.050 " in job, job
 
 
+def allow_few_files():
+    resource.setrlimit(resource.RLIMIT_NOFILE, (FEW_FILES, FEW_FILES))
+
+
+def fill_server():
+    """Signs terminals in until one isn't let in. Returns their sockets, and what that one heard."""
+    terminals = []
+    while True:
+        terminals.append(socket.create_connection(("127.0.0.1", PORT), timeout=30))
+        terminals[-1].sendall(f"LOGIN supervisor {token('supervisor', 'sue')}\n".encode())
+        if (reply := terminals[-1].makefile().readline()) != "OK sue\n":
+            return terminals, reply
+
+
 for bad in ["-0.001", "0.0005", "1%"]:
     assert subprocess.run(command(bad), env=ENV, capture_output=True, timeout=30).returncode == 2, bad
 
@@ -136,3 +154,11 @@ with server("1000000") as process:
     process.terminate()
     assert sue.read() == "BYE shutdown"
     assert process.wait(timeout=10) == 0
+
+# A full server turns a newcomer away, and a bench that's already there can still weigh and save.
+with server("0.050", allow_few_files):
+    clerk, scale = Client("clerk", "bench-0"), Client("scale", "bench-0")
+    terminals, reply = fill_server()
+    assert reply == "BYE full\n" and len(terminals) > FEW_FILES // 4, (reply, len(terminals))
+    issued = weigh(clerk, scale, "late issue gil", "1.000")
+    assert issued == "job=late status=issued goldsmith=gil issued=1.000", issued
