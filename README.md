@@ -2,7 +2,7 @@
 A TCP server that ties a jewelry workshop's scales to the issue and return of gold. It records both weights, works out the loss, and holds a job that lost too much until a supervisor signs it off.
 
 ## Running it
-Give each clerk, scale and supervisor a random token, and keep it for them. Each variable holds comma-separated `name:token` pairs, and no token may be used twice.
+Give each clerk, scale and supervisor a random token, and keep it for them. Each variable holds comma-separated `name:token` pairs, and no token may be used twice. A token has to be one word. Never use a PIN or a short password: the server only warns of one, and doesn't limit guesses from a private network.
 
     stet build
     export CLERKS="ann:$(openssl rand -hex 16)"
@@ -10,7 +10,7 @@ Give each clerk, scale and supervisor a random token, and keep it for them. Each
     export SUPERVISORS="sue:$(openssl rand -hex 16)"
     tmp/main --listen 127.0.0.1:9000 --tolerance 0.050 --data data
 
-The tolerance is the most that a job may lose without a sign-off, in grams. To withdraw a token, restart the server without it. The protocol isn't encrypted, so keep it on a network that you trust, or behind a TLS tunnel.
+The tolerance is the most that a job may lose without a sign-off, in grams. After the first start, set `DATA_THERE=1`, or a wrong or missing folder starts an empty ledger. To withdraw a token, restart the server without it. The protocol isn't encrypted, so keep it on a network that you trust, or behind a TLS tunnel.
 
 ## A job
 Each client has its own connection. `>` is a line that it sends, and `<` is one that it gets.
@@ -88,17 +88,18 @@ The server also sends lines unasked, between replies.
 If a scale disconnects, or is silent for 30 seconds, its session stays open but has to be paired and tared again. If a clerk disconnects, or is silent for 15 minutes, the session ends and its scale is free. A restart ends all sessions and keeps all jobs. After `ERR maybe_saved`, or no reply, it's safe to repeat a weighing or a sign-off, since it's refused if the first was saved.
 
 ## What's proved
-The proofs begin at a line that has been parsed, and end at the change that's handed to the store.
+The proofs begin at a line that has been parsed, and end at the change that's handed to the store. Where they say that a weight or a sign-off can be had, they mean that its rule allows it and that it's passed on to be saved.
 
 **Weights**
-- A scale's confirmation is accepted exactly when it names the current tare of the session that the scale serves. Its reading is accepted exactly when it follows that tare, once confirmed, and is numbered higher than the last. Neither reaches any other session, and one that's refused changes nothing.
-- A weight can be taken exactly when it's the latest reading and is stable. A new session on a free scale can always get one.
+- A scale's confirmation is accepted exactly when it names the current tare of the session that the scale serves. Its reading is accepted exactly when it follows that tare, once confirmed, and is numbered higher than the last. The scale is told OK in just those cases. Neither reaches any other session, and one that's refused changes nothing.
+- A weight can be taken exactly when it's the latest reading that was accepted, and is stable. A session that has been opened and tared on a free scale can always get one.
 - A new tare discards the reading, and one that's marked with another tare or comes from another scale can't take its place. A tare becomes current only after the store has accepted its number. That no number comes twice, even after a crash, is only tested.
 - A disconnection discards the pairing, and the scale then gives no reading until it's paired and tared again. Noticing the disconnection is only tested.
 - A weight is saved only by RECORD, and is the latest stable reading of that session's own scale. It's saved for the job and the goldsmith that OPEN named, with the name of the clerk who signed in, the clock's time, and the tolerance that the server was started with.
 
 **Scales**
-- No two sessions ever have the same scale. An unpaired session can have any free one, and closing a session frees its scale.
+- No two sessions ever have the same scale. An unpaired session can have any free one, and closing a session, as CANCEL does, frees its scale.
+- A terminal gets a session only if its job has none, and no command that succeeds ends another terminal's.
 
 **Jobs**
 - The loss is exactly what was issued less what came back. A job is closed exactly when its gold is back and either the loss is within the tolerance saved with the return, or it has been signed off. Any held job can be signed off, and no other.
@@ -110,9 +111,10 @@ The proofs assume that the store and the other libraries work as their authors s
 
 ## What's only tested
 - **Lines:** parsing them, the wording of replies, events and listings, and the TARE and STOP that a scale is sent.
-- **Connections:** timeouts, and that a lost one ends its session or its pairing.
+- **Connections:** timeouts, a full server, a client that stops reading, and that a lost one ends its session or its pairing.
+- **Going through:** that a good OPEN or TARE is accepted, and that a working store takes a good weight or sign-off.
 - **The disk:** that a confirmed tare, issue, return or sign-off survives crashes, power cuts and disk faults, and that an unconfirmed one is saved whole or not at all.
 - **Tokens:** that a wrong, shared or withdrawn one is refused, and that none is logged, saved or sent back.
 - **The time of a sign-off.**
 
-The tests also race clients against each other, and compare the whole server with a plain model through power cuts and changes of tolerance. Nothing tests `BYE full` or `ERR try_later`.
+The tests also race clients against each other, and compare the whole server with a plain model through power cuts and changes of tolerance. Nothing tests `ERR try_later`, which only a public address can get.

@@ -4,7 +4,7 @@ pub type Refusal =
   | malformed          // An argument is missing, extra, misspelled or out of range.
   | login_required     // The first line has to be LOGIN.
   | bad_token          // Nobody in that role has that token.
-  | try_later          // Too many wrong tokens have come from this address.
+  | try_later          // Too many wrong tokens have come from this public address.
   | already_connected  // Another connection has signed in as this scale.
   | forbidden          // The command isn't for this kind of client.
   | unknown_job        // No gold has been issued under that id.
