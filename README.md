@@ -82,8 +82,10 @@ A line has at most 512 bytes, and ends in LF or CR LF. Each gets one reply, in o
 
 The server also sends lines unasked, between replies.
 - **A scale** gets `TARE tare` when it should zero and start streaming, and `STOP` when its session ends.
-- **A clerk** gets `EVENT TARED tare`, `EVENT READING …` and `EVENT DISCONNECTED scale`. A terminal that falls behind skips to the latest reading.
+- **A clerk** gets `EVENT TARED tare`, `EVENT READING …`, `EVENT WITHDRAWN tare` and `EVENT DISCONNECTED scale`. A terminal that falls behind skips to the latest reading, or to its withdrawal. It should stop showing a reading on WITHDRAWN or DISCONNECTED, and when its own PAIR, TARE, RECORD or CANCEL gets OK.
 - **Anyone** may get `BYE idle`, `BYE too_long`, `BYE full` or `BYE shutdown` as the server closes the connection. It also closes it after a refused sign-in or an unknown command.
+
+If a session's scale sends a READING that gets `ERR malformed` or `ERR out_of_order`, the latest reading is withdrawn, and RECORD gets `ERR no_reading` until another is accepted.
 
 If a scale disconnects, or is silent for 30 seconds, its session stays open but has to be paired and tared again. If a clerk disconnects, or is silent for 15 minutes, the session ends and its scale is free. A restart ends all sessions and keeps all jobs. After `ERR maybe_saved`, or no reply, it's safe to repeat a weighing or a sign-off, since it's refused if the first was saved.
 
@@ -91,8 +93,9 @@ If a scale disconnects, or is silent for 30 seconds, its session stays open but 
 The proofs begin at a line that has been parsed, and end at the change that's handed to the store. Where they say that a weight or a sign-off can be had, they mean that its rule allows it and that it's passed on to be saved.
 
 **Weights**
-- A scale's confirmation is accepted exactly when it names the current tare of the session that the scale serves. Its reading is accepted exactly when it follows that tare, once confirmed, and is numbered higher than the last. The scale is told OK in just those cases. Neither reaches any other session, and one that's refused changes nothing.
-- A weight can be taken exactly when it's the latest reading that was accepted, and is stable. A session that has been opened and tared on a free scale can always get one.
+- A scale's confirmation is accepted exactly when it names the current tare of the session that the scale serves. Its reading is accepted exactly when it follows that tare, once confirmed, and is numbered higher than the last. The scale is told OK in just those cases. Neither reaches any other session, and one that's refused changes nothing but for a withdrawal.
+- A scale's line withdraws its session's reading exactly when it's a READING that's refused as malformed or out of order. The pairing, the tare and all other sessions stay as they were, and no weight can be taken until a higher-numbered reading or a new tare's is accepted. Telling that a line is a READING is only tested.
+- A weight can be taken exactly when it's the latest reading that was accepted, is stable, and hasn't been withdrawn. A session that has been opened and tared on a free scale can always get one.
 - A new tare discards the reading, and one that's marked with another tare or comes from another scale can't take its place. A tare becomes current only after the store has accepted its number. That no number comes twice, even after a crash, is only tested.
 - A disconnection discards the pairing, and the scale then gives no reading until it's paired and tared again. Noticing the disconnection is only tested.
 - A weight is saved only by RECORD, and is the latest stable reading of that session's own scale. It's saved for the job and the goldsmith that OPEN named, with the name of the clerk who signed in, the clock's time, and the tolerance that the server was started with.

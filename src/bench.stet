@@ -21,6 +21,7 @@ pub shared port Workshop = Bench {
   request_tare,
   confirm_tare,
   accept_reading,
+  withdraw_reading,
 }
 
 const scale_changed = tasks.Notify.new()
@@ -193,7 +194,7 @@ pub fn Bench.request_tare(edit self, job: JobId, number: TareNumber) -> Pairing 
     @pairing_of(job) == some(result)
       and (old self).is_using(job, result.scale)
       and result.tare == :requested(number)
-      and result.latest is none
+      and result.latest is :nothing
   }
 
   claim @keeps_others(old self, job)
@@ -237,7 +238,7 @@ pub fn Bench.accept_reading(edit self, scale: ScaleName, reading: Reading) fails
   claim succeeds
     == ((old self).pairing_on(scale) is some(was)
       and was.tare == :confirmed(reading.tare)
-      and (was.latest is none or (was.latest is some(last) and last.number < reading.number)))
+      and was.latest.is_before(reading.number))
   claim if fails { identical(self, old self) }
   claim @has_same_sessions(old self)
 
@@ -249,13 +250,35 @@ pub fn Bench.accept_reading(edit self, scale: ScaleName, reading: Reading) fails
         and @pairing_of(job) is some(now)
         and was.tare == :confirmed(reading.tare)
         and now.scale == scale
-        and now.latest == some(reading)
+        and now.latest == :standing(reading)
     } else {
       @pairing_of(job) == (old self).pairing_of(job)
     }
   }
 
   @edit_pairing_with(scale, pairing => pairing.accept(reading))
+}
+
+pub fn Bench.withdraw_reading(edit self, scale: ScaleName) {
+  // The scale's own session loses its reading, if it has one, and keeps its scale and its tare. No
+  // other session is affected.
+  claim every job: JobId {
+    if (old self).pairing_of(job) is some(was)
+        and was.scale == scale
+        and was.latest is :standing(reading) {
+      @pairing_of(job) is some(now)
+        and now.scale == scale
+        and now.tare == was.tare
+        and now.latest == :withdrawn(reading.tare, reading.number)
+    } else {
+      @pairing_of(job) == (old self).pairing_of(job)
+    }
+  }
+
+  claim @has_same_sessions(old self)
+
+  // A free scale has no reading to withdraw.
+  @edit_pairing_with(scale, pairing => pairing.withdraw()) catch _ {}
 }
 
 // A scale never names a session. What it sends goes to the one that it's serving.
@@ -315,7 +338,7 @@ pub fn delayed_reading_is_lost(
   bench.accept_reading(sender, delayed) catch _ {}
   bench.confirm_tare(scale, tare)
   bench.accept_reading(sender, delayed) catch _ {}
-  bench.pairing_of(job) is some(pairing) and pairing.latest is none
+  bench.pairing_of(job) is some(pairing) and pairing.latest is :nothing
 }
 
 // A scale that comes back can't give its session a weight without a new tare, whatever it sends.
@@ -333,5 +356,29 @@ pub fn reconnected_scale_needs_tare(
   _ = bench.pair(job, scale)
   bench.confirm_tare(scale, tare) catch _ {}
   bench.accept_reading(scale, reading) catch _ {}
-  bench.pairing_of(job) is some(pairing) and pairing.latest is none
+  bench.pairing_of(job) is some(pairing) and pairing.latest is :nothing
+}
+
+// Once a reading is withdrawn, no weight can be taken, even if the scale confirms its tare again
+// and repeats that reading or an earlier one, or another scale sends any reading at all.
+pub fn withdrawn_reading_is_lost(
+  edit bench: Bench,
+  job: JobId,
+  sender: ScaleName,
+  next: Reading,
+  grams: Weight,
+  clerk: Name,
+  at: Moment,
+) -> Bool {
+  claim succeeds and result
+
+  was = bench.pairing_of(job) else return true
+  :standing(doubted) = was.latest else return true
+  if sender == was.scale and next.number > doubted.number { return true }
+  bench.withdraw_reading(was.scale)
+  bench.confirm_tare(was.scale, doubted.tare)
+  bench.accept_reading(sender, next) catch _ {}
+  pairing = bench.pairing_of(job) else return false
+  _ = pairing.weigh(grams, clerk, at) catch reason { return reason is :no_reading }
+  false
 }

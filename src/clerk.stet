@@ -41,14 +41,14 @@ pub fn serve(edit connection: listener.Connection, clerk: Clerk, tolerance: Weig
 
     connection.mark_idle()
     line = terminal.read_line_or_event(edit connection) else continue
-    if not wire.answer(edit connection, line, request => terminal.run(request)) { return }
+    if not wire.answer(edit connection, () => terminal.run(protocol.parse(line))) { return }
   }
 }
 
 // ## Events
 
 // Events are worked out from how the pairing has changed, so nothing piles up for a slow terminal.
-// It skips to the latest reading.
+// It skips to the latest reading, or to its withdrawal.
 fn Terminal.take_events(edit self) -> List<Text> {
   edit session = @session else return []
   shown = session.shown else return []
@@ -57,9 +57,14 @@ fn Terminal.take_events(edit self) -> List<Text> {
 
   var events = List<Text>()
   if now.tare != shown.tare and now.tare is :confirmed(number) { events.push("TARED {number}") }
-  if now.latest != shown.latest and now.latest is some(reading) {
-    motion = if reading.is_stable { "stable" } else { "settling" }
-    events.push("READING {reading.tare} {reading.number} {reading.grams} {motion}")
+  if now.latest == shown.latest { return events }
+  match now.latest {
+    :nothing => {}
+    :standing(reading) => {
+      motion = if reading.is_stable { "stable" } else { "settling" }
+      events.push("READING {reading.tare} {reading.number} {reading.grams} {motion}")
+    }
+    :withdrawn(tare, _) => events.push("WITHDRAWN {tare}")
   }
 
   events
@@ -185,7 +190,7 @@ fn Terminal.record(edit self, grams: Weight) -> Text {
   // A stable latest reading that shows the clerk's weight is always passed on to be saved.
   claim if (old @session) is some(session) { Workshop.pairing_of(session.job) called }
   claim after Workshop.pairing_of(_) returned some(pairing) {
-    if pairing.latest is some(reading) and reading.is_stable and reading.grams == grams {
+    if pairing.latest is :standing(reading) and reading.is_stable and reading.grams == grams {
       state.save_weighing called
     }
   }

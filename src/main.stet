@@ -34,6 +34,8 @@ claim before state.save_weighing(_, _, _, tolerance) {
 // There's one way to each thing that the rules rest on, and that function has claims of its own. So
 // a new command can't make up a reading, skip a tare or save a weight that wasn't taken.
 claim never uses Workshop.accept_reading except [scale.run]
+claim never uses Workshop.withdraw_reading except [scale.run_line]
+claim never uses scale.run except [scale.run_line]
 claim never uses Workshop.confirm_tare except [scale.run]
 claim never uses Workshop.request_tare except [clerk.Terminal.tare]
 claim never uses Workshop.open_session except [clerk.Terminal.open]

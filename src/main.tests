@@ -325,6 +325,7 @@ test "a reading is refused unless it's the paired scale's newest since the confi
     show("1 9 12.500 stable")
     expect send("left", "READING 1 8 12.400 stable") == "ERR out_of_order"
     expect send("left", "READING 1 9 12.400 stable") == "ERR out_of_order"
+    expect receive("ann") == "EVENT WITHDRAWN 1"
     expect send("right", "READING 1 10 12.400 stable") == "ERR not_paired"
     expect send("ann", "READING 1 10 12.400 stable") == "ERR forbidden"
 
@@ -482,7 +483,8 @@ test "a scale is dropped 30 seconds after it falls silent, whatever it left unre
     _ = tasks.limit_waits(500ms, () => Net.write(scale, line.repeat(count) + unfinished))
 
     wait(28s)
-    expect send("ann", "PAIR left") == "ERR already_paired"
+    event = if line.starts_with("READING") and count > 0 { "EVENT WITHDRAWN 1\n" } else { "" }
+    expect send("ann", "PAIR left") == "{event}ERR already_paired"
     wait(2s)
     expect send("ann", "RECORD 12.500") == "EVENT DISCONNECTED left\nERR not_paired"
     log_in("scale", "left")
@@ -490,14 +492,17 @@ test "a scale is dropped 30 seconds after it falls silent, whatever it left unre
   })
 }
 
-test "a refused reading, or a second confirmation of the tare, leaves the latest reading alone" {
+test "a stale reading, a second TARED or a bad line that isn't a READING leaves the reading alone" {
   with_workshop(() => {
     begin_session("ring issue gil", 1)
     show("1 5 12.500 stable")
     expect_ok("left", ["TARED 1"])
-    expect send("left", "READING 1 4 9.000 settling") == "ERR out_of_order"
     expect send("left", "READING 2 6 9.000 settling") == "ERR stale_tare"
-    expect send("left", "READING 1 6 9.0001 settling") == "ERR malformed"
+    expect send("left", "TARED 2") == "ERR stale_tare"
+    for line in ["TARED", "TARED one", "PING READING", "RECORD OL"] {
+      expect send("left", line) == "ERR malformed"
+    }
+
     expect receive("ann") == ""
     expect send("ann", "RECORD 12.500").ends_with(" issued=12.500")
     expect field("ring", "issue_reading") == some("5")
@@ -532,6 +537,160 @@ test "a terminal stays signed in by its own lines, and not by its scale's readin
     expect receive("ann") == "BYE idle"
     expect send("sue", "SCALES") == "OK 1\nscale=left status=free"
     expect_ok("bob", ["OPEN ring issue gil", "PAIR left"])
+  })
+}
+
+// ## Withdrawals
+
+// Starts the workshop with a stable 12.500, numbered 5, in Ann's session on the left scale.
+fn with_ring_on_scale(scenario: fn()) {
+  with_workshop(() => {
+    begin_session("ring issue gil", 1)
+    show("1 5 12.500 stable")
+    scenario()
+  })
+}
+
+fn expect_ring_issued(grams: Str) {
+  expect send("ann", "RECORD {grams}") == "OK job=ring status=issued goldsmith=gil issued={grams}"
+}
+
+test "an overload withdraws the reading before it, once, and the next good one counts" {
+  with_ring_on_scale(() => {
+    for _ in 0..2 {
+      expect send("left", "READING 1 6 OL settling") == "ERR malformed"
+    }
+
+    expect receive("ann") == "EVENT WITHDRAWN 1"
+    expect send("ann", "RECORD 12.500") == "ERR no_reading"
+    show("1 6 9.100 stable")
+    expect_ring_issued("9.100")
+  })
+}
+
+test "a scale whose numbers start again loses its reading, and needs a new tare" {
+  with_ring_on_scale(() => {
+    expect send("left", "READING 1 1 9.100 stable") == "ERR out_of_order"
+    expect receive("ann") == "EVENT WITHDRAWN 1"
+    expect_ok("left", ["TARED 1"])
+    for line in ["READING 1 2 9.100 stable", "READING 1 5 12.500 stable"] {
+      expect send("left", line) == "ERR out_of_order"
+    }
+
+    expect send("ann", "RECORD 12.500") == "ERR no_reading"
+    request_tare(2)
+    confirm_tare(2)
+    show("2 1 9.100 stable")
+    expect_ring_issued("9.100")
+  })
+}
+
+test "a delayed reading withdraws nothing, and nor does a bad one from another client" {
+  with_ring_on_scale(() => {
+    request_tare(2)
+    confirm_tare(2)
+    show("2 1 9.100 stable")
+    expect send("left", "READING 1 6 12.500 stable") == "ERR stale_tare"
+    expect send("left", "READING 1 1 12.500 stable") == "ERR stale_tare"
+    for other in ["right", "bob", "sue"] {
+      expect send(other, "READING 2 2 OL settling") == "ERR malformed"
+    }
+
+    put_on_scale("bob", "right", "chain issue gil", tare: 3, reading: 1, "3.000")
+    expect send("right", "READING 2 2 OL settling") == "ERR malformed"
+    expect receive("bob") == "EVENT WITHDRAWN 3"
+    expect_ring_issued("9.100")
+  })
+}
+
+test "any malformed or repeated reading withdraws the latest, and the scale stays paired" {
+  (line, reply) = each(
+    ("READING 1 6 12.5004 stable", "ERR malformed"),
+    ("READING 7 6 OL stable", "ERR malformed"),
+    (" \tREADING\t1 6\r", "ERR malformed"),
+    ("READING", "ERR malformed"),
+    ("READING 1 5 12.500 stable", "ERR out_of_order"),
+  )
+  is_settling = each(false, true)
+  with_ring_on_scale(() => {
+    if is_settling { show("1 6 12.500 settling") }
+    expect send("left", line) == reply
+    expect receive("ann") == "EVENT WITHDRAWN 1"
+    expect send("ann", "RECORD 12.500") == "ERR no_reading"
+    expect send("ann", "SCALES") == "OK 2\nscale=left status=busy job=ring\nscale=right status=free"
+    expect receive("left") == ""
+  })
+}
+
+test "a bad reading causes no event if there's nothing to withdraw" {
+  with_ring_on_scale(() => {
+    request_tare(2)
+    expect send("left", "READING 2 1 OL settling") == "ERR malformed"
+    confirm_tare(2)
+    expect send("left", "READING 2 1 OL settling") == "ERR malformed"
+    expect receive("ann") == ""
+  })
+}
+
+test "a terminal that falls behind is never left showing a withdrawn reading" {
+  (burst, event) = each(
+    ("READING", "WITHDRAWN 1"),
+    ("READING 1 6 9.100 stable\nREADING", "WITHDRAWN 1"),
+    ("READING\nREADING 1 6 9.100 stable\nREADING", "WITHDRAWN 1"),
+    ("READING\nREADING 1 6 12.500 stable", "READING 1 6 12.500 stable"),
+    ("READING\nHELLO", "DISCONNECTED left"),
+  )
+  with_ring_on_scale(() => {
+    expect record_while_scale_sends(burst, :error) == "ERR maybe_saved\nEVENT {event}"
+  })
+}
+
+// Keeps Ann's RECORD waiting on the disk while the scale sends these lines. Returns what she hears.
+fn record_while_scale_sends(lines: Str, outcome: DiskFault) -> Text {
+  set_disk_fault(:slow(2s))
+  (heard, _) = tasks.all(
+    () => send("ann", "RECORD 12.500"),
+    () => {
+      wait(100ms)
+      _ = send("left", lines)
+      set_disk_fault(outcome)
+    },
+  )
+  heard
+}
+
+test "a reading that's withdrawn during a save that fails can't be recorded by trying again" {
+  with_ring_on_scale(() => {
+    expect record_while_scale_sends("READING 1 6 OL settling", :error)
+      == "ERR maybe_saved\nEVENT WITHDRAWN 1"
+    set_disk_fault(:ok)
+    wait(5s)
+    expect send("ann", "RECORD 12.500") == "ERR no_reading"
+    expect send("ann", "JOB ring") == "ERR unknown_job"
+  })
+}
+
+test "a bad reading is too late for a weight that's already being saved" {
+  with_ring_on_scale(() => {
+    expect record_while_scale_sends("READING 1 6 OL settling", :ok)
+      == "OK job=ring status=issued goldsmith=gil issued=12.500"
+    expect receive("ann") == ""
+  })
+}
+
+test "when a RECORD crosses with a bad reading, the weight is recorded or withdrawn, never both" {
+  line = each("READING 1 6 OL settling", "READING 1 5 12.500 stable")
+  with_ring_on_scale(() => {
+    (heard, _) = simulate(
+      only: [],
+      () => tasks.all(() => send("ann", "RECORD 12.500"), () => send("left", line)),
+    )
+    lines = "{heard}\n{receive("ann")}"
+    if field("ring", "issued") is none {
+      expect lines.lines().sorted() == ["ERR no_reading", "EVENT WITHDRAWN 1"]
+    } else {
+      expect lines == "OK job=ring status=issued goldsmith=gil issued=12.500\n"
+    }
   })
 }
 
@@ -824,7 +983,7 @@ test "a tare that can't be saved is refused, and the earlier tare and its readin
     expect receive("left") == ""
     expect send("left", "TARED 2") == "ERR stale_tare"
     expect send("left", "READING 2 6 12.400 stable") == "ERR stale_tare"
-    expect send("left", "READING 1 5 12.400 stable") == "ERR out_of_order"
+    expect_ok("left", ["TARED 1"])
 
     set_disk_fault(:ok)
     wait(5s)

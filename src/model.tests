@@ -1,6 +1,6 @@
 // Runs the real server through long random days, and compares each reply with a plain model that's
-// written from SPEC.md. The model keeps everything that the scales send, even what's refused, and
-// searches that history whenever a clerk tries to record a weight.
+// written from SPEC.md and NOTES.md. The model keeps everything that the scales send, even what's
+// refused, and searches that history whenever a clerk tries to record a weight.
 import random
 import server/scenarios
 import ./main { reconnect, restart_workshop, send, with_workshop }
@@ -17,7 +17,7 @@ const weights_mg: List<Int> = [0, 9_949, 9_950, 10_000]
 
 data Reading { tare: Int, number: Int, mg: Int, is_stable: Bool }
 
-type Message = tared(tare: Int) | reading(Reading)
+type Message = tared(tare: Int) | reading(Reading) | overload(tare: Int)
 
 data Session {
   job: Text,
@@ -70,18 +70,19 @@ fn Weighing.description(self, label: Str) -> Text {
     + " {label}_clerk={@clerk}"
 }
 
-// The first of the highest-numbered readings since the tare was confirmed.
+// The first of the highest-numbered readings since the tare was confirmed, unless a malformed or
+// out-of-order one has come after it.
 fn Model.latest_reading(self, session: Session) -> Reading? {
-  var is_confirmed = false, latest: Reading? = none
+  var is_confirmed = false, highest = -1, latest: Reading? = none
   for (sender, message) in @history[session.history_at_tare..] {
     if some(sender) != session.scale { continue }
     match message {
       :tared(tare) => if some(tare) == session.tare { is_confirmed = true }
-      :reading(reading) => if is_confirmed
-          and some(reading.tare) == session.tare
-          and reading.number > (latest?.number else -1) {
-        latest = reading
+      :reading(reading) => if is_confirmed and some(reading.tare) == session.tare {
+        latest = if reading.number > highest { reading } else { none }
+        highest = max(highest, reading.number)
       }
+      :overload(_) => latest = none
     }
   }
 
@@ -145,9 +146,11 @@ fn Model.send_from(edit self, scale: Str, message: Message) {
     :tared(tare) => attempt(scale, "TARED {tare}", session?.tare == some(tare))
     :reading(it) => {
       motion = if it.is_stable { "stable" } else { "settling" }
-      is_latest = session is some(served) and @latest_reading(served) != before
+      is_latest =
+        session is some(served) and @latest_reading(served) == some(it) and before != some(it)
       attempt(scale, "READING {it.tare} {it.number} {grams(it.mg)} {motion}", is_latest)
     }
+    :overload(tare) => attempt(scale, "READING {tare} {@history.size} OL settling", false)
   }
 }
 
@@ -219,7 +222,8 @@ fn Model.take_step(edit self, edit rng: random.Rng) {
     0..=3 => @pair(clerk, scale)
     4..=6 => @tare(clerk)
     7..=14 => @send_from(scale, :tared(tare))
-    15..=26 =>
+    15 => @send_from(scale, :overload(tare))
+    16..=26 =>
       @send_from(scale, :reading(Reading { tare, number, mg, is_stable: rng.below(4) > 0 }))
     27..=32 => @record(clerk, @latest_reading(session)?.mg else mg)
     33..=35 => @record(clerk, mg)
@@ -237,7 +241,7 @@ test "the server agrees with the model through a long day of power cuts and new 
   seed = each(1..=4)
   with_workshop(() => {
     var model = Model {}, rng = random.new(seed)
-    for _ in 0..8 {
+    for _ in 0..12 {
       for _ in 0..500 { model.take_step(edit rng) }
 
       model.restart(tolerances_mg[rng.below(tolerances_mg.size)])

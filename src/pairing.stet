@@ -18,13 +18,35 @@ pub fn Tare.number(self) -> TareNumber? {
 // which lines arrive, is how a delayed reading is told from a fresh one.
 pub data Reading { tare: TareNumber, number: Int, grams: ScaleGrams, is_stable: Bool }
 
+// The last reading that was accepted since the tare. One that's withdrawn has no weight left to
+// record, but later readings still have to be numbered above it.
+pub type Latest = nothing | standing(Reading) | withdrawn(tare: TareNumber, number: Int)
+
+fn Latest.number(self) -> Int? {
+  match self {
+    :nothing => none
+    :standing(reading) => reading.number
+    :withdrawn(_, number) => number
+  }
+}
+
+// Says that this number is higher than the last that was accepted, withdrawn or not.
+pub spec fn Latest.is_before(self, number: Int) -> Bool {
+  match self {
+    :nothing => true
+    :standing(last) => last.number < number
+    :withdrawn(_, last) => last < number
+  }
+}
+
 pub type Pairing {
   pub readonly scale: ScaleName,
   pub readonly tare: Tare = :untared,
-  pub readonly latest: Reading? = none,
+  pub readonly latest: Latest = :nothing,
 }
   // A session never holds a reading unless it follows the current tare, and that's been confirmed.
-  claim if @latest is some(reading) { @tare == :confirmed(reading.tare) }
+  claim if @latest is :standing(reading) { @tare == :confirmed(reading.tare) }
+  claim if @latest is :withdrawn(number, _) { @tare == :confirmed(number) }
 
 pub Pairing is Equal
 
@@ -32,7 +54,7 @@ pub fn Pairing.new(scale: ScaleName) -> Pairing { Pairing { scale } }
 
 // The number has to be one that has never been used, as `State.next_tare` gives.
 pub fn Pairing.request_tare(edit self, number: TareNumber) {
-  @latest = none
+  @latest = :nothing
   @tare = :requested(number)
 }
 
@@ -45,14 +67,21 @@ pub fn Pairing.confirm_tare(edit self, number: TareNumber) {
 pub fn Pairing.accept(edit self, reading: Reading) {
   // A reading is accepted exactly when it follows the confirmed tare, and is the newest so far.
   claim succeeds
-    == (old @tare == :confirmed(reading.tare)
-      and (old @latest is none or (old @latest is some(last) and last.number < reading.number)))
-  claim if succeeds { self == Pairing { ..old self, latest: reading } } else { self == old self }
+    == (old @tare == :confirmed(reading.tare) and (old @latest).is_before(reading.number))
+  claim if succeeds {
+    self == Pairing { ..old self, latest: :standing(reading) }
+  } else {
+    self == old self
+  }
 
   if @tare.number() != some(reading.tare) { fail Refusal.stale_tare }
   if @tare is not :confirmed(_) { fail Refusal.not_tared }
-  if @latest is some(latest) and reading.number <= latest.number { fail Refusal.out_of_order }
-  @latest = reading
+  if @latest.number() is some(last) and reading.number <= last { fail Refusal.out_of_order }
+  @latest = :standing(reading)
+}
+
+pub fn Pairing.withdraw(edit self) {
+  if @latest is :standing(reading) { @latest = :withdrawn(reading.tare, reading.number) }
 }
 
 // A weight that counts, with the reading that it came from. Only `Pairing.weigh` creates one.
@@ -72,7 +101,7 @@ pub Weighing is Bytes, Equal
 pub spec fn Pairing.is_source_of(self, weighing: Weighing) -> Bool {
   weighing.scale == @scale
     and @tare == :confirmed(weighing.tare)
-    and @latest == some(Reading {
+    and @latest == :standing(Reading {
       tare: weighing.tare,
       number: weighing.reading,
       grams: weighing.grams,
@@ -83,15 +112,15 @@ pub spec fn Pairing.is_source_of(self, weighing: Weighing) -> Bool {
 // `grams` is the weight that the clerk saw. The empty tray gives stable readings too, so without
 // that, a clerk who was quicker than the scale would record nothing as the job's weight.
 pub fn Pairing.weigh(self, grams: Weight, clerk: Name, at: Moment) -> Weighing {
-  // A weight counts exactly when it's the scale's latest reading, and that's stable.
-  claim succeeds == (@latest is some(reading) and reading.is_stable and reading.grams == grams)
+  // A weight counts exactly when it's the scale's latest reading, is stable and isn't withdrawn.
+  claim succeeds == (@latest is :standing(reading) and reading.is_stable and reading.grams == grams)
 
   claim if succeeds {
     @is_source_of(result) and result.clerk == clerk and result.at == at
   }
 
   if @tare is not :confirmed(_) { fail Refusal.not_tared }
-  reading = @latest else fail Refusal.no_reading
+  :standing(reading) = @latest else fail Refusal.no_reading
   if not reading.is_stable { fail Refusal.settling }
   if reading.grams != grams { fail Refusal.weight_differs }
   Weighing { grams, scale: @scale, tare: reading.tare, reading: reading.number, clerk, at }

@@ -50,6 +50,11 @@ pub fn parse(line: [u8]) -> Request {
   }
 }
 
+// Says whether the line's command is READING, whether or not the rest of it can be parsed.
+pub fn is_reading(line: [u8]) -> Bool {
+  line.utf8() is some(text) and text.words().first() == some("READING")
+}
+
 fn is_command(word: Str) -> Bool {
   word is "LOGIN" | "PING" | "JOB" | "JOBS" | "SCALES" | "OPEN" | "PAIR" | "TARE" | "RECORD"
     | "CANCEL" | "SIGNOFF" | "TARED" | "READING"

@@ -35,7 +35,24 @@ pub fn serve(edit connection: listener.Connection, scale: Scale) {
       bench.news_of(scale.name),
       () => Workshop.wanted_tare(online.scale) != wanted,
     ) else continue
-    if not wire.answer(edit connection, line, request => run(scale, request)) { return }
+    if not wire.answer(edit connection, () => run_line(scale, line)) { return }
+  }
+}
+
+// After a reading that's garbled or out of order, the one before it may not be what's on the tray.
+fn run_line(scale: Scale, line: [u8]) -> Text {
+  // Each READING that's refused in one of those ways withdraws this scale's reading, and no other
+  // line does.
+  claim before Workshop.withdraw_reading(name) { name == scale.name }
+  claim (Workshop.withdraw_reading called)
+    == (protocol.is_reading(line) and (fails Refusal.malformed or fails Refusal.out_of_order))
+
+  run(scale, protocol.parse(line)) catch reason {
+    if reason is :malformed | :out_of_order and protocol.is_reading(line) {
+      Workshop.withdraw_reading(scale.name)
+    }
+
+    fail reason
   }
 }
 

@@ -16,7 +16,7 @@ pub fn serve(edit connection: listener.Connection, supervisor: Supervisor) {
   loop {
     connection.mark_idle()
     line = connection.read_line(wire.max_line_size)
-    if not wire.answer(edit connection, line, request => run(supervisor, request)) { return }
+    if not wire.answer(edit connection, () => run(supervisor, protocol.parse(line))) { return }
   }
 }
 

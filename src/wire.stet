@@ -1,18 +1,12 @@
 // What every kind of connection does with a line.
 import server/listener
-import ./protocol { Request }
 import ./refusal { Refusal }
 
 pub const max_line_size = 512
 
-// Parses a line, has `run` carry it out, and sends the reply. Returns false if the connection has
-// to close.
-pub fn answer(
-  edit connection: listener.Connection,
-  line: [u8],
-  run: fn(Request) -> Text fails Refusal,
-) -> Bool {
-  reply = run(protocol.parse(line)) catch reason {
+// Has `run` carry out a line, and sends the reply. Returns false if the connection has to close.
+pub fn answer(edit connection: listener.Connection, run: fn() -> Text fails Refusal) -> Bool {
+  reply = run() catch reason {
     refuse(edit connection, reason)
 
     // The client may be speaking another protocol, so its later lines mustn't run as commands.
