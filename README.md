@@ -1,5 +1,5 @@
 # Bench metal weighing sessions
-A TCP server that ties a jewelry workshop's scales to the issue and return of gold. It records both weights, works out the loss, and holds a job that lost too much until a supervisor signs it off.
+A TCP server that ties a jewelry workshop's scales to the issue and return of gold. It records both weights, works out the loss, and holds a job that lost or gained too much until a supervisor signs it off.
 
 ## Running it
 Give each clerk, scale and supervisor a random token, and keep it for them. Each variable holds comma-separated `name:token` pairs, and no token may be used twice. A token has to be one word. Never use a PIN or a short password: the server only warns of one, and doesn't limit guesses from a private network.
@@ -10,7 +10,7 @@ Give each clerk, scale and supervisor a random token, and keep it for them. Each
     export SUPERVISORS="sue:$(openssl rand -hex 16)"
     tmp/main --listen 127.0.0.1:9000 --tolerance 0.050 --data data
 
-The tolerance is the most that a job may lose without a sign-off, in grams. After the first start, set `DATA_THERE=1`, or a wrong or missing folder starts an empty ledger. To withdraw a token, restart the server without it. The protocol isn't encrypted, so keep it on a network that you trust, or behind a TLS tunnel.
+The tolerance is the most that a job may lose or gain without a sign-off, in grams. After the first start, set `DATA_THERE=1`, or a wrong or missing folder starts an empty ledger. To withdraw a token, restart the server without it. The protocol isn't encrypted, so keep it on a network that you trust, or behind a TLS tunnel.
 
 ## A job
 Each client has its own connection. `>` is a line that it sends, and `<` is one that it gets.
@@ -105,7 +105,8 @@ The proofs begin at a line that has been parsed, and end at the change that's ha
 - A terminal gets a session only if its job has none, and no command that succeeds ends another terminal's.
 
 **Jobs**
-- The loss is exactly what was issued less what came back. A job is closed exactly when its gold is back and either the loss is within the tolerance saved with the return, or it has been signed off. Any held job can be signed off, and no other.
+- The loss is exactly what was issued less what came back. A job is closed exactly when its gold is back and either it differs from the issue by no more than the tolerance saved with the return, or it has been signed off. The one exception is a gain from before gains were held, which is closed, and no new return counts as one. Any held job can be signed off, and no other.
+- No change to the saved data reopens a closed job, or closes a held one without a sign-off.
 - A sign-off is saved only by a supervisor's SIGNOFF, for the job that it names and in that supervisor's name. Signing in gives a role only if the token was found among that role's, and the search itself is the library's.
 - RECORD and SIGNOFF succeed only after the store has accepted their change.
 - No change to the saved data alters or removes a recorded weight or sign-off, or lowers the count of tares. Both are also checked on every change.
@@ -117,6 +118,7 @@ The proofs assume that the store and the other libraries work as their authors s
 - **Connections:** timeouts, a full server, a client that stops reading, and that a lost one ends its session or its pairing.
 - **Going through:** that a good OPEN or TARE is accepted, and that a working store takes a good weight or sign-off.
 - **The disk:** that a confirmed tare, issue, return or sign-off survives crashes, power cuts and disk faults, and that an unconfirmed one is saved whole or not at all.
+- **Old data:** that jobs saved before gains were held are read with the status that they had.
 - **Tokens:** that a wrong, shared or withdrawn one is refused, and that none is logged, saved or sent back.
 - **The time of a sign-off.**
 

@@ -7,11 +7,20 @@ import ./refusal { Refusal }
 import ./values { Grams, Name, Weight }
 
 // The tolerance is saved with the return, so that a later setting can't close or reopen the job.
-pub data Return { weighing: Weighing, tolerance: Weight }
+pub data Return {
+  weighing: Weighing,
+  tolerance: Weight,
+  limits_gain: Bool = false,  // This is false only in a return from before gains were held.
+}
+
+spec fn Return.is_close_to(self, issued: Weight) -> Bool {
+  @weighing.grams + @tolerance >= issued
+    and (not @limits_gain or @weighing.grams <= issued + @tolerance)
+}
 
 pub data SignOff { supervisor: Name, at: Moment }
 
-// A job is open while its gold is `issued`, and while its loss is `held` for a supervisor.
+// A job is open while its gold is `issued`, and while its return is `held` for a supervisor.
 pub type Status = issued | held | closed
 
 pub type Job {
@@ -48,13 +57,13 @@ pub fn Job.loss(self) -> Grams? {
 pub fn Job.status(self) -> Status {
   claim (result is :issued) == (@returned is none)
 
-  // A job is closed exactly when all but the tolerance came back, or a supervisor signed it off.
+  // A job is closed exactly when its return is within the tolerance, or a supervisor signed it off.
   claim (result is :closed)
-    == (@returned is some(back)
-      and (back.weighing.grams + back.tolerance >= @issued.grams or @signed_off is not none))
+    == (@returned is some(back) and (back.is_close_to(@issued.grams) or @signed_off is not none))
 
   back = @returned else return :issued
-  is_excess = @loss() is some(loss) and loss > back.tolerance
+  is_excess = @loss() is some(loss)
+    and (loss > back.tolerance or (back.limits_gain and -loss > back.tolerance))
   if is_excess and @signed_off is none { :held } else { :closed }
 }
 
@@ -62,13 +71,17 @@ pub fn Job.record_return(edit self, weighing: Weighing, tolerance: Weight) {
   // Gold comes back once, and a return never arrives already signed off.
   claim succeeds == (old @returned is none)
   claim if succeeds {
-    self == Job { ..old self, returned: Return { weighing, tolerance }, signed_off: none }
+    self == Job {
+      ..old self,
+      returned: Return { weighing, tolerance, limits_gain: true },
+      signed_off: none,
+    }
   } else {
     self == old self
   }
 
   if @returned is not none { fail Refusal.already_returned }
-  @returned = Return { weighing, tolerance }
+  @returned = Return { weighing, tolerance, limits_gain: true }
 }
 
 pub fn Job.sign_off(edit self, supervisor: Supervisor, at: Moment) {

@@ -7,7 +7,7 @@ fn returned_job(issued: Weight, returned: Weight, tolerance: Weight) -> Job {
   job
 }
 
-test "a job is held only if its loss is over the tolerance" {
+test "a loss is held only if it's over the tolerance" {
   expect returned_job(10, 9.950, 0.050).status() == :closed
   expect returned_job(10, 9.949, 0.050).status() == :held
   expect returned_job(10, 10, 0).status() == :closed
@@ -15,10 +15,15 @@ test "a job is held only if its loss is over the tolerance" {
   expect returned_job(1_000_000, 0, 999_999.999).status() == :held
 }
 
-test "a gain is a negative loss, and closes the job" {
+test "a gain is a negative loss, and is held if it's over the tolerance" {
   job = returned_job(10, 12.500, 0.050)
   expect job.loss() == some(-2.500)
-  expect job.status() == :closed
+  expect job.status() == :held
+
+  expect returned_job(10, 10.050, 0.050).status() == :closed
+  expect returned_job(10, 10.051, 0.050).status() == :held
+  expect returned_job(10, 10.001, 0).status() == :held
+  expect returned_job(0.001, 1_000_000, 999_999.998).status() == :held
 }
 
 test "an empty tray can't be issued" { expect Job("gil", fake_weighing(0)) fails :empty_tray }

@@ -22,7 +22,7 @@ import ./values { Weight }
 
 data Options is cli.Cli {
   listen: net.Address,  // where scales and terminals connect
-  tolerance: Weight,    // the most that a job may lose without a sign-off, in grams
+  tolerance: Weight,    // the most that a job may lose or gain without a sign-off, in grams
   data: cli.File?,      // the folder that holds the jobs (data by default)
 }
 

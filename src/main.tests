@@ -4,7 +4,7 @@ import tasks
 import time
 import server/scenarios {
   DiskFault, checkpoint, close, count_writes_containing, day, move_clock, power_loss, send_sigterm,
-  set_disk_fault, start, wait, write_bytes,
+  set_disk_fault, start, wait, write_bytes, write_file,
 }
 
 with scenarios
@@ -786,6 +786,45 @@ test "a job is judged by the tolerance in force at its return, and by no earlier
       == "OK 1\njob=ring status={status_before} {weights} tolerance={before}"
     expect send("sue", "JOBS {status_after}")
       == "OK 1\njob=chain status={status_after} {weights} tolerance={after}"
+  })
+}
+
+test "a gain over the tolerance is held until it's signed off, even if the tolerance is widened" {
+  b = "goldsmith=gil issued=12.500 returned=12.551 loss=-0.051 tolerance=0.050"
+  c = "goldsmith=gil issued=12.500 returned=500.000 loss=-487.500 tolerance=0.050"
+  with_workshop(() => {
+    expect issue_and_return("a", 1, "12.550")
+      == "OK job=a status=closed goldsmith=gil issued=12.500 returned=12.550 loss=-0.050 tolerance=0.050"
+    expect issue_and_return("b", 3, "12.551") == "OK job=b status=held {b}"
+    expect issue_and_return("c", 5, "500.000") == "OK job=c status=held {c}"
+
+    restart_workshop("1.000")
+    expect send("sue", "JOBS held") == "OK 2\njob=b status=held {b}\njob=c status=held {c}"
+    expect send("sue", "SIGNOFF b") == "OK job=b status=closed {b} signed_by=sue"
+  })
+}
+
+// The last build that didn't hold gains wrote these files, and the journal's padding has been cut
+// off. Jobs x, y and z were each issued 12.500, and x came back at 13.100 and y at 12.380.
+const old_ledger = embed "../test/old-ledger/"
+
+test "jobs that were returned before gains were held keep their status" {
+  x = "job=x status=closed goldsmith=gil issued=12.500 returned=13.100 loss=-0.600 tolerance=0.050"
+  y = "job=y status=held goldsmith=gil issued=12.500 returned=12.380 loss=0.120 tolerance=0.050"
+  z = "job=z status=held goldsmith=gil issued=12.500 returned=13.100 loss=-0.600 tolerance=0.050"
+  with_server(autostart: false, () => {
+    for (name, contents) in old_ledger { write_file("data/{name}", contents) }
+    start([])
+    log_everyone_in()
+    expect weigh("z return", 6, "13.100") == "OK {z}"
+
+    for _ in 0..2 {
+      expect send("sue", "JOB x").starts_with("OK {x} issue_scale=left ")
+      expect send("sue", "JOBS closed") == "OK 1\n{x}"
+      expect send("sue", "SIGNOFF x") == "ERR not_held"
+      expect send("sue", "JOBS held") == "OK 2\n{y}\n{z}"
+      restart_workshop()
+    }
   })
 }
 

@@ -45,7 +45,7 @@ fn grams(mg: Int) -> Text {
 
 fn Job.status(self) -> Text {
   back = @returned else return "issued"
-  is_excess = @issued.reading.mg - back.reading.mg > back.tolerance_mg
+  is_excess = (@issued.reading.mg - back.reading.mg).abs() > back.tolerance_mg
   if is_excess and not @is_signed { "held" } else { "closed" }
 }
 

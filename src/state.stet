@@ -52,6 +52,13 @@ fn only_adds_to(before: Job?, after: Job?) -> Bool {
     and (was.signed_off is none or now.signed_off == was.signed_off)
 }
 
+// No change that the rules allow reopens a closed job, or closes a held one without a sign-off.
+pub proof fn only_sign_off_changes_outcome(was: Job, now: Job) {
+  require only_adds_to(was, now)
+  claim if was.status() is :closed { now.status() is :closed }
+  claim if was.status() is :held and now.signed_off is none { now.status() is :held }
+}
+
 // ## Saving
 //
 // These are all of the changes. Each returns only once the store has saved it, and returns what was
@@ -151,6 +158,12 @@ fn State.record(
       :take_back =>
         result.returned is some(back) and back.weighing == weighing and back.tolerance == tolerance
     }
+  }
+
+  // A new return is held exactly when it differs from the issue by more than the tolerance.
+  claim if succeeds and purpose is :take_back {
+    (result.status() is :held)
+      == not (-tolerance <= weighing.grams - result.issued.grams <= tolerance)
   }
 
   claim if succeeds { result.signed_off is none }
