@@ -1,9 +1,14 @@
 // Who a client is. Each clerk, scale and supervisor proves that with a token of their own.
+import json
 import net
+import settings
 import server/auth_throttle
 import server/config
 import ./refusal { Refusal }
 import ./values { Name, ScaleName }
+
+// A shorter token could be guessed.
+const min_token_size = 16
 
 pub type Role = clerk | scale | supervisor
 
@@ -17,12 +22,9 @@ pub type Client = clerk(Clerk) | scale(Scale) | supervisor(Supervisor)
 pub type Roster { clerks: config.Tokens, scales: config.Tokens, supervisors: config.Tokens }
 
 pub fn Roster.from_env() -> Roster {
-  clerks = config.tokens_from_env("CLERKS")
-  scales = config.tokens_from_env("SCALES")
-  supervisors = config.tokens_from_env("SUPERVISORS")
-  check_names("CLERKS", clerks)
-  check_names("SCALES", scales)
-  check_names("SUPERVISORS", supervisors)
+  clerks = read_tokens("CLERKS")
+  scales = read_tokens("SCALES")
+  supervisors = read_tokens("SUPERVISORS")
 
   // With a shared token, a clerk could sign off a loss, or make up a scale's readings.
   if supervisors.overlaps(clerks) or supervisors.overlaps(scales) {
@@ -36,9 +38,29 @@ pub fn Roster.from_env() -> Roster {
   Roster { clerks, scales, supervisors }
 }
 
-fn check_names(setting: Literal, tokens: config.Tokens) {
+fn read_tokens(setting: Literal) -> config.Tokens {
+  tokens = config.tokens_from_env(setting)
   if tokens.names().any(name => Name.of(name) is none) {
     fail config.invalid(setting, "has a name that isn't 1 to 64 letters, digits or any of -_./")
+  }
+
+  // The library keeps only the tokens' hashes, so their sizes have to come from the variable.
+  listed = settings.secret(setting) else panic("the tokens were just read from this variable")
+  if not has_only_long_tokens(listed.expose()) {
+    fail config.invalid(setting, "has a token that's under {min_token_size} bytes")
+  }
+
+  tokens
+}
+
+// Takes a value that `config.tokens_from_env` has accepted, which is either a JSON object from
+// tokens to names, or else `name:token` pairs.
+fn has_only_long_tokens(listed: Str) -> Bool {
+  if listed.trim_start().starts_with("\{") {
+    json.try_decode<Map<Text, Text>>(listed) is some(names)
+      and names.all((token, _) => token.size >= min_token_size)
+  } else {
+    listed.split(',').all(pair => pair.cut(':').1 is some(token) and token.size >= min_token_size)
   }
 }
 

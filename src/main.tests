@@ -130,6 +130,36 @@ test "the server doesn't start with a token that's used twice, or a name that is
   })
 }
 
+test "the server doesn't start with a token under 16 bytes, and says which variable has it" {
+  (variable, role) = each(("CLERKS", "clerk"), ("SCALES", "scale"), ("SUPERVISORS", "supervisor"))
+  listed = each(
+    "kim:TOKEN",
+    "al:{token("al")},kim:TOKEN,zoe:{token("zoe")}",
+    ` { "TOKEN": "kim", "a-token-of-more-than-16-bytes": "zoe" }`,
+  )
+  short = each("fifteen-bytes:1", "éééééééx")
+  expect short.size == 15
+  with_server(autostart: false, () => {
+    since = checkpoint()
+    start(["{variable}={listed.replace("TOKEN", short)}"])
+    expect since.exit_codes() == [2]
+    expect since.output() == ""
+    expect since.was_logged("{variable}: has a token that's under 16 bytes")
+    expect since.places_reached(short) == []
+
+    start(["{variable}={listed.replace("TOKEN", "{short}6")}"])
+    expect send("kim", "LOGIN {role} {short}6") == "OK kim"
+  })
+}
+
+test "JSON's escapes don't make a short token long enough" {
+  with_server(autostart: false, () => {
+    since = checkpoint()
+    start([`SUPERVISORS={"\u0031\u0032\u0033\u0034":"sue"}`])
+    expect since.exit_codes() == [2]
+  })
+}
+
 test "a token that's withdrawn doesn't work after the restart" {
   with_server(() => {
     start(["SUPERVISORS=sam:{token("sam")}"])
