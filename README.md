@@ -10,7 +10,7 @@ Give each clerk, scale and supervisor a random token, and keep it for them. Each
     export SUPERVISORS="sue:$(openssl rand -hex 16)"
     tmp/main --listen 127.0.0.1:9000 --tolerance 0.050 --data data
 
-The tolerance is the most that a job may lose or gain without a sign-off, in grams. After the first start, set `DATA_THERE=1`, or a wrong or missing folder starts an empty ledger. To withdraw a token, restart the server without it. The protocol isn't encrypted, so keep it on a network that you trust, or behind a TLS tunnel.
+The tolerance is the most that a job may lose or gain without a sign-off, in grams. After the first start, set `DATA_THERE=1`, or a wrong or missing folder starts an empty ledger. Once this version has recorded a return, one from before gains were held won't start on that data. To withdraw a token, restart the server without it. The protocol isn't encrypted, so keep it on a network that you trust, or behind a TLS tunnel.
 
 ## A job
 Each client has its own connection. `>` is a line that it sends, and `<` is one that it gets.
@@ -89,8 +89,12 @@ If a session's scale sends a READING that gets `ERR malformed` or `ERR out_of_or
 
 If a scale disconnects, or is silent for 30 seconds, its session stays open but has to be paired and tared again. If a clerk disconnects, or is silent for 15 minutes, the session ends and its scale is free. A restart ends all sessions and keeps all jobs. After `ERR maybe_saved`, or no reply, it's safe to repeat a weighing or a sign-off, since it's refused if the first was saved.
 
+## Limits
+- A reading doesn't expire, since some scales report only changes. The latest can be recorded however old it is, for as long as its scale counts as connected, which may be 30 seconds after it has lost power.
+- One signed-in client can take every free connection. Newcomers then get `BYE full`, though those who are already signed in carry on.
+
 ## What's proved
-The proofs begin at a line that has been parsed, and end at the change that's handed to the store. Where they say that a weight or a sign-off can be had, they mean that its rule allows it and that it's passed on to be saved.
+The proofs begin at a line that has been parsed, or refused by the parser, and end at the change that's handed to the store. Where they say that a weight or a sign-off can be had, they mean that its rule allows it and that it's passed on to be saved.
 
 **Weights**
 - A scale's confirmation is accepted exactly when it names the current tare of the session that the scale serves. Its reading is accepted exactly when it follows that tare, once confirmed, and is numbered higher than the last. The scale is told OK in just those cases. Neither reaches any other session, and one that's refused changes nothing but for a withdrawal.
@@ -102,7 +106,7 @@ The proofs begin at a line that has been parsed, and end at the change that's ha
 
 **Scales**
 - No two sessions ever have the same scale. An unpaired session can have any free one, and closing a session, as CANCEL does, frees its scale.
-- A terminal gets a session only if its job has none, and no command that succeeds ends another terminal's.
+- A terminal gets a session only if its job has none, and no command, accepted or refused, ends another terminal's or disconnects its scale. That leaves out a command that's cut short by a panic.
 
 **Jobs**
 - The loss is exactly what was issued less what came back. A job is closed exactly when its gold is back and either it differs from the issue by no more than the tolerance saved with the return, or it has been signed off. The one exception is a gain from before gains were held, which is closed, and no new return counts as one. Any held job can be signed off, and no other.

@@ -50,6 +50,8 @@ pub fn serve(edit connection: listener.Connection, clerk: Clerk, tolerance: Weig
 // Events are worked out from how the pairing has changed, so nothing piles up for a slow terminal.
 // It skips to the latest reading, or to its withdrawal.
 fn Terminal.take_events(edit self) -> List<Text> {
+  claim never uses Workshop except [Workshop.pairing_of]
+
   edit session = @session else return []
   shown = session.shown else return []
   session.shown = Workshop.pairing_of(session.job)
@@ -72,6 +74,8 @@ fn Terminal.take_events(edit self) -> List<Text> {
 
 // Returns none if there's an event to send.
 fn Terminal.read_line_or_event(self, edit connection: listener.Connection) -> List<u8>? {
+  claim never uses Workshop except [Workshop.pairing_of]
+
   session = @session else return connection.read_line(wire.max_line_size)
   shown = session.shown else return connection.read_line(wire.max_line_size)
   connection.read_line_or(
@@ -105,6 +109,14 @@ fn Terminal.run(edit self, request: Request) -> Text {
     every Workshop.close_session(job) returned _ {
       (old @session) is some(session) and job == session.job and @session is none
     }
+  }
+
+  // A command that's refused closes no session at all.
+  claim if fails { Workshop.close_session never called }
+
+  // Nor does any command adopt another terminal's session, which this one would later close.
+  claim if (old @session) is none and @session is some(session) {
+    Workshop.open_session(session.job) returned _
   }
 
   // A session's PAIR always reaches the bench, and is answered with OK exactly when that agrees.

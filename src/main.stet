@@ -40,6 +40,7 @@ claim never uses Workshop.confirm_tare except [scale.run]
 claim never uses Workshop.request_tare except [clerk.Terminal.tare]
 claim never uses Workshop.open_session except [clerk.Terminal.open]
 claim never uses Workshop.close_session except [clerk.serve]
+claim never uses Workshop.disconnect_scale except [scale.serve]
 claim never uses state.save_weighing except [clerk.Terminal.record]
 claim never uses state.save_sign_off except [supervisor.run]
 

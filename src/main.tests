@@ -944,6 +944,36 @@ test "every command of another role is refused, in the same words whether or not
   })
 }
 
+test "no command, accepted or refused, ends another terminal's session" {
+  with_ring_on_scale(() => {
+    for (line, reply) in [
+      ("OPEN ring issue gil", "ERR job_busy"),
+      ("OPEN ring return", "ERR unknown_job"),
+      ("OPEN ring", "ERR malformed"),
+      ("PAIR left", "ERR no_session"),
+      ("TARE", "ERR no_session"),
+      ("RECORD 12.500", "ERR no_session"),
+      ("CANCEL", "ERR no_session"),
+      ("JOB ring", "ERR unknown_job"),
+      ("SIGNOFF ring", "ERR forbidden"),
+      ("OPEN chain issue gil", "OK"),
+      ("OPEN ring issue gil", "ERR session_open"),
+      ("PAIR left", "ERR scale_busy"),
+      ("TARE", "ERR not_paired"),
+      ("RECORD 12.500", "ERR not_paired"),
+      ("PAIR right", "OK"),
+      ("PAIR left", "ERR already_paired"),
+      ("CANCEL", "OK"),
+      ("CLOSE ring", "ERR unknown_command"),
+    ] {
+      expect (line, send("bob", line)) == (line, reply)
+      expect (line, send("sue", "SCALES").lines()[1]) == (line, "scale=left status=busy job=ring")
+    }
+
+    expect_ring_issued("12.500")
+  })
+}
+
 test "no token is logged, saved or sent back, even from a line that's refused" {
   with_server(autostart: false, () => {
     since = checkpoint()
