@@ -47,6 +47,10 @@ fn run_line(scale: Scale, line: [u8]) -> Text {
   claim (Workshop.withdraw_reading called)
     == (protocol.is_reading(line) and (fails Refusal.malformed or fails Refusal.out_of_order))
 
+  // Every line that parses is run as it is, and a refusal is never turned into an OK.
+  claim after protocol.parse(_) returned request { run(_, request) called }
+  claim succeeds == (run returned _)
+
   run(scale, protocol.parse(line)) catch reason {
     if reason is :malformed | :out_of_order and protocol.is_reading(line) {
       Workshop.withdraw_reading(scale.name)
