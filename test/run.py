@@ -16,6 +16,7 @@ BENCHES = 50
 JOBS_PER_BENCH = 5
 READINGS_PER_WEIGHING = 100
 FEW_FILES = 128
+WITHDRAWALS = 10_000
 LONGEST_NAME = "n" * 64
 
 
@@ -71,11 +72,16 @@ class Client:
         while self.read() != wanted:
             pass
 
-    def ok(self, line):
-        """Sends a line, and returns what follows the OK in its reply."""
+    def ask(self, line):
+        """Sends a line, and returns its reply."""
         self.socket.sendall(f"{line}\n".encode())
         while not (reply := self.read()).startswith(("OK", "ERR")):
             pass
+        return reply
+
+    def ok(self, line):
+        """Sends a line, and returns what follows the OK in its reply."""
+        reply = self.ask(line)
         assert reply.startswith("OK"), f"{line}: {reply}"
         return reply[3:]
 
@@ -123,6 +129,13 @@ def fill_server():
 for bad in ["-0.001", "0.0005", "1%"]:
     assert subprocess.run(command(bad), env=ENV, capture_output=True, timeout=30).returncode == 2, bad
 
+# A PIN stops the server before it listens, even behind many good tokens.
+for variable in ["CLERKS", "SCALES", "SUPERVISORS"]:
+    env = {**ENV, variable: f"{ENV[variable]},kim:4821"}
+    ended = subprocess.run(command("0.050"), env=env, capture_output=True, text=True, timeout=30)
+    assert (ended.returncode, ended.stdout) == (2, ""), ended
+    assert variable in ended.stderr and "4821" not in ended.stderr, ended
+
 with server("0.050"):
     clerk, scale = Client("clerk", LONGEST_NAME), Client("scale", LONGEST_NAME)
     weigh(clerk, scale, f"{LONGEST_NAME} issue {LONGEST_NAME}", "1000000.000")
@@ -154,6 +167,27 @@ with server("1000000") as process:
     process.terminate()
     assert sue.read() == "BYE shutdown"
     assert process.wait(timeout=10) == 0
+
+# A clerk who reads nothing during a run of the longest bad lines ends up with no reading. The
+# largest gain is held.
+with server("999999.998"):
+    clerk, scale = Client("clerk", "bench-0"), Client("scale", "bench-0")
+    clerk.ok("OPEN gain issue gil")
+    clerk.ok(f"PAIR {scale.name}")
+    tare = clerk.ok("TARE")
+    scale.ok(f"TARED {tare}")
+    for number in range(WITHDRAWALS):
+        scale.ok(f"READING {tare} {number} 12.500 stable")
+        assert scale.ask(f"READING {tare} {number} ".ljust(505, "9") + " stable") == "ERR malformed"
+
+    clerk.socket.sendall(b"RECORD 12.500\nPING\n")
+    heard = list(iter(clerk.read, "OK"))
+    assert sorted(heard[-2:]) == ["ERR no_reading", f"EVENT WITHDRAWN {tare}"], heard[-2:]
+    clerk.ok("CANCEL")
+
+    weigh(clerk, scale, "gain issue gil", "0.001")
+    gain = weigh(clerk, scale, "gain return", "1000000.000")
+    assert " status=held " in gain and " loss=-999999.999 " in gain, gain
 
 # A full server turns a newcomer away, and a bench that's already there can still weigh and save.
 with server("0.050", allow_few_files):
