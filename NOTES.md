@@ -6,18 +6,23 @@ None.
 ## Rules that must always hold
 1. A weight counts only if it's stable, comes from the session's own scale, and was taken after the current tare. A delayed reading from before a new tare never counts.
 2. A scale serves one session at a time.
-3. A job's loss is exactly what was issued less what came back.
-4. A new return that differs from its issue by more than the tolerance, either way, stays open until a supervisor signs it off, and nobody else can. So does a loss that's already held.
+3. A job's loss is exactly what went out (its issue, top-ups and stones) less what came back (its parts and return).
+4. If a new return leaves the whole job with a loss or a gain over the tolerance, however its weight was split among trays, the job stays open until a supervisor signs it off, and nobody else can. So does a loss that's already held.
 5. Once the server has confirmed a weight or a sign-off, it's never changed or lost, even in a power cut.
 6. A scale that has disconnected has to be paired and tared again before any weight from it counts.
 7. A withdrawn reading is never recorded.
 8. A closed job never reopens.
 9. Nothing that one terminal sends ends another's session, whether it's accepted or refused.
+10. Every confirmed weighing counts exactly once, toward its own job and goldsmith. A job records each slip once, so it's safe to repeat a weighing.
+11. Until its return, a job never has more back than went out. After it, no weighing is added.
 
 ## Other rules
 - A terminal has one session at a time, and so does a job. A session has one scale, so to change to another, cancel it and open it again.
-- A job has one issue and one return, and its id is never used again. Names are case-sensitive, so `Ring-7` and `ring-7` are two jobs.
-- An issue has to weigh more than zero. A return may weigh zero, which is a total loss. A scale may report a negative weight, but that can't be recorded.
+- A job has one issue, up to 100 slips and one return, and its id is never used again. Names are case-sensitive, so `Ring-7` and `ring-7` are two jobs, and likewise for slips and goldsmiths.
+- An issue or a slip has to weigh more than zero. A return may weigh zero, which is a total loss. A scale may report a negative weight, but that can't be recorded.
+- A part is limited by all that's still out, gold and stones together. The return has no such limit, and any excess is a gain.
+- If a slip's RECORD is repeated and the first was saved, it gets `ERR slip_used`, ahead of `empty_tray` and `more_than_out`. Its reading is still checked first, and its session stays open until the clerk cancels it.
+- A goldsmith's balance adds losses and gains together, so they can cancel out. A job that's signed off moves its whole loss from held to closed.
 - A weight that's finer than a milligram is refused, and never rounded.
 - The tolerance is one weight in grams, the same for every job. A loss or a gain that equals it needs no sign-off. The tolerance that counts is the one in force at the return, so changing it later neither closes nor reopens a job.
 - A job that was returned before gains were held keeps its status, so an old gain stays closed.
