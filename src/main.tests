@@ -838,14 +838,21 @@ test "a gain over the tolerance is held until it's signed off, even if the toler
 // off. Jobs x, y and z were each issued 12.500, and x came back at 13.100 and y at 12.380.
 const old_ledger = embed "../test/old-ledger/"
 
+// Starts the workshop on the files that an earlier build wrote.
+fn with_ledger(files: [(Str, [u8])], scenario: fn()) {
+  with_server(autostart: false, () => {
+    for (name, contents) in files { write_file("data/{name}", contents) }
+    start([])
+    log_everyone_in()
+    scenario()
+  })
+}
+
 test "jobs that were returned before gains were held keep their status" {
   x = "job=x status=closed goldsmith=gil issued=12.500 returned=13.100 loss=-0.600 tolerance=0.050"
   y = "job=y status=held goldsmith=gil issued=12.500 returned=12.380 loss=0.120 tolerance=0.050"
   z = "job=z status=held goldsmith=gil issued=12.500 returned=13.100 loss=-0.600 tolerance=0.050"
-  with_server(autostart: false, () => {
-    for (name, contents) in old_ledger { write_file("data/{name}", contents) }
-    start([])
-    log_everyone_in()
+  with_ledger(old_ledger, () => {
     expect weigh("z return", 6, "13.100") == "OK {z}"
 
     for _ in 0..2 {
@@ -855,6 +862,23 @@ test "jobs that were returned before gains were held keep their status" {
       expect send("sue", "JOBS held") == "OK 2\n{y}\n{z}"
       restart_workshop()
     }
+  })
+}
+
+// The last build that had no slips wrote these, which are cut off in the same way. They have the
+// same three jobs, but x was held and then signed off. Guy's job w also gained, and is still held.
+const ledger_before_slips = embed "../test/ledger-before-slips/"
+
+test "jobs that were saved before there were slips read as they did" {
+  x = "job=x status=closed goldsmith=gil issued=12.500 returned=13.100 loss=-0.600 tolerance=0.050"
+  y = "job=y status=held goldsmith=gil issued=12.500 returned=12.380 loss=0.120 tolerance=0.050"
+  w = "job=w status=held goldsmith=guy issued=12.500 returned=13.100 loss=-0.600 tolerance=0.050"
+  with_ledger(ledger_before_slips, () => {
+    expect send("sue", "JOBS closed") == "OK 1\n{x} signed_by=sue"
+    expect send("sue", "JOBS held") == "OK 2\n{w}\n{y}"
+    expect send("sue", "JOB z")
+      == "OK job=z status=issued goldsmith=gil issued=12.500 issue_scale=left issue_tare=5 "
+        + "issue_reading=1 issue_clerk=ann issue_at=2027-01-06T07:01:22.796024Z"
   })
 }
 

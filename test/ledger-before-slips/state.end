@@ -1,0 +1,2 @@
+
+1550515352 2671 19 2 1560
