@@ -13,10 +13,26 @@ pub data Return {
   limits_gain: Bool = false,  // This is false only in a return from before gains were held.
 }
 
-spec fn Return.is_close_to(self, issued: Weight) -> Bool {
-  @weighing.grams + @tolerance >= issued
-    and (not @limits_gain or @weighing.grams <= issued + @tolerance)
+// `out` is the milligrams that were still out before this return.
+spec fn Return.is_close_to(self, out: Int) -> Bool {
+  @weighing.grams.units + @tolerance.units >= out
+    and (not @limits_gain or @weighing.grams.units <= out + @tolerance.units)
 }
+
+// Top-ups and stones go out to the goldsmith, and a part comes back.
+pub type SlipKind = topup | stones | part
+
+// A weighing between the issue and the return, with the name on its tray's paper slip.
+pub data Slip { kind: SlipKind, name: Name, weighing: Weighing }
+
+// The milligrams that this slip adds to what's out.
+pub spec fn Slip.change_mg(self) -> Int {
+  if @kind is :part { -@weighing.grams.units } else { @weighing.grams.units }
+}
+
+const max_slips = 100
+
+type Slips = List<Slip> where it.size <= max_slips
 
 pub data SignOff { supervisor: Name, at: Moment }
 
@@ -26,6 +42,7 @@ pub type Status = issued | held | closed
 pub type Job {
   pub readonly goldsmith: Name,
   pub readonly issued: Weighing,
+  pub readonly slips: Slips = [],  // These are in the order that they were recorded.
   pub readonly returned: Return? = none,
   pub readonly signed_off: SignOff? = none,
 } where signed_off is none or returned is not none
@@ -36,22 +53,42 @@ pub fn Job.new(goldsmith: Name, issued: Weighing) -> Job {
   // An empty tray is never recorded as an issue.
   claim succeeds == (issued.grams > 0)
   claim if succeeds {
-    result == Job { goldsmith, issued, returned: none, signed_off: none }
+    result == Job { goldsmith, issued, slips: [], returned: none, signed_off: none }
   }
 
   if issued.grams == 0 { fail Refusal.empty_tray }
   Job { goldsmith, issued }
 }
 
-// This is negative if more came back than was issued.
+// ## Totals
+
+// The milligrams that the issue and the slips leave out, counting each tray once.
+pub spec fn Job.mg_to_return(self) -> Int {
+  @issued.grams.units + @slips.sum(slip => slip.change_mg())
+}
+
+fn Job.total_of(self, kind: SlipKind) -> Grams {
+  @slips.sum(slip => if slip.kind == kind { Grams(slip.weighing.grams) } else { 0 })
+}
+
+pub fn Job.total_issued(self) -> Grams { @issued.grams + @total_of(:topup) }
+
+pub fn Job.total_stones(self) -> Grams { @total_of(:stones) }
+
+pub fn Job.total_returned(self) -> Grams { @total_of(:part) + (@returned?.weighing.grams else 0) }
+
+// What's still out before the return, and the loss after it.
+pub fn Job.unreturned(self) -> Grams { @total_issued() + @total_stones() - @total_returned() }
+
+// This is negative if more came back than went out.
 pub fn Job.loss(self) -> Grams? {
-  // Every milligram that was issued either came back or is counted as lost.
+  // Every milligram that went out either came back or is counted as lost.
   claim match @returned {
-    some(back) => result is some(loss) and back.weighing.grams + loss == @issued.grams
+    some(back) => result is some(loss) and back.weighing.grams.units + loss.units == @mg_to_return()
     none => result is none
   }
 
-  @issued.grams - (try @returned).weighing.grams
+  if @returned is none { none } else { @unreturned() }
 }
 
 pub fn Job.status(self) -> Status {
@@ -59,12 +96,29 @@ pub fn Job.status(self) -> Status {
 
   // A job is closed exactly when its return is within the tolerance, or a supervisor signed it off.
   claim (result is :closed)
-    == (@returned is some(back) and (back.is_close_to(@issued.grams) or @signed_off is not none))
+    == (@returned is some(back) and (back.is_close_to(@mg_to_return()) or @signed_off is not none))
 
   back = @returned else return :issued
   is_excess = @loss() is some(loss)
     and (loss > back.tolerance or (back.limits_gain and -loss > back.tolerance))
   if is_excess and @signed_off is none { :held } else { :closed }
+}
+
+// ## Changes
+
+// Fails unless the job could take a slip with this name.
+pub fn Job.check_ready_for_slip(self, name: Name) {
+  if @returned is not none { fail Refusal.already_returned }
+  if @slips.any(slip => slip.name == name) { fail Refusal.slip_used }
+  if @slips.size == max_slips { fail Refusal.job_full }
+}
+
+pub fn Job.record_slip(edit self, slip: Slip) {
+  // This comes first, so that a part that's repeated isn't taken for one that's too heavy.
+  @check_ready_for_slip(slip.name)
+  if slip.weighing.grams == 0 { fail Refusal.empty_tray }
+  if slip.kind is :part and slip.weighing.grams > @unreturned() { fail Refusal.more_than_out }
+  @slips.push(slip)
 }
 
 pub fn Job.record_return(edit self, weighing: Weighing, tolerance: Weight) {

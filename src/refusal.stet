@@ -10,6 +10,8 @@ pub type Refusal =
   | unknown_job        // No gold has been issued under that id.
   | already_issued     // A job with that id exists.
   | already_returned   // The job's return has been recorded.
+  | slip_used          // The job has already recorded a slip with that name.
+  | job_full           // The job has as many slips as it can take.
   | not_held           // The job isn't waiting for a sign-off.
   | job_busy           // Another terminal has a session open for this job.
   | session_open       // This terminal already has a session.
@@ -24,6 +26,7 @@ pub type Refusal =
   | no_reading         // The scale hasn't sent a reading since the tare.
   | settling           // The scale's latest reading isn't stable.
   | weight_differs     // The scale's latest reading isn't the weight that the clerk gave.
-  | empty_tray         // There's no gold on the scale to issue.
+  | empty_tray         // An issue or a slip has to weigh something.
+  | more_than_out      // The part is heavier than all that the job still has out.
   | not_saved          // The disk or the memory failed, and nothing has changed.
   | maybe_saved        // The disk failed partway, so the change may or may not have been saved.

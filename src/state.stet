@@ -48,7 +48,8 @@ fn only_adds_to(before: Job?, after: Job?) -> Bool {
   now = after else return false
   now.goldsmith == was.goldsmith
     and now.issued == was.issued
-    and (was.returned is none or now.returned == was.returned)
+    and now.slips.first_items(was.slips.size) == was.slips
+    and (was.returned is none or (now.returned == was.returned and now.slips == was.slips))
     and (was.signed_off is none or now.signed_off == was.signed_off)
 }
 
@@ -160,10 +161,10 @@ fn State.record(
     }
   }
 
-  // A new return is held exactly when it differs from the issue by more than the tolerance.
+  // A new return is held exactly when it differs from what was out by more than the tolerance.
   claim if succeeds and purpose is :take_back {
     (result.status() is :held)
-      == not (-tolerance <= weighing.grams - result.issued.grams <= tolerance)
+      == not (-tolerance.units <= weighing.grams.units - result.mg_to_return() <= tolerance.units)
   }
 
   claim if succeeds { result.signed_off is none }

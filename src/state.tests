@@ -1,4 +1,5 @@
 import ./identity
+import ./job { fake_slip, Slip }
 import ./pairing { fake_weighing }
 
 // Has one job that's been signed off, with 10 g issued and 9 g returned.
@@ -68,6 +69,27 @@ test "nothing that's recorded can be changed or removed" {
   expect not may_rewrite("gil", 10, 9, "sue", tolerance: 0.051)
   expect not is_allowed(state => state.jobs.put("ring", Job("gil", fake_weighing(10))))
   expect not is_allowed(state => state.jobs.remove("ring"))
+}
+
+fn job_with(slips: [Slip], is_returned: Bool) -> Job {
+  var job = Job("gil", fake_weighing(10))
+  for slip in slips { job.record_slip(slip) }
+  if is_returned { job.record_return(fake_weighing(9), 0.050) }
+  job
+}
+
+test "a slip can only be added after the others, and before the return" {
+  a = fake_slip(:topup, "a", 1)
+  b = fake_slip(:part, "b", 2)
+  was = job_with([a], false)
+  expect only_adds_to(was, job_with([a, b], false))
+  expect not only_adds_to(was, job_with([b, a], false))
+  expect not only_adds_to(was, job_with([], false))
+  for edited in [fake_slip(:stones, "a", 1), fake_slip(:topup, "A", 1), fake_slip(:topup, "a", 2)] {
+    expect not only_adds_to(was, job_with([edited], false))
+  }
+
+  expect not only_adds_to(job_with([a], true), job_with([a, b], true))
 }
 
 test "the count of tares can't go back" {
