@@ -106,6 +106,14 @@ pub fn Job.status(self) -> Status {
 
 // ## Changes
 
+pub spec fn Job.can_take(self, kind: SlipKind, name: Name, grams: Weight) -> Bool {
+  @returned is none
+    and @slips.size < 100
+    and (every slip in @slips { slip.name != name })
+    and grams > 0
+    and (kind is not :part or grams.units <= @mg_to_return())
+}
+
 // Fails unless the job could take a slip with this name.
 pub fn Job.check_ready_for_slip(self, name: Name) {
   if @returned is not none { fail Refusal.already_returned }

@@ -54,6 +54,7 @@ claim never uses saved_state.Database.change except [
 claim never uses state.State.record except [state.save_weighing]
 claim never uses state.State.sign_off except [state.save_sign_off]
 claim never uses job.Job.new except [state.State.record]
+claim never uses job.Job.record_slip except [state.State.record]
 claim never uses job.Job.record_return except [state.State.record]
 claim never uses job.Job.sign_off except [state.State.sign_off]
 

@@ -1,6 +1,6 @@
 // Parses the lines that clients send. README.md describes them.
 import ./identity { Role }
-import ./job { Status }
+import ./job { SlipKind, Status }
 import ./pairing { Reading }
 import ./refusal { Refusal }
 import ./state { Purpose }
@@ -32,6 +32,8 @@ pub fn parse(line: [u8]) -> Request {
     ["SCALES"] => :query(:scales)
     ["OPEN", id, "issue", goldsmith] =>
       :clerk(:open(parse_job_id(id), :issue(parse_name(goldsmith))))
+    ["OPEN", id, kind, slip] =>
+      :clerk(:open(parse_job_id(id), :slip(parse_slip_kind(kind), parse_name(slip))))
     ["OPEN", id, "return"] => :clerk(:open(parse_job_id(id), :take_back))
     ["PAIR", scale] => :clerk(:pair(ScaleName(parse_name(scale))))
     ["TARE"] => :clerk(:tare)
@@ -65,6 +67,8 @@ fn parse_job_id(word: Str) -> JobId { JobId.of(word) else fail Refusal.malformed
 fn parse_name(word: Str) -> Name { Name.of(word) else fail Refusal.malformed }
 
 fn parse_status(word: Str) -> Status { Status.from_name(word) else fail Refusal.malformed }
+
+fn parse_slip_kind(word: Str) -> SlipKind { SlipKind.from_name(word) else fail Refusal.malformed }
 
 fn parse_number(word: Str) -> Int { word.parse_digits(10) else fail Refusal.malformed }
 

@@ -20,6 +20,11 @@ test "a name or a weight that would spoil a record is refused" {
     "OPEN ring issue gil smith",
     "OPEN ring issue",
     "OPEN ring return gil",
+    "OPEN ring topup",
+    "OPEN ring stones kind=part",
+    "OPEN ring part p 1",
+    "OPEN ring part {"p".repeat(65)}",
+    "OPEN ring parts p1",
     "RECORD 12.5004",
     "RECORD 1000000.001",
     "JOBS open",

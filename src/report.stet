@@ -43,9 +43,15 @@ fn describe_job(id: JobId, job: Job) -> Text {
 
 pub fn summarize(id: JobId, job: Job) -> Text {
   var text = "job={id} status={job.status().name} goldsmith={job.goldsmith}"
-  text.add(" issued={job.issued.grams}")
+  text.add(" issued={job.total_issued()}")
+  stones = job.total_stones()
+  if stones > 0 { text.add(" stones={stones}") }
+  returned = job.total_returned()
+  if returned > 0 or job.returned is not none { text.add(" returned={returned}") }
   if job.returned is some(back) and job.loss() is some(loss) {
-    text.add(" returned={back.weighing.grams} loss={loss} tolerance={back.tolerance}")
+    text.add(" loss={loss} tolerance={back.tolerance}")
+  } else if not job.slips.is_empty() {
+    text.add(" out={job.unreturned()}")
   }
 
   if job.signed_off is some(sign_off) { text.add(" signed_by={sign_off.supervisor}") }

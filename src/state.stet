@@ -4,13 +4,13 @@ import server/rules
 import server/saved_state
 import server/store
 import ./identity { Supervisor }
-import ./job { Job, Status }
+import ./job { Job, Slip, SlipKind, Status }
 import ./pairing { Weighing }
 import ./refusal { Refusal }
 import ./values { JobId, Name, TareNumber, Weight }
 
 // What a session's weight is for.
-pub type Purpose = issue(goldsmith: Name) | take_back
+pub type Purpose = issue(goldsmith: Name) | slip(kind: SlipKind, name: Name) | take_back
 
 data JobIndexes { status: store.Index<Text> }
 
@@ -134,6 +134,7 @@ pub fn State.jobs_with(self, status: Status, after: JobId?, limit: Size) -> List
 pub fn State.check_ready_for(self, id: JobId, purpose: Purpose) {
   match purpose {
     :issue(_) => if @jobs.has(id) { fail Refusal.already_issued }
+    :slip(_, name) => @job(id).check_ready_for_slip(name)
     :take_back => if @job(id).returned is not none { fail Refusal.already_returned }
   }
 }
@@ -146,16 +147,19 @@ fn State.record(
   weighing: Weighing,
   tolerance: Weight,
 ) -> Job {
-  // A new job can be issued any gold at all, and an issued one can be returned once.
+  // A new job can be issued any gold at all, and an issued one can take slips and be returned once.
   claim succeeds == match purpose {
     :issue(_) => (old @jobs).row(id) is none and weighing.grams > 0
+    :slip(kind, name) =>
+      (old @jobs).row(id) is some(job) and job.can_take(kind, name, weighing.grams)
     :take_back => (old @jobs).row(id) is some(job) and job.returned is none
   }
 
-  // The weight goes to this job, as the issue or the return that it was taken for.
+  // The weight goes to this job, as the issue, the slip or the return that it was taken for.
   claim if succeeds {
     @jobs.row(id) == some(result) and match purpose {
       :issue(goldsmith) => result.goldsmith == goldsmith and result.issued == weighing
+      :slip(kind, name) => result.slips.last() == some(Slip { kind, name, weighing })
       :take_back =>
         result.returned is some(back) and back.weighing == weighing and back.tolerance == tolerance
     }
@@ -173,6 +177,7 @@ fn State.record(
   @check_ready_for(id, purpose)
   match purpose {
     :issue(goldsmith) => @jobs.insert(id, Job(goldsmith, weighing))
+    :slip(kind, name) => _ = @jobs.update(id, job => job.record_slip(Slip { kind, name, weighing }))
     :take_back => _ = @jobs.update(id, job => job.record_return(weighing, tolerance))
   }
 
