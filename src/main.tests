@@ -989,6 +989,59 @@ test "a job takes 100 slips and then its return, and its totals can pass a tonne
     expect_ok("bob", ["CANCEL"])
     expect weigh("bar return", 102, "0.000")
       == "OK job=bar status=held goldsmith=gus issued=101000000.000 returned=0.000 loss=101000000.000 tolerance=0.050"
+
+    rows = ledger("bar")
+    expect rows.size == 102
+    for n in 1..=100 {
+      expect rows[n].starts_with("kind=topup slip=t{n} grams=1000000.000 ")
+    }
+  })
+}
+
+// ## Ledgers
+
+// Returns a job's weighings without their times, as Ann sees them.
+fn ledger(job: Str) -> List<Text> {
+  reply = send("ann", "LEDGER {job}")
+  lines = reply.lines()
+  expect lines[0] == "OK {lines.size - 1}"
+  lines[1..].map(line => Text(line.cut_text(" at=").0))
+}
+
+test "a ledger lists every weighing of its job" {
+  with_workshop(() => {
+    weigh_whole_ring()
+    expect send("sue", "LEDGER nope") == "ERR unknown_job"
+    expect send("left", "LEDGER ring") == "ERR forbidden"
+    expect send("sue", "LEDGER ring") == send("ann", "LEDGER ring")
+    expect ledger("ring") == [
+      "kind=issue grams=12.500 scale=left tare=1 reading=1 clerk=ann",
+      "kind=topup slip=t1 grams=2.500 scale=left tare=2 reading=1 clerk=ann",
+      "kind=stones slip=s1 grams=0.600 scale=left tare=3 reading=1 clerk=ann",
+      "kind=part slip=p1 grams=3.000 scale=left tare=4 reading=1 clerk=ann",
+      "kind=return grams=12.550 scale=left tare=5 reading=1 clerk=ann",
+    ]
+  })
+}
+
+test "each slip has its own clerk, scale and time, and keeps its place if the clock goes back" {
+  with_workshop(() => {
+    expect weigh("ring issue gil", 1, "12.500").starts_with("OK")
+    move_clock(day * -1)
+    put_on_scale("bob", "right", "ring part p1", tare: 2, reading: 17, "3.000")
+    sent = checkpoint().at
+    expect send("bob", "RECORD 3.000").starts_with("OK")
+    answered = checkpoint().at
+
+    reply = send("sue", "LEDGER ring")
+    rows = reply.lines()
+    expect rows[1].ends_with(" at={field("ring", "issue_at") else "?"}")
+    (part, at) = rows[2].cut_text(" at=")
+    expect part == "kind=part slip=p1 grams=3.000 scale=right tare=2 reading=17 clerk=bob"
+    expect time.parse(at else "") is some(stamp) and sent <= stamp.ms() <= answered
+
+    restart_workshop()
+    expect send("sue", "LEDGER ring") == reply
   })
 }
 
@@ -1047,7 +1100,7 @@ test "a job keeps its goldsmith, and who weighed and signed it, when, and from w
 
 test "every command of another role is refused, in the same words whether or not its job exists" {
   job = each("ring", "missing")
-  queries: List<Text> = ["JOB {job}", "JOBS held", "SCALES"]
+  queries: List<Text> = ["JOB {job}", "JOBS held", "LEDGER {job}", "SCALES"]
   clerks_only: List<Text> = [
     "OPEN {job} issue gil",
     "OPEN {job} topup t1",

@@ -15,7 +15,7 @@ pub type Request =
   | sign_off(JobId)
 
 // Clerks and supervisors may ask these.
-pub type Query = job(JobId) | jobs(status: Status, after: JobId?) | scales
+pub type Query = job(JobId) | jobs(status: Status, after: JobId?) | ledger(JobId) | scales
 
 pub type ClerkCommand = open(JobId, Purpose) | pair(ScaleName) | tare | record(Weight) | cancel
 
@@ -29,6 +29,7 @@ pub fn parse(line: [u8]) -> Request {
     ["JOB", id] => :query(:job(parse_job_id(id)))
     ["JOBS", status] => :query(:jobs(parse_status(status), none))
     ["JOBS", status, after] => :query(:jobs(parse_status(status), parse_job_id(after)))
+    ["LEDGER", id] => :query(:ledger(parse_job_id(id)))
     ["SCALES"] => :query(:scales)
     ["OPEN", id, "issue", goldsmith] =>
       :clerk(:open(parse_job_id(id), :issue(parse_name(goldsmith))))
@@ -58,8 +59,8 @@ pub fn is_reading(line: [u8]) -> Bool {
 }
 
 fn is_command(word: Str) -> Bool {
-  word is "LOGIN" | "PING" | "JOB" | "JOBS" | "SCALES" | "OPEN" | "PAIR" | "TARE" | "RECORD"
-    | "CANCEL" | "SIGNOFF" | "TARED" | "READING"
+  word is "LOGIN" | "PING" | "JOB" | "JOBS" | "LEDGER" | "SCALES" | "OPEN" | "PAIR" | "TARE"
+    | "RECORD" | "CANCEL" | "SIGNOFF" | "TARED" | "READING"
 }
 
 fn parse_job_id(word: Str) -> JobId { JobId.of(word) else fail Refusal.malformed }

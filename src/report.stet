@@ -15,6 +15,7 @@ pub fn answer(query: Query) -> Text {
       jobs = database.state().jobs_with(status, after, jobs_per_page)
       listing(jobs.map(((id, job)) => summarize(id, job)))
     }
+    :ledger(id) => listing(ledger_of(database.state().job(id)))
     :scales =>
       listing(Workshop.scale_uses().map(((scale, use)) => describe_scale(scale, use)).sorted())
   }
@@ -61,4 +62,20 @@ pub fn summarize(id: JobId, job: Job) -> Text {
 fn describe_weighing(label: Str, weighing: Weighing) -> Text {
   "{label}_scale={weighing.scale} {label}_tare={weighing.tare} "
     + "{label}_reading={weighing.reading} {label}_clerk={weighing.clerk} {label}_at={weighing.at}"
+}
+
+// The order is the one in which the weighings were recorded, even if the clock has been set back.
+fn ledger_of(job: Job) -> List<Text> {
+  var rows: List<Text> = [ledger_row("kind=issue", job.issued)]
+  for slip in job.slips {
+    rows.push(ledger_row("kind={slip.kind.name} slip={slip.name}", slip.weighing))
+  }
+
+  if job.returned is some(back) { rows.push(ledger_row("kind=return", back.weighing)) }
+  rows
+}
+
+fn ledger_row(heading: Str, weighing: Weighing) -> Text {
+  "{heading} grams={weighing.grams} scale={weighing.scale} tare={weighing.tare} "
+    + "reading={weighing.reading} clerk={weighing.clerk} at={weighing.at}"
 }
