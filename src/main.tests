@@ -1045,6 +1045,56 @@ test "each slip has its own clerk, scale and time, and keeps its place if the cl
   })
 }
 
+// ## Balances
+
+test "a balance adds up one goldsmith's jobs by their status, and follows a sign-off" {
+  with_workshop(() => {
+    weigh_whole_ring()
+    hold_chain(6)
+    hold_cuff(9)
+    top_up_pin(13)
+    restart_workshop()
+
+    expect send("ann", "BALANCE gil")
+      == "OK goldsmith=gil jobs_out=1 out=6.000 jobs_held=1 held_loss=0.080 jobs_closed=1 closed_loss=0.050"
+    expect send("sue", "SIGNOFF chain").starts_with("OK")
+    expect send("sue", "BALANCE gil")
+      == "OK goldsmith=gil jobs_out=1 out=6.000 jobs_held=0 held_loss=0.000 jobs_closed=2 closed_loss=0.130"
+    expect send("sue", "BALANCE guy")
+      == "OK goldsmith=guy jobs_out=0 out=0.000 jobs_held=1 held_loss=-0.051 jobs_closed=0 closed_loss=0.000"
+
+    expect_ok("ann", ["OPEN bangle issue Gil"])
+    for name in ["Gil", "gi", "gill"] {
+      expect send("sue", "BALANCE {name}") == "ERR unknown_goldsmith"
+    }
+
+    expect send("left", "BALANCE gil") == "ERR forbidden"
+  })
+}
+
+test "jobs from either earlier build have ledgers and balances, and one that's out takes slips" {
+  (files, next_tare) = if each(true, false) {
+    (old_ledger[..], 6)
+  } else {
+    (ledger_before_slips[..], 8)
+  }
+
+  with_ledger(files, () => {
+    expect ledger("y").map(row => Text(row.cut_text(" reading=").0))
+      == ["kind=issue grams=12.500 scale=left tare=3", "kind=return grams=12.380 scale=left tare=4"]
+    expect send("sue", "BALANCE gil")
+      == "OK goldsmith=gil jobs_out=1 out=12.500 jobs_held=1 held_loss=0.120 jobs_closed=1 closed_loss=-0.600"
+
+    expect weigh("z part p1", next_tare, "2.500").starts_with("OK")
+    expect weigh("z return", next_tare + 1, "9.980")
+      == "OK job=z status=closed goldsmith=gil issued=12.500 returned=12.480 loss=0.020 tolerance=0.050"
+
+    restart_workshop()
+    expect send("sue", "BALANCE gil")
+      == "OK goldsmith=gil jobs_out=0 out=0.000 jobs_held=1 held_loss=0.120 jobs_closed=2 closed_loss=-0.580"
+  })
+}
+
 // ## Who and when
 
 // Sends a line that has to be accepted, and checks that the job's field has the time of that.
@@ -1100,7 +1150,8 @@ test "a job keeps its goldsmith, and who weighed and signed it, when, and from w
 
 test "every command of another role is refused, in the same words whether or not its job exists" {
   job = each("ring", "missing")
-  queries: List<Text> = ["JOB {job}", "JOBS held", "LEDGER {job}", "SCALES"]
+  goldsmith = if job == "ring" { "gil" } else { "nobody" }
+  queries: List<Text> = ["JOB {job}", "JOBS held", "LEDGER {job}", "BALANCE {goldsmith}", "SCALES"]
   clerks_only: List<Text> = [
     "OPEN {job} issue gil",
     "OPEN {job} topup t1",

@@ -15,7 +15,12 @@ pub type Request =
   | sign_off(JobId)
 
 // Clerks and supervisors may ask these.
-pub type Query = job(JobId) | jobs(status: Status, after: JobId?) | ledger(JobId) | scales
+pub type Query =
+  | job(JobId)
+  | jobs(status: Status, after: JobId?)
+  | ledger(JobId)
+  | balance(goldsmith: Name)
+  | scales
 
 pub type ClerkCommand = open(JobId, Purpose) | pair(ScaleName) | tare | record(Weight) | cancel
 
@@ -30,6 +35,7 @@ pub fn parse(line: [u8]) -> Request {
     ["JOBS", status] => :query(:jobs(parse_status(status), none))
     ["JOBS", status, after] => :query(:jobs(parse_status(status), parse_job_id(after)))
     ["LEDGER", id] => :query(:ledger(parse_job_id(id)))
+    ["BALANCE", goldsmith] => :query(:balance(parse_name(goldsmith)))
     ["SCALES"] => :query(:scales)
     ["OPEN", id, "issue", goldsmith] =>
       :clerk(:open(parse_job_id(id), :issue(parse_name(goldsmith))))
@@ -59,8 +65,8 @@ pub fn is_reading(line: [u8]) -> Bool {
 }
 
 fn is_command(word: Str) -> Bool {
-  word is "LOGIN" | "PING" | "JOB" | "JOBS" | "LEDGER" | "SCALES" | "OPEN" | "PAIR" | "TARE"
-    | "RECORD" | "CANCEL" | "SIGNOFF" | "TARED" | "READING"
+  word is "LOGIN" | "PING" | "JOB" | "JOBS" | "LEDGER" | "BALANCE" | "SCALES" | "OPEN" | "PAIR"
+    | "TARE" | "RECORD" | "CANCEL" | "SIGNOFF" | "TARED" | "READING"
 }
 
 fn parse_job_id(word: Str) -> JobId { JobId.of(word) else fail Refusal.malformed }

@@ -28,6 +28,8 @@ test "a name or a weight that would spoil a record is refused" {
     "RECORD 12.5004",
     "RECORD 1000000.001",
     "JOBS open",
+    "BALANCE",
+    "BALANCE gil=1",
     "LEDGER",
     "LEDGER ring t1",
   )

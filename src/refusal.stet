@@ -8,6 +8,7 @@ pub type Refusal =
   | already_connected  // Another connection has signed in as this scale.
   | forbidden          // The command isn't for this kind of client.
   | unknown_job        // No gold has been issued under that id.
+  | unknown_goldsmith  // No gold has been issued to anyone with that name.
   | already_issued     // A job with that id exists.
   | already_returned   // The job's return has been recorded.
   | slip_used          // The job has already recorded a slip with that name.

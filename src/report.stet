@@ -1,10 +1,11 @@
-// Answers questions about jobs and scales.
+// Answers questions about jobs, goldsmiths and scales.
+import ./balance { Balance }
 import ./bench { ScaleUse, Workshop }
 import ./job { Job }
 import ./pairing { Weighing }
 import ./protocol { Query }
 import ./state { database }
-import ./values { JobId, ScaleName }
+import ./values { JobId, Name, ScaleName }
 
 const jobs_per_page = 100
 
@@ -16,6 +17,8 @@ pub fn answer(query: Query) -> Text {
       listing(jobs.map(((id, job)) => summarize(id, job)))
     }
     :ledger(id) => listing(ledger_of(database.state().job(id)))
+    :balance(goldsmith) =>
+      "OK {describe_balance(goldsmith, database.state().balance_of(goldsmith))}"
     :scales =>
       listing(Workshop.scale_uses().map(((scale, use)) => describe_scale(scale, use)).sorted())
   }
@@ -33,6 +36,12 @@ fn describe_scale(scale: ScaleName, use: ScaleUse) -> Text {
     :free => "scale={scale} status=free"
     :serving(job) => "scale={scale} status=busy job={job}"
   }
+}
+
+fn describe_balance(goldsmith: Name, total: Balance) -> Text {
+  "goldsmith={goldsmith} jobs_out={total.issued.jobs} out={total.issued.grams} "
+    + "jobs_held={total.held.jobs} held_loss={total.held.grams} "
+    + "jobs_closed={total.closed.jobs} closed_loss={total.closed.grams}"
 }
 
 fn describe_job(id: JobId, job: Job) -> Text {

@@ -3,6 +3,7 @@ import error
 import server/rules
 import server/saved_state
 import server/store
+import ./balance { Balance }
 import ./identity { Supervisor }
 import ./job { Job, Slip, SlipKind, Status }
 import ./pairing { Weighing }
@@ -12,10 +13,13 @@ import ./values { JobId, Name, TareNumber, Weight }
 // What a session's weight is for.
 pub type Purpose = issue(goldsmith: Name) | slip(kind: SlipKind, name: Name) | take_back
 
-data JobIndexes { status: store.Index<Text> }
+data JobIndexes { status: store.Index<Text>, goldsmith: store.Index<Text> }
 
 JobIndexes is store.Indexes<JobId, Job> {
-  fn add_keys(edit self, _id: JobId, job: Job) { @status.add(job.status().name) }
+  fn add_keys(edit self, _id: JobId, job: Job) {
+    @status.add(job.status().name)
+    @goldsmith.add(job.goldsmith)
+  }
 }
 
 pub type State {
@@ -128,6 +132,14 @@ pub fn State.jobs_with(self, status: Status, after: JobId?, limit: Size) -> List
   var rows = @jobs.all_with_key(it => it.status, status.name)
   if after is some(id) { rows = rows.after(id) }
   rows.limit(limit).to_list()
+}
+
+pub fn State.balance_of(self, goldsmith: Name) -> Balance {
+  if @jobs.count_by(it => it.goldsmith, goldsmith) == 0 { fail Refusal.unknown_goldsmith }
+
+  var total = Balance {}
+  for row in @jobs.all_with_key(it => it.goldsmith, goldsmith) { row.read(job => total.add(job)) }
+  total
 }
 
 // Lets a clerk know before any weighing if `record` would refuse this job.
