@@ -12,10 +12,8 @@ const jobs_per_page = 100
 pub fn answer(query: Query) -> Text {
   match query {
     :job(id) => "OK {describe_job(id, database.state().job(id))}"
-    :jobs(status, after) => {
-      jobs = database.state().jobs_with(status, after, jobs_per_page)
-      listing(jobs.map(((id, job)) => summarize(id, job)))
-    }
+    :jobs(status, after) =>
+      listing(database.state().jobs_with(status, after, jobs_per_page, summarize))
     :ledger(id) => listing(ledger_of(database.state().job(id)))
     :balance(goldsmith) =>
       "OK {describe_balance(goldsmith, database.state().balance_of(goldsmith))}"

@@ -127,11 +127,18 @@ fn State.next_tare(edit self) -> TareNumber {
 
 pub fn State.job(self, id: JobId) -> Job { @jobs.get(id) else fail Refusal.unknown_job }
 
-// Returns the first jobs with this status whose ids come after `after`.
-pub fn State.jobs_with(self, status: Status, after: JobId?, limit: Size) -> List<(JobId, Job)> {
+// Describes the first jobs with this status whose ids come after `after`. They're read in place,
+// since copies of a page of full jobs would take most of a connection's memory.
+pub fn State.jobs_with(
+  self,
+  status: Status,
+  after: JobId?,
+  limit: Size,
+  describe: fn(JobId, Job) -> Text,
+) -> List<Text> {
   var rows = @jobs.all_with_key(it => it.status, status.name)
   if after is some(id) { rows = rows.after(id) }
-  rows.limit(limit).to_list()
+  rows.limit(limit).map(row => row.read(job => describe(row.key(), job)))
 }
 
 pub fn State.balance_of(self, goldsmith: Name) -> Balance {

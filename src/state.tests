@@ -20,16 +20,18 @@ test "a job is issued once, and then returned once" {
   expect state.job("ring").loss() == some(1)
 }
 
+fn id_of(id: JobId, _job: Job) -> Text { Text(id) }
+
 test "jobs are listed by status, a page at a time" {
   var state = state_with_ring()
   for id in ["c", "a", "b"] {
     _ = state.record(JobId(id), :issue("gil"), fake_weighing(1), 0)
   }
 
-  expect state.jobs_with(:issued, none, 2).map(row => row.0) == ["a", "b"]
-  expect state.jobs_with(:issued, "b", 2).map(row => row.0) == ["c"]
-  expect state.jobs_with(:closed, none, 2).map(row => row.0) == ["ring"]
-  expect state.jobs_with(:held, none, 2).is_empty()
+  expect state.jobs_with(:issued, none, 2, id_of) == ["a", "b"]
+  expect state.jobs_with(:issued, "b", 2, id_of) == ["c"]
+  expect state.jobs_with(:closed, none, 2, id_of) == ["ring"]
+  expect state.jobs_with(:held, none, 2, id_of).is_empty()
 }
 
 // ## The rules, broken on purpose

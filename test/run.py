@@ -17,6 +17,8 @@ JOBS_PER_BENCH = 5
 READINGS_PER_WEIGHING = 100
 FEW_FILES = 128
 WITHDRAWALS = 10_000
+MAX_SLIPS = 100
+JOBS_PER_PAGE = 100
 LONGEST_NAME = "n" * 64
 
 
@@ -28,7 +30,12 @@ def roster(role, names):
     return ",".join(f"{name}:{token(role, name)}" for name in names)
 
 
+def longest(name):
+    return name.rjust(len(LONGEST_NAME), "n")
+
+
 NAMES = [LONGEST_NAME] + [f"bench-{i}" for i in range(BENCHES)]
+NAMES += [longest(f"bench-{i}") for i in range(BENCHES)]
 ENV = {
     **os.environ,
     "CLERKS": roster("clerk", NAMES),
@@ -89,13 +96,13 @@ class Client:
         return [self.read() for _ in range(int(self.ok(line)))]
 
 
-def weigh(clerk, scale, session, grams):
+def weigh(clerk, scale, session, grams, readings=READINGS_PER_WEIGHING):
     clerk.ok(f"OPEN {session}")
     clerk.ok(f"PAIR {scale.name}")
     tare = clerk.ok("TARE")
     scale.wait_for(f"TARE {tare}")
     scale.ok(f"TARED {tare}")
-    for number in range(READINGS_PER_WEIGHING):
+    for number in range(readings):
         scale.ok(f"READING {tare} {number} {number}.123 settling")
 
     reading = f"READING {tare} {2**63 - 1} {grams} stable"
@@ -110,6 +117,16 @@ def work_at_bench(i):
         weigh(clerk, scale, f"job-{i}-{n} issue gil", f"{i + 1}.500")
         job = weigh(clerk, scale, f"job-{i}-{n} return", f"{i + 1}.450")
         assert f"status=closed goldsmith=gil issued={i + 1}.500 " in job and " loss=0.050 " in job, job
+
+
+def fill_jobs_at_bench(i):
+    """Gives this bench's share of a page of jobs the most slips, with the longest names."""
+    clerk, scale = Client("clerk", longest(f"bench-{i}")), Client("scale", longest(f"bench-{i}"))
+    for n in range(i, JOBS_PER_PAGE, BENCHES):
+        job = longest(f"full-{n}")
+        weigh(clerk, scale, f"{job} issue {longest('gus')}", "1000000.000", readings=0)
+        for slip in range(MAX_SLIPS):
+            weigh(clerk, scale, f"{job} stones {longest(str(slip))}", "1000000.000", readings=0)
 
 
 def allow_few_files():
@@ -188,6 +205,23 @@ with server("999999.998"):
     weigh(clerk, scale, "gain issue gil", "0.001")
     gain = weigh(clerk, scale, "gain return", "1000000.000")
     assert " status=held " in gain and " loss=-999999.999 " in gain, gain
+
+# A whole page of the largest jobs survives a kill, and fits in one connection's memory.
+with server("0.050"), ThreadPoolExecutor(BENCHES) as pool:
+    list(pool.map(fill_jobs_at_bench, range(BENCHES)))
+
+with server("0.050"):
+    sue = Client("supervisor", "sue")
+    totals = f"goldsmith={longest('gus')} issued=1000000.000 stones=100000000.000 out=101000000.000"
+    jobs = sorted(longest(f"full-{n}") for n in range(JOBS_PER_PAGE))
+    assert sue.listing("JOBS issued") == [f"job={job} status=issued {totals}" for job in jobs]
+    assert " jobs_out=100 out=10100000000.000 " in sue.ok(f"BALANCE {longest('gus')}")
+
+    clerk, scale = Client("clerk", LONGEST_NAME), Client("scale", LONGEST_NAME)
+    assert " loss=101000000.000 " in weigh(clerk, scale, f"{jobs[0]} return", "0.000")
+    rows = [row.split() for row in sue.listing(f"LEDGER {jobs[0]}")]
+    assert [row[0] for row in rows] == ["kind=issue", *["kind=stones"] * MAX_SLIPS, "kind=return"]
+    assert [row[1] for row in rows[1:-1]] == [f"slip={longest(str(n))}" for n in range(MAX_SLIPS)]
 
 # A full server turns a newcomer away, and a bench that's already there can still weigh and save.
 with server("0.050", allow_few_files):
