@@ -1411,6 +1411,90 @@ test "whatever fails, a return is saved whole or not at all, and a confirmed one
   })
 }
 
+// Starts the workshop with 12.500 issued for "ring", and as much again on the scale for slip "a".
+// As a part, that's all that is out, so a second one would be too heavy.
+fn with_slip_on_scale(kind: Str, scenario: fn()) {
+  with_workshop(() => {
+    expect weigh("ring issue gil", 1, "12.500").starts_with("OK")
+    begin_session("ring {kind} a", 2)
+    show("2 1 12.500 stable")
+    scenario()
+  })
+}
+
+fn expect_slip_counted_once(kind: Str) {
+  rows = ledger("ring")
+  expect rows.size == 2 and rows[1].starts_with("kind={kind} slip=a grams=12.500 ")
+  out = if kind == "part" { "0.000" } else { "25.000" }
+  expect send("sue", "BALANCE gil").starts_with("OK goldsmith=gil jobs_out=1 out={out} ")
+}
+
+test "whatever fails, a slip that's recorded again and again counts once" {
+  kind = each("topup", "stones", "part")
+  with_slip_on_scale(kind, () => {
+    replies = simulate(() => ["RECORD 12.500", "RECORD 12.500"].map(line => send("ann", line)))
+    expect not replies.has("ERR more_than_out")
+
+    restart_workshop()
+    if ledger("ring").size == 1 {
+      expect not replies.any(reply => reply.contains("OK") or reply.contains("ERR slip_used"))
+      expect weigh("ring {kind} a", 3, "12.500").starts_with("OK")
+    } else {
+      expect replies != ["ERR not_saved", "ERR not_saved"]
+      expect send("ann", "OPEN ring {kind} a") == "ERR slip_used"
+    }
+
+    expect_slip_counted_once(kind)
+  })
+}
+
+test "a slip whose terminal is lost during the save can't be recorded again from another" {
+  kind = each("topup", "stones", "part")
+  with_slip_on_scale(kind, () => {
+    set_disk_fault(:slow(2s))
+    _ = write_bytes("ann", "RECORD 12.500\n", 100ms)
+    close("ann")
+    expect send("bob", "OPEN ring {kind} a") == "ERR job_busy"
+
+    set_disk_fault(:ok)
+    wait(5s)
+    expect send("bob", "OPEN ring {kind} a") == "ERR slip_used"
+    log_in("clerk", "ann")
+    expect_slip_counted_once(kind)
+  })
+}
+
+test "a slip that wasn't saved isn't used up, and counts once when its RECORD is repeated" {
+  kind = each("topup", "stones", "part")
+  (fault, refusal) = each((DiskFault.full, "ERR not_saved"), (DiskFault.error, "ERR maybe_saved"))
+  with_slip_on_scale(kind, () => {
+    set_disk_fault(fault)
+    expect send("ann", "RECORD 12.500") == refusal
+
+    set_disk_fault(:ok)
+    wait(5s)
+    expect send("ann", "RECORD 12.500").starts_with("OK job=ring status=issued ")
+    restart_workshop()
+    expect_slip_counted_once(kind)
+  })
+}
+
+test "two benches that use one slip's name at once, for one goldsmith, each count once" {
+  with_workshop(() => {
+    expect weigh("ring issue gil", 1, "10.000").starts_with("OK")
+    expect weigh("chain issue gil", 2, "20.000").starts_with("OK")
+    put_on_scale("ann", "left", "ring topup a", tare: 3, reading: 1, "1.000")
+    put_on_scale("bob", "right", "chain part a", tare: 4, reading: 1, "4.000")
+
+    lines = [("ann", "RECORD 1.000"), ("bob", "RECORD 4.000"), ("sue", "BALANCE gil")]
+    replies = simulate(only: [], () => tasks.map(lines, ((client, line)) => send(client, line)))
+    expect replies[0].ends_with(" issued=11.000 out=11.000")
+    expect replies[1].ends_with(" issued=20.000 returned=4.000 out=16.000")
+    expect [30, 31, 26, 27].any(out => replies[2].contains(" jobs_out=2 out={out}.000 "))
+    expect send("sue", "BALANCE gil").contains(" jobs_out=2 out=27.000 ")
+  })
+}
+
 test "whatever fails, a job closes only with its sign-off, and a confirmed one is kept" {
   with_workshop(() => {
     hold_ring()

@@ -20,6 +20,15 @@ test "a job is issued once, and then returned once" {
   expect state.job("ring").loss() == some(1)
 }
 
+test "a slip that's saved a second time is refused, though OPEN let it through" {
+  kind = each(SlipKind.all)
+  var state = State {}
+  _ = state.record("ring", :issue("gil"), fake_weighing(10), 0)
+  saved = state.record("ring", :slip(kind, "a"), fake_weighing(10), 0)
+  expect state.record("ring", :slip(kind, "a"), fake_weighing(10), 0) fails :slip_used
+  expect state.job("ring") == saved
+}
+
 fn id_of(id: JobId, _job: Job) -> Text { Text(id) }
 
 test "jobs are listed by status, a page at a time" {
