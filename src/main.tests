@@ -1000,9 +1000,9 @@ test "a job takes 100 slips and then its return, and its totals can pass a tonne
 
 // ## Ledgers
 
-// Returns a job's weighings without their times, as Ann sees them.
-fn ledger(job: Str) -> List<Text> {
-  reply = send("ann", "LEDGER {job}")
+// Returns a job's weighings without their times.
+pub fn ledger(job: Str, client: Str = "ann") -> List<Text> {
+  reply = send(client, "LEDGER {job}")
   lines = reply.lines()
   expect lines[0] == "OK {lines.size - 1}"
   lines[1..].map(line => Text(line.cut_text(" at=").0))

@@ -3,13 +3,15 @@
 // refused, and searches that history whenever a clerk tries to record a weight.
 import random
 import server/scenarios
-import ./main { reconnect, restart_workshop, send, with_workshop }
+import ./main { ledger, reconnect, restart_workshop, send, with_workshop }
 
 with scenarios
 
 const clerks: List<Text> = ["ann", "bob"]
 const scales: List<Text> = ["left", "right"]
 const goldsmiths: List<Text> = ["gil", "guy", "zoe"]
+const slip_kinds: List<Text> = ["topup", "stones", "part"]
+const slip_names: List<Text> = ["a", "b", "c", "d"]
 const tolerances_mg: List<Int> = [0, 50, 9_949]
 
 // The gaps between these are just within each tolerance, and just over it.
@@ -21,15 +23,23 @@ type Message = tared(tare: Int) | reading(Reading) | overload(tare: Int)
 
 data Session {
   job: Text,
-  goldsmith: Text,
+  kind: Text,
+  name: Text,  // This is the goldsmith's for an issue, the slip's for a slip, and otherwise empty.
   scale: Text? = none,
   tare: Int? = none,
   history_at_tare: Size = 0,
 }
 
-data Weighing { clerk: Text, scale: Text, reading: Reading, tolerance_mg: Int }
+data Weighing {
+  kind: Text,
+  name: Text,
+  clerk: Text,
+  scale: Text,
+  reading: Reading,
+  tolerance_mg: Int,
+}
 
-data Job { goldsmith: Text, issued: Weighing, returned: Weighing? = none, is_signed: Bool = false }
+data Job { weighings: List<Weighing> = [], is_signed: Bool = false }
 
 data Model {
   sessions: Map<Text, Session> = Map(),  // by clerk
@@ -43,26 +53,52 @@ fn grams(mg: Int) -> Text {
   "{if mg < 0 { "-" } else { "" }}{mg.abs() / 1000}.{(mg.abs() % 1000).zero_pad(3)}"
 }
 
+fn Job.goldsmith(self) -> Text { @weighings[0].name }
+
+fn Job.returned(self) -> Weighing? { @weighings.filter(it => it.kind == "return").pop() }
+
+fn Job.has_slip(self, name: Str) -> Bool {
+  @weighings.any(it => slip_kinds.has(it.kind) and it.name == name)
+}
+
+fn Job.total(self, kinds: [Str]) -> Int {
+  @weighings.filter(it => kinds.has(it.kind)).sum(it => it.reading.mg)
+}
+
+fn Job.missing_mg(self) -> Int {
+  @total(["issue", "topup", "stones"]) - @total(["part", "return"])
+}
+
 fn Job.status(self) -> Text {
-  back = @returned else return "issued"
-  is_excess = (@issued.reading.mg - back.reading.mg).abs() > back.tolerance_mg
-  if is_excess and not @is_signed { "held" } else { "closed" }
+  back = @returned() else return "issued"
+  if @missing_mg().abs() > back.tolerance_mg and not @is_signed { "held" } else { "closed" }
 }
 
 // The reply to JOB, without its times.
 fn Job.description(self, id: Str) -> Text {
-  var text = "OK job={id} status={@status()} goldsmith={@goldsmith}"
-  text.add(" issued={grams(@issued.reading.mg)}")
-  if @returned is some(back) {
-    text.add(" returned={grams(back.reading.mg)}")
-    text.add(" loss={grams(@issued.reading.mg - back.reading.mg)}")
-    text.add(" tolerance={grams(back.tolerance_mg)}")
+  var text = "OK job={id} status={@status()} goldsmith={@goldsmith()}"
+  text.add(" issued={grams(@total(["issue", "topup"]))}")
+  if @weighings.any(it => it.kind == "stones") { text.add(" stones={grams(@total(["stones"]))}") }
+  if @weighings.any(it => it.kind is "part" | "return") {
+    text.add(" returned={grams(@total(["part", "return"]))}")
+  }
+
+  if @status() == "issued" and @weighings.size > 1 { text.add(" out={grams(@missing_mg())}") }
+  if @returned() is some(back) {
+    text.add(" loss={grams(@missing_mg())} tolerance={grams(back.tolerance_mg)}")
   }
 
   if @is_signed { text.add(" signed_by=sue") }
-  text.add(@issued.description("issue"))
-  if @returned is some(back) { text.add(back.description("return")) }
+  text.add(@weighings[0].description("issue"))
+  if @returned() is some(back) { text.add(back.description("return")) }
   text
+}
+
+// A line of LEDGER's reply, without its time.
+fn Weighing.row(self) -> Text {
+  slip = if slip_kinds.has(@kind) { " slip={@name}" } else { "" }
+  "kind={@kind}{slip} grams={grams(@reading.mg)} scale={@scale} tare={@reading.tare}"
+    + " reading={@reading.number} clerk={@clerk}"
 }
 
 fn Weighing.description(self, label: Str) -> Text {
@@ -103,25 +139,46 @@ fn attempt(client: Str, line: Str, is_allowed: Bool) -> Bool {
   is_allowed
 }
 
-// Checks all that the server says of a job, apart from its times.
+// Checks all that the server says of a job and its goldsmith, apart from times.
 fn Model.compare(self, id: Str) {
+  job = @jobs[id]
   shown = reply_to("sue", "JOB {id}").words().filter(word => not word.contains("_at=")).join(" ")
-  expect shown == @jobs[id].description(id)
+  expect shown == job.description(id)
+  expect ledger(id, client: "sue") == job.weighings.map(it => it.row())
+  expect reply_to("sue", "BALANCE {job.goldsmith()}") == @balance(job.goldsmith())
 }
 
-fn Model.open(edit self, clerk: Str, job: Str, goldsmith: Str) {
-  (purpose, wrong_purpose) = if @jobs.has(job) {
-    ("return", "issue {goldsmith}")
-  } else {
-    ("issue {goldsmith}", "return")
+fn Model.balance(self, goldsmith: Str) -> Text {
+  var text = "OK goldsmith={goldsmith}"
+  for (status, count, total) in [
+    ("issued", "jobs_out", "out"),
+    ("held", "jobs_held", "held_loss"),
+    ("closed", "jobs_closed", "closed_loss"),
+  ] {
+    jobs = @jobs.values().filter(it => it.goldsmith() == goldsmith and it.status() == status)
+    text.add(" {count}={jobs.size} {total}={grams(jobs.sum(it => it.missing_mg()))}")
   }
 
-  _ = attempt(clerk, "OPEN {job} {wrong_purpose}", false)
+  text
+}
 
-  is_allowed = @jobs.get(job)?.returned is none and not @sessions.any((_, it) => it.job == job)
-  if attempt(clerk, "OPEN {job} {purpose}", is_allowed) {
-    @sessions[clerk] = Session { job, goldsmith }
+// The reply to OPEN, for a clerk who has no session. No job here gets near 100 slips.
+fn Model.reply_to_open(self, session: Session) -> Text {
+  if @jobs.get(session.job) is some(job) {
+    if session.kind == "issue" { return "ERR already_issued" }
+    if job.returned() is not none { return "ERR already_returned" }
+    if job.has_slip(session.name) { return "ERR slip_used" }
+  } else if session.kind != "issue" {
+    return "ERR unknown_job"
   }
+
+  if @sessions.any((_, it) => it.job == session.job) { "ERR job_busy" } else { "OK" }
+}
+
+fn Model.open(edit self, clerk: Str, session: Session) {
+  reply = reply_to(clerk, "OPEN {session.job} {session.kind} {session.name}")
+  expect (session, reply) == (session, @reply_to_open(session))
+  if reply == "OK" { @sessions[clerk] = session }
 }
 
 fn Model.pair(edit self, clerk: Str, scale: Str) {
@@ -156,24 +213,26 @@ fn Model.send_from(edit self, scale: Str, message: Message) {
 
 fn Model.record(edit self, clerk: Str, mg: Int) {
   session = @sessions[clerk]
-  is_return = @jobs.has(session.job)
   latest = @latest_reading(session)
   counts = latest is some(it) and it.is_stable and it.mg == mg
-  if not attempt(clerk, "RECORD {grams(mg)}", counts and (is_return or mg > 0)) { return }
+  fits = match session.kind {
+    "return" => true
+    "part" => 0 < mg <= @jobs[session.job].missing_mg()
+    else => mg > 0
+  }
+
+  if not attempt(clerk, "RECORD {grams(mg)}", counts and fits) { return }
 
   weighing = Weighing {
+    kind: session.kind,
+    name: session.name,
     clerk,
     scale: session.scale else panic("a reading comes from a scale"),
     reading: latest else panic("a weight comes from a reading"),
     tolerance_mg: @tolerance_mg,
   }
 
-  if is_return {
-    @jobs[session.job].returned = weighing
-  } else {
-    @jobs[session.job] = Job { goldsmith: session.goldsmith, issued: weighing }
-  }
-
+  @jobs.get_or_insert(session.job, Job {}).weighings.push(weighing)
   @compare(session.job)
   _ = @sessions.swap_remove(clerk)
 }
@@ -199,9 +258,27 @@ fn Model.restart(edit self, tolerance_mg: Int) {
 // Picks a job near the oldest one whose gold hasn't come back, so that clerks often want the same.
 fn Model.pick_job(self, edit rng: random.Rng) -> Text {
   var oldest = 1
-  while @jobs.get("job-{oldest}")?.returned is not none { oldest += 1 }
+  while @jobs.get("job-{oldest}")?.returned() is not none { oldest += 1 }
 
   "job-{oldest - 1 + rng.below(3)}"
+}
+
+fn pick_session(job: Str, edit rng: random.Rng) -> Session {
+  match rng.below(6) {
+    0..=1 => Session { job, kind: "issue", name: goldsmiths[rng.below(3)] }
+    2..=4 => Session { job, kind: slip_kinds[rng.below(3)], name: slip_names[rng.below(4)] }
+    else => Session { job, kind: "return", name: "" }
+  }
+}
+
+// Slips make a job's total uneven, so a tray often has about as much as is still out.
+fn Model.pick_mg(self, job: Str, edit rng: random.Rng) -> Int {
+  if @jobs.get(job) is some(it) and rng.below(2) == 0 {
+    gaps = [0, 1, @tolerance_mg, @tolerance_mg + 1]
+    return (it.missing_mg() + gaps[rng.below(4)] * [1, -1][rng.below(2)]).abs()
+  }
+
+  weights_mg[rng.below(4)]
 }
 
 fn Model.take_step(edit self, edit rng: random.Rng) {
@@ -210,13 +287,13 @@ fn Model.take_step(edit self, edit rng: random.Rng) {
 
   clerk = clerks[rng.below(2)]
   job = @pick_job(edit rng)
-  session = @sessions.get(clerk) else return @open(clerk, job, goldsmiths[rng.below(3)])
+  session = @sessions.get(clerk) else return @open(clerk, pick_session(job, edit rng))
 
   // Most messages are the ones that the session needs, or few sessions would get far.
   any_scale = scales[rng.below(2)]
   scale = if rng.below(5) > 0 { session.scale else any_scale } else { any_scale }
   tare = if rng.below(5) > 0 { session.tare else 0 } else { max(@tares + 1 - rng.below(4), 0) }
-  mg = weights_mg[rng.below(4)]
+  mg = @pick_mg(session.job, edit rng)
   number = @history.size + rng.below(6)
   match rng.below(40) {
     0..=3 => @pair(clerk, scale)
@@ -241,7 +318,7 @@ test "the server agrees with the model through a long day of power cuts and new 
   seed = each(1..=4)
   with_workshop(() => {
     var model = Model {}, rng = random.new(seed)
-    for _ in 0..12 {
+    for _ in 0..24 {
       for _ in 0..500 { model.take_step(edit rng) }
 
       model.restart(tolerances_mg[rng.below(tolerances_mg.size)])
@@ -249,6 +326,9 @@ test "the server agrees with the model through a long day of power cuts and new 
     }
 
     // A day in which little was recorded would show little.
-    expect model.jobs.count((_, job) => job.returned is not none) >= 5
+    expect model.jobs.count((_, job) => job.returned() is not none) >= 5
+    for kind in slip_kinds {
+      expect model.jobs.any((_, job) => job.returned() is not none and job.total([kind]) > 0)
+    }
   })
 }
