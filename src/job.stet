@@ -46,6 +46,12 @@ pub type Job {
   pub readonly returned: Return? = none,
   pub readonly signed_off: SignOff? = none,
 } where signed_off is none or returned is not none
+  // Until its return, a job never has more back than went out.
+  claim @mg_to_return() >= 0
+  // No slip is recorded twice, even as another kind.
+  claim every later in 0..@slips.size {
+    every earlier in 0..later { @slips[earlier].name != @slips[later].name }
+  }
 
 pub Job is store.Row, Equal
 
@@ -67,6 +73,10 @@ pub spec fn Job.mg_to_return(self) -> Int {
   @issued.grams.units + @slips.sum(slip => slip.change_mg())
 }
 
+pub spec fn Job.unreturned_mg(self) -> Int {
+  @mg_to_return() - (@returned?.weighing.grams.units else 0)
+}
+
 fn Job.total_of(self, kind: SlipKind) -> Grams {
   @slips.sum(slip => if slip.kind == kind { Grams(slip.weighing.grams) } else { 0 })
 }
@@ -78,7 +88,11 @@ pub fn Job.total_stones(self) -> Grams { @total_of(:stones) }
 pub fn Job.total_returned(self) -> Grams { @total_of(:part) + (@returned?.weighing.grams else 0) }
 
 // What's still out before the return, and the loss after it.
-pub fn Job.unreturned(self) -> Grams { @total_issued() + @total_stones() - @total_returned() }
+pub fn Job.unreturned(self) -> Grams {
+  claim result.units == @unreturned_mg()
+
+  @total_issued() + @total_stones() - @total_returned()
+}
 
 // This is negative if more came back than went out.
 pub fn Job.loss(self) -> Grams? {
@@ -122,6 +136,19 @@ pub fn Job.check_ready_for_slip(self, name: Name) {
 }
 
 pub fn Job.record_slip(edit self, slip: Slip) {
+  // A slip is added once, after the others, and nothing else changes.
+  claim succeeds == (old self).can_take(slip.kind, slip.name, slip.weighing.grams)
+  claim if succeeds {
+    @slips == old @slips + [slip] and self == Job { ..old self, slips: @slips }
+  } else {
+    self == old self
+  }
+
+  // A repeat is always called one, whatever it weighs and even if the first filled the job.
+  claim if old @returned is none and (old @slips).any(it => it.name == slip.name) {
+    fails Refusal.slip_used
+  }
+
   // This comes first, so that a part that's repeated isn't taken for one that's too heavy.
   @check_ready_for_slip(slip.name)
   if slip.weighing.grams == 0 { fail Refusal.empty_tray }

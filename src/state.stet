@@ -178,10 +178,25 @@ fn State.record(
   claim if succeeds {
     @jobs.row(id) == some(result) and match purpose {
       :issue(goldsmith) => result.goldsmith == goldsmith and result.issued == weighing
-      :slip(kind, name) => result.slips.last() == some(Slip { kind, name, weighing })
+      :slip(kind, name) => (old @jobs).row(id) is some(was)
+        and result.slips == was.slips + [Slip { kind, name, weighing }]
       :take_back =>
         result.returned is some(back) and back.weighing == weighing and back.tolerance == tolerance
     }
+  }
+
+  // The weight counts exactly once toward what the job has out or has lost, and the right way
+  // round.
+  claim if succeeds {
+    result.unreturned_mg() - ((old @jobs).row(id)?.unreturned_mg() else 0) == match purpose {
+      :issue(_) | :slip(:topup, _) | :slip(:stones, _) => weighing.grams.units
+      :slip(:part, _) | :take_back => -weighing.grams.units
+    }
+  }
+
+  // Until the return, a slip that's been saved is refused as a repeat, whatever it weighs now.
+  claim if purpose is :slip(_, name) and (old @jobs).row(id) is some(was) and was.returned is none {
+    if was.slips.any(slip => slip.name == name) { fails Refusal.slip_used }
   }
 
   // A new return is held exactly when it differs from what was out by more than the tolerance.
