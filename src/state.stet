@@ -3,7 +3,7 @@ import error
 import server/rules
 import server/saved_state
 import server/store
-import ./balance { Balance }
+import ./balance { Balance, count_in, mg_in }
 import ./identity { Supervisor }
 import ./job { Job, Slip, SlipKind, Status }
 import ./pairing { Weighing }
@@ -141,11 +141,43 @@ pub fn State.jobs_with(
   rows.limit(limit).map(row => row.read(job => describe(row.key(), job)))
 }
 
+// Says that these are all of the goldsmith's jobs, and nobody else's.
+spec fn State.are_jobs_of(self, jobs: SpecMap<JobId, Job>, goldsmith: Name) -> Bool {
+  every id: JobId {
+    jobs.get(id) == if @jobs.row(id)?.goldsmith == some(goldsmith) { @jobs.row(id) } else { none }
+  }
+}
+
 pub fn State.balance_of(self, goldsmith: Name) -> Balance {
+  // A balance counts each of the goldsmith's jobs once, under its status, and no other job.
+  spec theirs = @jobs.rows_with(it => it.goldsmith, goldsmith)
+  claim @are_jobs_of(theirs, goldsmith)
+  claim succeeds == (theirs.size() > 0)
+  claim if succeeds {
+    every status: Status {
+      result.tally(status).jobs == count_in(theirs, status)
+        and result.tally(status).grams.units == mg_in(theirs, status)
+    }
+  }
+
   if @jobs.count_by(it => it.goldsmith, goldsmith) == 0 { fail Refusal.unknown_goldsmith }
 
   var total = Balance {}
-  for row in @jobs.all_with_key(it => it.goldsmith, goldsmith) { row.read(job => total.add(job)) }
+  spec var left = theirs
+  for row in @jobs.all_with_key(it => it.goldsmith, goldsmith) {
+    invariant every id: JobId { identical(left.get(id), _rest.rows_left().get(id)) }
+    invariant left.size() == _rest.rows_left().size()
+    invariant every status: Status {
+      so_far = total.tally(status)
+      so_far.jobs + count_in(left, status) == count_in(theirs, status)
+        and so_far.grams.units + mg_in(left, status) == mg_in(theirs, status)
+    }
+
+    proof balance.taking_one_out(left, row.key(), row.value())
+    spec left = left.without(row.key())
+    row.read(job => total.add(job))
+  }
+
   total
 }
 
