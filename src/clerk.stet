@@ -148,7 +148,7 @@ fn Terminal.run_command(edit self, command: ClerkCommand) -> Text {
 }
 
 fn Terminal.open(edit self, job: JobId, purpose: Purpose) -> Text {
-  // The session is for the job, the purpose and the goldsmith that the clerk named.
+  // The session is for the job, the purpose and the goldsmith or slip that the clerk named.
   claim if succeeds {
     @session is some(session) and session.job == job and session.purpose == purpose
   }

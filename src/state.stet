@@ -36,7 +36,7 @@ pub State is saved_state.Stored {
   // This runs after every change, and nothing is saved if a rule is broken.
   fn rules(before: State, after: State, edit tx: saved_state.Tx) {
     records_are_final = tx.keeps_rule(
-      "a recorded weight or sign-off is never changed or removed",
+      "a recorded weight or sign-off is never changed or removed, and no weight follows a return",
       after.jobs.all_changes(before.jobs, (_, was, now) => only_adds_to(was, now)),
     )
     proved require records_are_final
