@@ -1,5 +1,5 @@
 # Bench metal weighing sessions
-A TCP server that ties a jewelry workshop's scales to the issue and return of gold. It records both weights, works out the loss, and holds a job that lost or gained too much until a supervisor signs it off.
+A TCP server that ties a jewelry workshop's scales to the issue and return of gold. It keeps a running account of what goes out and comes back on each job, works out the loss, and holds a job that lost or gained too much until a supervisor signs it off.
 
 ## Running it
 Give each clerk, scale and supervisor a random token, and keep it for them. Each variable holds comma-separated `name:token` pairs, and no token may be used twice. A token has to be one word, and the server won't start if one is under 16 bytes. It doesn't limit guesses from a private network, so never use one that could be guessed.
@@ -10,7 +10,7 @@ Give each clerk, scale and supervisor a random token, and keep it for them. Each
     export SUPERVISORS="sue:$(openssl rand -hex 16)"
     tmp/main --listen 127.0.0.1:9000 --tolerance 0.050 --data data
 
-The tolerance is the most that a job may lose or gain without a sign-off, in grams. After the first start, set `DATA_THERE=1`, or a wrong or missing folder starts an empty ledger. Once this version has recorded a return, one from before gains were held won't start on that data. To withdraw a token, restart the server without it. The protocol isn't encrypted, so keep it on a network that you trust, or behind a TLS tunnel.
+The tolerance is the most that a job may lose or gain without a sign-off, in grams. After the first start, set `DATA_THERE=1`, or a wrong or missing folder starts an empty ledger. Once this version has recorded a slip, an earlier one won't start on that data. The same goes for a return, and a version from before gains were held. To withdraw a token, restart the server without it. The protocol isn't encrypted, so keep it on a network that you trust, or behind a TLS tunnel.
 
 ## A job
 Each client has its own connection. `>` is a line that it sends, and `<` is one that it gets.
@@ -61,14 +61,29 @@ Later the piece and its scraps come back, and are weighed together.
     sue  > SIGNOFF ring-7
     sue  < OK job=ring-7 status=closed goldsmith=gil issued=12.500 returned=12.380 loss=0.120 tolerance=0.050 signed_by=sue
 
+## Slips
+Between its issue and its return, a job can take up to 100 more weighings. Each is paired, tared and recorded in the same way, under the name on its tray's paper slip, which that job can use only once.
+
+| Session | Weighs | Adds to |
+|-|-|-|
+| `OPEN job topup slip` | More gold for the job's goldsmith | `issued` |
+| `OPEN job stones slip` | Stones and findings, which have to come back, set or loose | `stones` |
+| `OPEN job part slip` | Anything that comes back before the return | `returned` |
+
+`issued` plus `stones` less `returned` is `out` before the return, and `loss` after it. The tolerance applies once, at the return, to the whole job. A job stays `issued` until then, even if nothing is left out. Its line has `stones` only if there are some, `returned` once anything is back, and `out` only while it's `issued` and has a slip.
+
+    job=ring status=issued goldsmith=gil issued=15.000 stones=0.600 returned=3.000 out=12.600
+
+A slip's OPEN gives the first that applies of `session_open`, `unknown_job`, `already_returned`, `slip_used`, `job_full` and `job_busy`. Its RECORD refuses zero with `empty_tray`, and a part that's heavier than what's out with `more_than_out`. Both leave the session open.
+
 ## The protocol
-A line has at most 512 bytes, and ends in LF or CR LF. Each gets one reply, in order, which is `OK …` or `ERR reason` (src/refusal.stet lists the reasons). A listing is `OK n` and then n lines. A name has 1 to 64 letters, digits or any of `-_./`. A weight is in grams, to the milligram, up to 1,000,000.
+A line has at most 512 bytes, and ends in LF or CR LF. Each gets one reply, in order, which is `OK …` or `ERR reason` (src/refusal.stet lists the reasons). A listing is `OK n` and then n lines. A name has 1 to 64 letters, digits or any of `-_./`. A weight is in grams, to the milligram, up to 1,000,000, though a total may be more.
 
 | Who | Sends | To |
 |-|-|-|
 | Anyone | `LOGIN clerk\|scale\|supervisor token` | Sign in. It has to be the first line |
 | Anyone | `PING` | Stay connected |
-| Clerk | `OPEN job issue goldsmith`, `OPEN job return` | Open a session |
+| Clerk | `OPEN job issue goldsmith`, `OPEN job topup\|stones\|part slip`, `OPEN job return` | Open a session |
 | Clerk | `PAIR scale` | Take a free scale |
 | Clerk | `TARE` | Zero the scale, and discard its readings so far. The reply has the tare's number |
 | Clerk | `RECORD grams` | Record the latest reading, if it's stable and shows this weight, and end the session |
@@ -76,8 +91,10 @@ A line has at most 512 bytes, and ends in LF or CR LF. Each gets one reply, in o
 | Scale | `TARED tare` | Confirm that it has zeroed |
 | Scale | `READING tare number grams stable\|settling` | Report a reading, with the tare that it was taken after. Numbers have to rise within a tare |
 | Supervisor | `SIGNOFF job` | Close a held job |
-| Clerk, supervisor | `JOB job` | See a job, with who weighed it, when, and from which reading |
+| Clerk, supervisor | `JOB job` | See a job, with who weighed its issue and its return, when, and from which reading |
 | Clerk, supervisor | `JOBS issued\|held\|closed [after]` | List up to 100 jobs by id. For the next page, pass the last id |
+| Clerk, supervisor | `LEDGER job` | List a job's weighings in the order that they were recorded, each as `kind=K slip=S grams=G scale=S tare=N reading=N clerk=C at=TIME`. The issue and the return have no `slip` |
+| Clerk, supervisor | `BALANCE goldsmith` | Count a goldsmith's issued, held and closed jobs, and add up what's out or lost, as `goldsmith=G jobs_out=N out=G jobs_held=N held_loss=G jobs_closed=N closed_loss=G`. A gain is a negative loss |
 | Clerk, supervisor | `SCALES` | List the connected scales |
 
 The server also sends lines unasked, between replies.
@@ -87,10 +104,11 @@ The server also sends lines unasked, between replies.
 
 If a session's scale sends a READING that gets `ERR malformed` or `ERR out_of_order`, the latest reading is withdrawn, and RECORD gets `ERR no_reading` until another is accepted.
 
-If a scale disconnects, or is silent for 30 seconds, its session stays open but has to be paired and tared again. If a clerk disconnects, or is silent for 15 minutes, the session ends and its scale is free. A restart ends all sessions and keeps all jobs. After `ERR maybe_saved`, or no reply, it's safe to repeat a weighing or a sign-off, since it's refused if the first was saved.
+If a scale disconnects, or is silent for 30 seconds, its session stays open but has to be paired and tared again. If a clerk disconnects, or is silent for 15 minutes, the session ends and its scale is free. A restart ends all sessions and keeps all jobs. After `ERR maybe_saved`, or no reply, it's safe to repeat a weighing or a sign-off, since it's refused if the first was saved. Repeat a slip under the same name, and that refusal is `ERR slip_used`.
 
 ## Limits
 - A reading doesn't expire, since some scales report only changes. The latest can be recorded however old it is, for as long as its scale counts as connected, which may be 30 seconds after it has lost power.
+- BALANCE reads every job that its goldsmith has had, and other clients wait meanwhile. That took about 45 ms for 110,000 jobs without slips.
 - One signed-in client can take every free connection. Newcomers then get `BYE full`, though those who are already signed in carry on.
 
 ## What's proved
@@ -102,27 +120,32 @@ The proofs begin at a line that has been parsed, or refused by the parser, and e
 - A weight can be taken exactly when it's the latest reading that was accepted, is stable, and hasn't been withdrawn. A session that has been opened and tared on a free scale can always get one.
 - A new tare discards the reading, and one that's marked with another tare or comes from another scale can't take its place. A tare becomes current only after the store has accepted its number. That no number comes twice, even after a crash, is only tested.
 - A disconnection discards the pairing, and the scale then gives no reading until it's paired and tared again. Noticing the disconnection is only tested.
-- A weight is saved only by RECORD, and is the latest stable reading of that session's own scale. It's saved for the job and the goldsmith that OPEN named, with the name of the clerk who signed in, the clock's time, and the tolerance that the server was started with.
+- A weight is saved only by RECORD, and is the latest stable reading of that session's own scale. It's saved for the job, and the goldsmith or the slip and its kind, that OPEN named, with the name of the clerk who signed in, the clock's time, and the tolerance that the server was started with.
 
 **Scales**
 - No two sessions ever have the same scale. An unpaired session can have any free one, and closing a session, as CANCEL does, frees its scale.
 - A terminal gets a session only if its job has none, and no command, accepted or refused, ends another terminal's or disconnects its scale. That leaves out a command that's cut short by a panic.
 
 **Jobs**
-- The loss is exactly what was issued less what came back. A job is closed exactly when its gold is back and either it differs from the issue by no more than the tolerance saved with the return, or it has been signed off. The one exception is a gain from before gains were held, which is closed, and no new return counts as one. Any held job can be signed off, and no other.
+- Each weight that's saved counts exactly once toward what its job has out or has lost, and changes no other job. An issue, a top-up or stones add to that, and a part or the return takes from it.
+- A slip can be had exactly when its job is out, has fewer than 100 and none of that name, and it weighs more than zero and, for a part, no more than what's out. So no job has a slip twice, or has more back before its return than went out. Until the return, the store refuses a repeat as `slip_used`, whatever it weighs.
+- The loss is exactly what went out less what came back, over all of the job's trays. A job is closed exactly when it has been returned and either that loss or gain is no more than the tolerance saved with the return, or it has been signed off. The one exception is a gain from before gains were held, which is closed, and no new return counts as one. Any held job can be signed off, and no other.
 - No change to the saved data reopens a closed job, or closes a held one without a sign-off.
 - A sign-off is saved only by a supervisor's SIGNOFF, for the job that it names and in that supervisor's name. Signing in gives a role only if the token was found among that role's, and the search itself is the library's.
 - RECORD and SIGNOFF succeed only after the store has accepted their change.
-- No change to the saved data alters or removes a recorded weight or sign-off, or lowers the count of tares. Both are also checked on every change.
+- No change to the saved data alters, reorders or removes a recorded weight or sign-off, adds a weight after the return, or lowers the count of tares. These are also checked on every change.
+- A goldsmith's balance counts each of their jobs once, under its status, with exactly what it has out or has lost, and counts nobody else's. It's refused exactly when they have no jobs. Turning it into BALANCE's reply is only tested.
 
 The proofs assume that the store and the other libraries work as their authors say. The server also has to trust a scale to mark each reading with the right tare, and to say truly whether it's stable.
 
 ## What's only tested
 - **Lines:** parsing them, the wording of replies, events and listings, and the TARE and STOP that a scale is sent.
+- **Totals and ledgers:** the separate `issued`, `stones` and `returned` in a job's line, and that LEDGER shows every weighing in order.
+- **Refusals:** which one comes first when several apply to an OPEN or a RECORD.
 - **Connections:** timeouts, a full server, a client that stops reading, and that a lost one ends its session or its pairing.
 - **Going through:** that a good OPEN or TARE is accepted, and that a working store takes a good weight or sign-off.
-- **The disk:** that a confirmed tare, issue, return or sign-off survives crashes, power cuts and disk faults, and that an unconfirmed one is saved whole or not at all.
-- **Old data:** that jobs saved before gains were held are read with the status that they had.
+- **The disk:** that a confirmed tare, issue, slip, return or sign-off survives crashes, power cuts and disk faults, and that an unconfirmed one is saved whole or not at all.
+- **Old data:** that jobs saved before gains were held, or before there were slips, are read with the status that they had, and that one that's still out takes slips.
 - **Tokens:** that a short one stops the server, that a wrong, shared or withdrawn one is refused, and that none is logged, saved or sent back.
 - **The time of a sign-off.**
 
