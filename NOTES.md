@@ -1,7 +1,7 @@
 # Notes
 
 ## Open questions for the owner
-None.
+- Should a stable reading survive the withdrawal of a flicker that came after it? Take 12.500 stable, 12.501 settling, a refused `OL`, and 12.501 settling. Every *accepted* reading is within 0.002 g, but the refused one may be the tray moving, so rule 13 wins and RECORD gets `ERR settling`. The same goes for a harmless repeat. It costs the clerk a wait for the next stable reading.
 
 ## Rules that must always hold
 1. A weight counts only if it's stable, comes from the session's own scale, and was taken after the current tare. A delayed reading from before a new tare never counts.
@@ -15,6 +15,8 @@ None.
 9. Nothing that one terminal sends ends another's session, whether it's accepted or refused.
 10. Every confirmed weighing counts exactly once, toward its own job and goldsmith. A job records each slip once, so it's safe to repeat a weighing.
 11. Until its return, a job never has more back than went out. After it, no weighing is added.
+12. A recorded weight is one that the scale itself reported as stable, with that reading's number.
+13. Once the tray has moved more than 0.002 g from a stable reading, that reading is never recorded.
 
 ## Other rules
 - A terminal has one session at a time, and so does a job. A session has one scale, so to change to another, cancel it and open it again.
@@ -28,10 +30,12 @@ None.
 - A job that was returned before gains were held keeps its status, so an old gain stays closed.
 - A supervisor may sign off a job that they weighed, since a small workshop may have nobody else. Both names are recorded.
 - A recorded weight is final. That's why the clerk has to confirm the weight in order to record it.
+- While the latest reading is settling, RECORD falls back on the last stable one since the tare, if every reading accepted since is within 0.002 g of that one, either way. The clerk names the stable weight, and it's the one that's judged and recorded.
 - A READING from a session's own scale that's answered `ERR malformed` (whatever tare it names) or `ERR out_of_order` (even an exact repeat) withdraws the latest reading, stable or settling. No other refusal withdraws one. Confirming the current tare a second time changes nothing.
+- Any withdrawal ends the fallback. Settling readings after it get `ERR settling` from RECORD, however close they are, until there's a new stable one.
 - After a withdrawal the pairing and the tare stay, and numbers still have to rise above the last accepted one. So a scale whose numbers start again needs a new tare.
 - RECORD takes its reading before the save begins. A bad reading that arrives during the save is too late to withdraw that weight, but if the save fails, the clerk needs a new reading to try again.
-- A reading doesn't expire, since some scales report only changes. While its scale stays connected, the latest one can be recorded however old it is, and the weighing has the time of the RECORD.
+- A reading doesn't expire, since some scales report only changes. While its scale stays connected, the latest one, or the stable one that RECORD falls back on, can be recorded however old it is, and the weighing has the time of the RECORD.
 - If any clerk's, scale's or supervisor's token is under 16 bytes, the server exits with code 2 before it listens. Its message names the variable, and never the token.
 - A scale has one connection. A second is refused until the first has closed or timed out.
 - A client has 30 seconds to begin its LOGIN line, and 30 more to finish it. A supervisor who is silent for 15 minutes is signed out.
