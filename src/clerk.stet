@@ -199,12 +199,10 @@ fn Terminal.record(edit self, grams: Weight) -> Text {
       and pairing.is_source_of(weighing)
   }
 
-  // A stable latest reading that shows the clerk's weight is always passed on to be saved.
+  // A steady reading that shows the clerk's weight is always passed on to be saved.
   claim if (old @session) is some(session) { Workshop.pairing_of(session.job) called }
   claim after Workshop.pairing_of(_) returned some(pairing) {
-    if pairing.latest is :standing(reading) and reading.is_stable and reading.grams == grams {
-      state.save_weighing called
-    }
+    if pairing.steady is some(stable) and stable.grams == grams { state.save_weighing called }
   }
 
   // The session ends once the weight has been saved, and not before.

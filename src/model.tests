@@ -106,23 +106,33 @@ fn Weighing.description(self, label: Str) -> Text {
     + " {label}_clerk={@clerk}"
 }
 
-// The first of the highest-numbered readings since the tare was confirmed, unless a malformed or
-// out-of-order one has come after it.
-fn Model.latest_reading(self, session: Session) -> Reading? {
-  var is_confirmed = false, highest = -1, latest: Reading? = none
+// The readings that were accepted since the tare was confirmed, and since the last malformed or
+// out-of-order one.
+fn Model.standing_readings(self, session: Session) -> List<Reading> {
+  var is_confirmed = false, highest = -1, readings = List<Reading>()
   for (sender, message) in @history[session.history_at_tare..] {
     if some(sender) != session.scale { continue }
     match message {
       :tared(tare) => if some(tare) == session.tare { is_confirmed = true }
       :reading(reading) => if is_confirmed and some(reading.tare) == session.tare {
-        latest = if reading.number > highest { reading } else { none }
+        if reading.number > highest { readings.push(reading) } else { readings.clear() }
         highest = max(highest, reading.number)
       }
-      :overload(_) => latest = none
+      :overload(_) => readings.clear()
     }
   }
 
-  latest
+  readings
+}
+
+fn Model.latest_reading(self, session: Session) -> Reading? { @standing_readings(session).pop() }
+
+// The last stable reading, so long as every reading since is within 2 mg of it.
+fn Model.recordable_reading(self, session: Session) -> Reading? {
+  readings = @standing_readings(session)
+  at = try readings.find_last_where(it => it.is_stable)
+  stable = readings[at]
+  if readings[at..].all(it => stable.mg - 2 <= it.mg <= stable.mg + 2) { stable } else { none }
 }
 
 // Sends a line, and returns its reply without the lines that the server sent unasked.
@@ -213,8 +223,8 @@ fn Model.send_from(edit self, scale: Str, message: Message) {
 
 fn Model.record(edit self, clerk: Str, mg: Int) {
   session = @sessions[clerk]
-  latest = @latest_reading(session)
-  counts = latest is some(it) and it.is_stable and it.mg == mg
+  reading = @recordable_reading(session)
+  counts = reading?.mg == some(mg)
   fits = match session.kind {
     "return" => true
     "part" => 0 < mg <= @jobs[session.job].missing_mg()
@@ -228,7 +238,7 @@ fn Model.record(edit self, clerk: Str, mg: Int) {
     name: session.name,
     clerk,
     scale: session.scale else panic("a reading comes from a scale"),
-    reading: latest else panic("a weight comes from a reading"),
+    reading: reading else panic("a weight comes from a reading"),
     tolerance_mg: @tolerance_mg,
   }
 

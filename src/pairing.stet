@@ -3,7 +3,10 @@ must not panic
 
 import bytes { Bytes }
 import ./refusal { Refusal }
-import ./values { Name, ScaleGrams, ScaleName, TareNumber, Weight }
+import ./values { Grams, Name, ScaleGrams, ScaleName, TareNumber, Weight }
+
+// A settling reading that's no further than this from the last stable one is only a flicker.
+const max_flicker: Grams = 0.002
 
 pub type Tare = untared | requested(TareNumber) | confirmed(TareNumber)
 
@@ -43,6 +46,9 @@ pub type Pairing {
   pub readonly scale: ScaleName,
   pub readonly tare: Tare = :untared,
   pub readonly latest: Latest = :nothing,
+
+  // The reading that RECORD may take. It's the last stable one, while only flickers have followed.
+  pub readonly steady: Reading? = none,
 }
   // A session never holds a reading unless it follows the current tare, and that's been confirmed.
   claim if @latest is :standing(reading) { @tare == :confirmed(reading.tare) }
@@ -55,6 +61,7 @@ pub fn Pairing.new(scale: ScaleName) -> Pairing { Pairing { scale } }
 // The number has to be one that has never been used, as `State.next_tare` gives.
 pub fn Pairing.request_tare(edit self, number: TareNumber) {
   @latest = :nothing
+  @steady = none
   @tare = :requested(number)
 }
 
@@ -69,7 +76,7 @@ pub fn Pairing.accept(edit self, reading: Reading) {
   claim succeeds
     == (old @tare == :confirmed(reading.tare) and (old @latest).is_before(reading.number))
   claim if succeeds {
-    self == Pairing { ..old self, latest: :standing(reading) }
+    self == Pairing { ..old self, latest: :standing(reading), steady: @steady }
   } else {
     self == old self
   }
@@ -78,9 +85,16 @@ pub fn Pairing.accept(edit self, reading: Reading) {
   if @tare is not :confirmed(_) { fail Refusal.not_tared }
   if @latest.number() is some(last) and reading.number <= last { fail Refusal.out_of_order }
   @latest = :standing(reading)
+  if reading.is_stable {
+    @steady = reading
+  } else if @steady is some(stable) and (reading.grams - stable.grams).abs() > max_flicker {
+    @steady = none
+  }
 }
 
+// The bad line may have been the tray moving, so a stable reading from before a flicker goes too.
 pub fn Pairing.withdraw(edit self) {
+  @steady = none
   if @latest is :standing(reading) { @latest = :withdrawn(reading.tare, reading.number) }
 }
 
@@ -96,12 +110,12 @@ pub type Weighing {
 
 pub Weighing is Bytes, Equal
 
-// Says that the weighing is this scale's latest reading, which is stable and follows the current
+// Says that the weighing is this scale's steady reading, which is stable and follows the current
 // tare.
 pub spec fn Pairing.is_source_of(self, weighing: Weighing) -> Bool {
   weighing.scale == @scale
     and @tare == :confirmed(weighing.tare)
-    and @latest == :standing(Reading {
+    and @steady == some(Reading {
       tare: weighing.tare,
       number: weighing.reading,
       grams: weighing.grams,
@@ -112,16 +126,16 @@ pub spec fn Pairing.is_source_of(self, weighing: Weighing) -> Bool {
 // `grams` is the weight that the clerk saw. The empty tray gives stable readings too, so without
 // that, a clerk who was quicker than the scale would record nothing as the job's weight.
 pub fn Pairing.weigh(self, grams: Weight, clerk: Name, at: Moment) -> Weighing {
-  // A weight counts exactly when it's the scale's latest reading, is stable and isn't withdrawn.
-  claim succeeds == (@latest is :standing(reading) and reading.is_stable and reading.grams == grams)
+  // A weight counts exactly when it's the steady reading's.
+  claim succeeds == (@steady is some(stable) and stable.grams == grams)
 
   claim if succeeds {
     @is_source_of(result) and result.clerk == clerk and result.at == at
   }
 
   if @tare is not :confirmed(_) { fail Refusal.not_tared }
-  :standing(reading) = @latest else fail Refusal.no_reading
-  if not reading.is_stable { fail Refusal.settling }
+  if @latest is not :standing(_) { fail Refusal.no_reading }
+  reading = @steady else fail Refusal.settling
   if reading.grams != grams { fail Refusal.weight_differs }
   Weighing { grams, scale: @scale, tare: reading.tare, reading: reading.number, clerk, at }
 }

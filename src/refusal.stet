@@ -25,8 +25,8 @@ pub type Refusal =
   | not_tared          // The scale hasn't confirmed the current tare.
   | out_of_order       // The reading's number isn't higher than the last one's.
   | no_reading         // The scale hasn't sent a reading since the tare.
-  | settling           // The scale's latest reading isn't stable.
-  | weight_differs     // The scale's latest reading isn't the weight that the clerk gave.
+  | settling           // The scale's latest reading isn't stable, or a flicker around one that was.
+  | weight_differs     // The scale's stable reading isn't the weight that the clerk gave.
   | empty_tray         // An issue or a slip has to weigh something.
   | more_than_out      // The part is heavier than all that the job still has out.
   | not_saved          // The disk or the memory failed, and nothing has changed.

@@ -70,7 +70,7 @@ fn run(scale: Scale, request: Request) -> Text {
     name == scale.name and request == :scale(:reading(reading))
   }
 
-  // No reading is skipped. If a settling one were, the stable one before it would still count.
+  // No reading is skipped. If one that strayed were, the stable one before it would still count.
   claim if request is :scale(:reading(reading)) {
     Workshop.accept_reading(scale.name, reading) called
   }
