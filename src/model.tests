@@ -47,6 +47,7 @@ data Model {
   history: List<(Text, Message)> = [],
   tares: Int = 0,
   tolerance_mg: Int = 50,
+  fallbacks: Int = 0,  // how many weights were recorded while the scale was settling
 }
 
 fn grams(mg: Int) -> Text {
@@ -226,7 +227,7 @@ fn Model.record(edit self, clerk: Str, mg: Int) {
   reading = @recordable_reading(session)
   counts = reading?.mg == some(mg)
   fits = match session.kind {
-    "return" => true
+    "return" => mg >= 0
     "part" => 0 < mg <= @jobs[session.job].missing_mg()
     else => mg > 0
   }
@@ -242,6 +243,7 @@ fn Model.record(edit self, clerk: Str, mg: Int) {
     tolerance_mg: @tolerance_mg,
   }
 
+  if reading != @latest_reading(session) { @fallbacks += 1 }
   @jobs.get_or_insert(session.job, Job {}).weighings.push(weighing)
   @compare(session.job)
   _ = @sessions.swap_remove(clerk)
@@ -291,6 +293,24 @@ fn Model.pick_mg(self, job: Str, edit rng: random.Rng) -> Int {
   weights_mg[rng.below(4)]
 }
 
+// The weight of the last stable reading that the scale sent, whatever has become of it since.
+fn Model.last_stable_mg(self, scale: Str) -> Int? {
+  for (sender, message) in reverse @history {
+    if sender == scale and message is :reading(it) and it.is_stable { return it.mg }
+  }
+
+  none
+}
+
+// Sends a few readings that are up to 3 mg from this weight, and mostly settling.
+fn Model.flicker(edit self, scale: Str, tare: Int, around_mg: Int, edit rng: random.Rng) {
+  for _ in 0..=rng.below(3) {
+    mg = around_mg + rng.below(7) - 3
+    number = @history.size + 5
+    @send_from(scale, :reading(Reading { tare, number, mg, is_stable: rng.below(8) == 0 }))
+  }
+}
+
 fn Model.take_step(edit self, edit rng: random.Rng) {
   // Otherwise the scales would time out.
   for name in scales { expect reply_to(name, "PING") == "OK" }
@@ -305,7 +325,8 @@ fn Model.take_step(edit self, edit rng: random.Rng) {
   tare = if rng.below(5) > 0 { session.tare else 0 } else { max(@tares + 1 - rng.below(4), 0) }
   mg = @pick_mg(session.job, edit rng)
   number = @history.size + rng.below(6)
-  match rng.below(40) {
+  stable_mg = @last_stable_mg(scale) else mg
+  match rng.below(50) {
     0..=3 => @pair(clerk, scale)
     4..=6 => @tare(clerk)
     7..=14 => @send_from(scale, :tared(tare))
@@ -316,6 +337,13 @@ fn Model.take_step(edit self, edit rng: random.Rng) {
     33..=35 => @record(clerk, mg)
     36..=37 => @sign_off(job)
     38 => @drop_scale(scale)
+    39..=41 => @flicker(scale, tare, stable_mg, edit rng)
+    42..=44 => {
+      @send_from(scale, :reading(Reading { tare, number, mg, is_stable: true }))
+      @flicker(scale, tare, mg, edit rng)
+      if rng.below(3) > 0 { @record(clerk, mg) }
+    }
+    45..=48 => @record(clerk, stable_mg)
     else => {
       if rng.below(2) == 0 { reconnect("clerk", clerk) } else { _ = attempt(clerk, "CANCEL", true) }
       _ = @sessions.swap_remove(clerk)
@@ -337,6 +365,7 @@ test "the server agrees with the model through a long day of power cuts and new 
 
     // A day in which little was recorded would show little.
     expect model.jobs.count((_, job) => job.returned() is not none) >= 5
+    expect model.fallbacks >= 5
     for kind in slip_kinds {
       expect model.jobs.any((_, job) => job.returned() is not none and job.total([kind]) > 0)
     }
