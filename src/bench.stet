@@ -5,7 +5,7 @@
 must not panic
 
 import tasks
-import ./pairing { Pairing, Reading }
+import ./pairing { is_near, Pairing, Reading, Weighing }
 import ./refusal { Refusal }
 import ./values { JobId, Name, ScaleName, TareNumber, Weight }
 
@@ -224,6 +224,7 @@ pub fn Bench.confirm_tare(edit self, scale: ScaleName, number: TareNumber) fails
         and now.tare == :confirmed(number)
         and now.scale == scale
         and now.latest == was.latest
+        and now.steady == was.steady
     } else {
       @pairing_of(job) == (old self).pairing_of(job)
     }
@@ -239,6 +240,12 @@ pub fn Bench.accept_reading(edit self, scale: ScaleName, reading: Reading) fails
     == ((old self).pairing_on(scale) is some(was)
       and was.tare == :confirmed(reading.tare)
       and was.latest.is_before(reading.number))
+
+  // Any other reading under that tare is refused as out of order, which leads to a withdrawal.
+  claim if (old self).pairing_on(scale)?.tare == some(:confirmed(reading.tare)) {
+    succeeds or fails Refusal.out_of_order
+  }
+
   claim if fails { identical(self, old self) }
   claim @has_same_sessions(old self)
 
@@ -251,6 +258,7 @@ pub fn Bench.accept_reading(edit self, scale: ScaleName, reading: Reading) fails
         and was.tare == :confirmed(reading.tare)
         and now.scale == scale
         and now.latest == :standing(reading)
+        and now.steady == reading.steady_after(was.steady)
     } else {
       @pairing_of(job) == (old self).pairing_of(job)
     }
@@ -381,4 +389,105 @@ pub fn withdrawn_reading_is_lost(
   pairing = bench.pairing_of(job) else return false
   _ = pairing.weigh(grams, clerk, at) catch reason { return reason is :no_reading }
   false
+}
+
+// Nor does any run of later readings bring back the withdrawn one, or a stable one from before it.
+pub fn flicker_undoes_no_withdrawal(
+  edit bench: Bench,
+  job: JobId,
+  later: [Reading],
+  grams: Weight,
+  clerk: Name,
+  at: Moment,
+) -> Bool {
+  claim succeeds and result
+
+  was = bench.pairing_of(job) else return true
+  :standing(doubted) = was.latest else return true
+  bench.withdraw_reading(was.scale)
+  for reading in later {
+    invariant bench.pairing_of(job) is some(now)
+      and now.scale == was.scale
+      and not now.latest.is_before(doubted.number)
+      and if now.steady is some(stable) { stable.number > doubted.number }
+
+    bench.accept_reading(was.scale, reading) catch _ {}
+  }
+
+  pairing = bench.pairing_of(job) else return false
+  weighing = pairing.weigh(grams, clerk, at) catch _ { return true }
+  weighing.reading > doubted.number
+}
+
+// A stable reading can be taken after any number of flickers around it.
+pub fn stable_weight_survives_flickers(
+  edit bench: Bench,
+  job: JobId,
+  flickers: [Reading],
+  grams: Weight,
+  clerk: Name,
+  at: Moment,
+) -> Bool {
+  claim succeeds and result
+
+  was = bench.pairing_of(job) else return true
+  :standing(stable) = was.latest else return true
+  if not stable.is_stable or stable.grams != grams { return true }
+  for flicker in flickers {
+    invariant bench.pairing_of(job) is some(now)
+      and now.scale == was.scale
+      and now.steady == some(stable)
+
+    if flicker.is_stable or (flicker.grams - grams).abs() > 0.002 { return true }
+    bench.accept_reading(was.scale, flicker) catch _ { return true }
+  }
+
+  pairing = bench.pairing_of(job) else return false
+  pairing.weigh(grams, clerk, at).reading == stable.number
+}
+
+// Whatever readings follow a tare, accepted or not, a weight that's taken is one that the scale
+// sent as stable, with that number, and the tray hasn't moved more than 0.002 g from it since.
+pub fn weight_is_of_a_still_tray(
+  edit bench: Bench,
+  job: JobId,
+  tare: TareNumber,
+  sent: [Reading],
+  grams: Weight,
+  clerk: Name,
+  at: Moment,
+) -> Weighing {
+  claim if succeeds {
+    any from in 0..sent.size {
+      sent[from] == Reading { tare, number: result.reading, grams: result.grams, is_stable: true }
+        and every later in from..sent.size {
+          sent[later].tare != tare or is_near(sent[later].grams, result.grams)
+        }
+    }
+  }
+
+  scale = bench.request_tare(job, tare).scale
+  bench.confirm_tare(scale, tare)
+  spec var from = 0
+  for i, reading in sent {
+    invariant bench.pairing_of(job) is some(now)
+      and now.scale == scale
+      and now.tare == :confirmed(tare)
+    invariant if bench.pairing_of(job)?.steady is some(stable) {
+      0 <= from < i and sent[from] == stable and every later in from..i {
+        sent[later].tare != tare or is_near(sent[later].grams, stable.grams)
+      }
+    }
+
+    // This is what `scale.run_line` does with a reading.
+    bench.accept_reading(scale, reading) catch reason {
+      if reason is :out_of_order { bench.withdraw_reading(scale) }
+      continue
+    }
+
+    spec from = if reading.is_stable { i } else { from }
+  }
+
+  pairing = bench.pairing_of(job) else fail Refusal.not_paired
+  pairing.weigh(grams, clerk, at)
 }

@@ -21,6 +21,15 @@ pub fn Tare.number(self) -> TareNumber? {
 // which lines arrive, is how a delayed reading is told from a fresh one.
 pub data Reading { tare: TareNumber, number: Int, grams: ScaleGrams, is_stable: Bool }
 
+// This has its own copy of the limit, so that a slip in `max_flicker` can't change the claims too.
+pub spec fn is_near(a: Grams, b: Grams) -> Bool { -0.002 <= a - b <= 0.002 }
+
+// Says what the steady reading is once this one is accepted, given what it was before.
+pub spec fn Reading.steady_after(self, before: Reading?) -> Reading? {
+  if @is_stable { return self }
+  if before is some(stable) and is_near(@grams, stable.grams) { before } else { none }
+}
+
 // The last reading that was accepted since the tare. One that's withdrawn has no weight left to
 // record, but later readings still have to be numbered above it.
 pub type Latest = nothing | standing(Reading) | withdrawn(tare: TareNumber, number: Int)
@@ -53,6 +62,17 @@ pub type Pairing {
   // A session never holds a reading unless it follows the current tare, and that's been confirmed.
   claim if @latest is :standing(reading) { @tare == :confirmed(reading.tare) }
   claim if @latest is :withdrawn(number, _) { @tare == :confirmed(number) }
+  // A stable latest reading is always the steady one.
+  claim if @latest is :standing(reading) and reading.is_stable { @steady == some(reading) }
+  // A steady reading is stable and follows the current tare, and the scale still shows about that
+  // weight. So there's none after a new tare or a withdrawal.
+  claim if @steady is some(stable) {
+    stable.is_stable
+      and @tare == :confirmed(stable.tare)
+      and @latest is :standing(reading)
+      and stable.number <= reading.number
+      and is_near(reading.grams, stable.grams)
+  }
 
 pub Pairing is Equal
 
@@ -76,7 +96,11 @@ pub fn Pairing.accept(edit self, reading: Reading) {
   claim succeeds
     == (old @tare == :confirmed(reading.tare) and (old @latest).is_before(reading.number))
   claim if succeeds {
-    self == Pairing { ..old self, latest: :standing(reading), steady: @steady }
+    self == Pairing {
+      ..old self,
+      latest: :standing(reading),
+      steady: reading.steady_after(old @steady),
+    }
   } else {
     self == old self
   }
