@@ -17,6 +17,8 @@ JOBS_PER_BENCH = 5
 READINGS_PER_WEIGHING = 100
 FEW_FILES = 128
 WITHDRAWALS = 10_000
+FLICKERS = 200_000
+FLICKERS_PER_BURST = 1_000
 MAX_SLIPS = 100
 JOBS_PER_PAGE = 100
 LONGEST_NAME = "n" * 64
@@ -205,6 +207,34 @@ with server("999999.998"):
     weigh(clerk, scale, "gain issue gil", "0.001")
     gain = weigh(clerk, scale, "gain return", "1000000.000")
     assert " status=held " in gain and " loss=-999999.999 " in gain, gain
+
+# The widest swing spoils the largest weight, and a long run of flickers with the highest numbers
+# doesn't.
+with server("0.050"):
+    clerk, scale = Client("clerk", "bench-0"), Client("scale", "bench-0")
+    weigh(clerk, scale, "flicker issue gil", "1000000.000")
+    clerk.ok("OPEN flicker return")
+    clerk.ok(f"PAIR {scale.name}")
+    tare = clerk.ok("TARE")
+    scale.ok(f"TARED {tare}")
+    for number, weight in enumerate(["1000000 stable", "-1000000 settling", "1000000 settling"]):
+        scale.ok(f"READING {tare} {number} {weight}")
+    assert clerk.ask("RECORD 1000000") == "ERR settling"
+
+    stable = 2**63 - 1 - FLICKERS
+    scale.ok(f"READING {tare} {stable} 999999.998 stable")
+    for first in range(stable + 1, 2**63, FLICKERS_PER_BURST):
+        burst = [
+            f"READING {tare} {number} {['999999.996', '1000000.000'][number % 2]} settling"
+            for number in range(first, first + FLICKERS_PER_BURST)
+        ]
+        scale.socket.sendall("".join(f"{line}\n" for line in burst).encode())
+        assert all(scale.read() == "OK" for _ in burst)
+        clerk.wait_for(f"EVENT {burst[-1]}")
+
+    assert clerk.ask("RECORD 1000000") == "ERR weight_differs"
+    assert " returned=999999.998 loss=0.002 " in clerk.ok("RECORD 999999.998")
+    assert f" return_reading={stable} " in clerk.ok("JOB flicker")
 
 # A whole page of the largest jobs survives a kill, and fits in one connection's memory.
 with server("0.050"), ThreadPoolExecutor(BENCHES) as pool:
