@@ -61,6 +61,20 @@ Later the piece and its scraps come back, and are weighed together.
     sue  > SIGNOFF ring-7
     sue  < OK job=ring-7 status=closed goldsmith=gil issued=12.500 returned=12.380 loss=0.120 tolerance=0.050 signed_by=sue
 
+## Flickers
+A milligram scale flickers whenever someone walks past. So when the latest reading is settling, RECORD falls back on the session's last stable reading, so long as every reading accepted since then is within 0.002 g of it, either way. Exactly 0.002 g is allowed, and so is any number of flickers.
+
+    left > READING 1 2 12.500 stable
+    left > READING 1 3 12.501 settling
+    ann  > RECORD 12.501
+    ann  < ERR weight_differs
+    ann  > RECORD 12.500
+    ann  < OK job=ring status=issued goldsmith=gil issued=12.500
+
+The clerk names the stable weight. It's recorded with the stable reading's number and the time of the RECORD, and it's what `empty_tray`, `more_than_out` and the tolerance are judged on, in every kind of session. A new stable reading always replaces the one before it, however close they are.
+
+While the scale is settling, RECORD gets `ERR settling` if there has been no stable reading since the tare, or if a reading has since strayed further or been withdrawn. That lasts until there's a new stable one, even if the weight drifts back.
+
 ## Slips
 Between its issue and its return, a job can take up to 100 more weighings. Each is paired, tared and recorded in the same way, under the name on its tray's paper slip, which that job can use only once.
 
@@ -86,7 +100,7 @@ A line has at most 512 bytes, and ends in LF or CR LF. Each gets one reply, in o
 | Clerk | `OPEN job issue goldsmith`, `OPEN job topup\|stones\|part slip`, `OPEN job return` | Open a session |
 | Clerk | `PAIR scale` | Take a free scale |
 | Clerk | `TARE` | Zero the scale, and discard its readings so far. The reply has the tare's number |
-| Clerk | `RECORD grams` | Record the latest reading, if it's stable and shows this weight, and end the session |
+| Clerk | `RECORD grams` | Record the last stable reading, if it shows this weight and only flickers have followed it, and end the session |
 | Clerk | `CANCEL` | End the session with nothing recorded |
 | Scale | `TARED tare` | Confirm that it has zeroed |
 | Scale | `READING tare number grams stable\|settling` | Report a reading, with the tare that it was taken after. Numbers have to rise within a tare |
@@ -107,7 +121,8 @@ If a session's scale sends a READING that gets `ERR malformed` or `ERR out_of_or
 If a scale disconnects, or is silent for 30 seconds, its session stays open but has to be paired and tared again. If a clerk disconnects, or is silent for 15 minutes, the session ends and its scale is free. A restart ends all sessions and keeps all jobs. After `ERR maybe_saved`, or no reply, it's safe to repeat a weighing or a sign-off, since it's refused if the first was saved. Repeat a slip under the same name, and that refusal is `ERR slip_used`.
 
 ## Limits
-- A reading doesn't expire, since some scales report only changes. The latest can be recorded however old it is, for as long as its scale counts as connected, which may be 30 seconds after it has lost power.
+- A reading doesn't expire, since some scales report only changes. The last stable one can be recorded however old it is, even through flickers, for as long as its scale counts as connected, which may be 30 seconds after it has lost power.
+- A terminal that falls behind may be shown a flicker without the stable reading before it, or miss a reading that strayed. RECORD still goes by every reading.
 - BALANCE reads every job that its goldsmith has had, and other clients wait meanwhile. That took about 45 ms for 110,000 jobs without slips.
 - One signed-in client can take every free connection. Newcomers then get `BYE full`, though those who are already signed in carry on.
 
@@ -116,11 +131,12 @@ The proofs begin at a line that has been parsed, or refused by the parser, and e
 
 **Weights**
 - A scale's confirmation is accepted exactly when it names the current tare of the session that the scale serves. Its reading is accepted exactly when it follows that tare, once confirmed, and is numbered higher than the last. The scale is told OK in just those cases. Neither reaches any other session, and one that's refused changes nothing but for a withdrawal.
-- A scale's line withdraws its session's reading exactly when it's a READING that's refused as malformed or out of order. The pairing, the tare and all other sessions stay as they were, and no weight can be taken until a higher-numbered reading or a new tare's is accepted. Telling that a line is a READING is only tested.
-- A weight can be taken exactly when it's the latest reading that was accepted, is stable, and hasn't been withdrawn. A session that has been opened and tared on a free scale can always get one.
+- A scale's line withdraws its session's reading exactly when it's a READING that's refused as malformed or out of order. The pairing, the tare and all other sessions stay as they were, and no weight can be taken until a higher-numbered stable reading or a new tare's is accepted. No flicker brings an earlier one back. Telling that a line is a READING is only tested.
+- A weight can be taken exactly when it's the last stable reading that was accepted since the tare, every reading accepted after it is within 0.002 g of it, and none of them, nor it, has been withdrawn. That holds for any number of flickers. A session that has been opened and tared on a free scale can always get one.
+- Whatever readings a scale sends after confirming a tare, in order or not, a weight that's taken is one that it sent as stable, with that number, and it has sent nothing more than 0.002 g away under that tare since.
 - A new tare discards the reading, and one that's marked with another tare or comes from another scale can't take its place. A tare becomes current only after the store has accepted its number. That no number comes twice, even after a crash, is only tested.
 - A disconnection discards the pairing, and the scale then gives no reading until it's paired and tared again. Noticing the disconnection is only tested.
-- A weight is saved only by RECORD, and is the latest stable reading of that session's own scale. It's saved for the job, and the goldsmith or the slip and its kind, that OPEN named, with the name of the clerk who signed in, the clock's time, and the tolerance that the server was started with.
+- A weight is saved only by RECORD, and is the one that can be taken from that session's own scale, with that reading's number. It's saved for the job, and the goldsmith or the slip and its kind, that OPEN named, with the name of the clerk who signed in, the clock's time, and the tolerance that the server was started with.
 
 **Scales**
 - No two sessions ever have the same scale. An unpaired session can have any free one, and closing a session, as CANCEL does, frees its scale.
