@@ -127,36 +127,39 @@ If a scale disconnects, or is silent for 30 seconds, its session stays open but 
 - One signed-in client can take every free connection. Newcomers then get `BYE full`, though those who are already signed in carry on.
 
 ## What's proved
-The proofs begin at a line that has been parsed, or refused by the parser, and end at the change that's handed to the store. Where they say that a weight or a sign-off can be had, they mean that its rule allows it and that it's passed on to be saved.
+The proofs cover what the server decides, from a line that has been parsed to the change that's handed to the store. Reading lines, sending replies and writing to the disk are only tested. So where a weight, a slip or a sign-off is said to be possible, that means that the rules let it through to be saved.
+
+The rules on weights count only the readings that the server has read when it begins a RECORD. A reading that's still on its way, or waiting behind the scale's earlier lines, can't stop that RECORD, even if it was sent first.
 
 **Weights**
-- A scale's confirmation is accepted exactly when it names the current tare of the session that the scale serves. Its reading is accepted exactly when it follows that tare, once confirmed, and is numbered higher than the last. The scale is told OK in just those cases. Neither reaches any other session, and one that's refused changes nothing but for a withdrawal.
-- A scale's line withdraws its session's reading exactly when it's a READING that's refused as malformed or out of order. The pairing, the tare and all other sessions stay as they were, and no weight can be taken until a higher-numbered stable reading or a new tare's is accepted. No flicker brings an earlier one back. Telling that a line is a READING is only tested.
-- A weight can be taken exactly when it's the last stable reading that was accepted since the tare, every reading accepted after it is within 0.002 g of it, and none of them, nor it, has been withdrawn. That holds for any number of flickers. A session that has been opened and tared on a free scale can always get one.
-- Whatever readings a scale sends after confirming a tare, in order or not, a weight that's taken is one that it sent as stable, with that number, and it has sent nothing more than 0.002 g away under that tare since.
+- A scale's confirmation is accepted exactly when it names its session's current tare. Its reading is accepted exactly when it's marked with that tare, comes after the confirmation, and is numbered higher than the last. Neither reaches any other session. One that's refused changes nothing, except that it may withdraw a reading.
+- A weight can be taken exactly when it's the last stable reading accepted since the tare, every reading accepted after it is within 0.002 g of it, and there has been no withdrawal since. That holds for any number of flickers. A session that has been opened and tared on a free scale can always get a weight.
+- A weight that's taken is one that the scale reported as stable, with that number, and no later reading under that tare was more than 0.002 g away. For readings that come out of order, this relies on the withdrawal below.
+- A READING that's refused as malformed or out of order withdraws its session's reading, and no other line does. No weight can then be taken until a newer stable reading is accepted, whatever flickers follow. The pairing, the tare and all other sessions stay as they were. Two steps are only tested: telling that a line is a READING, and that one that's out of order gets that refusal and not another.
 - A new tare discards the reading, and one that's marked with another tare or comes from another scale can't take its place. A tare becomes current only after the store has accepted its number. That no number comes twice, even after a crash, is only tested.
 - A disconnection discards the pairing, and the scale then gives no reading until it's paired and tared again. Noticing the disconnection is only tested.
-- A weight is saved only by RECORD, and is the one that can be taken from that session's own scale, with that reading's number. It's saved for the job, and the goldsmith or the slip and its kind, that OPEN named, with the name of the clerk who signed in, the clock's time, and the tolerance that the server was started with.
+- Only RECORD saves a weight, and it saves the one that can be taken from its session's own scale. It's saved for the job and the goldsmith or slip that OPEN named, with the reading's number, the signed-in clerk's name and the time. A return is saved with the tolerance that the server was started with.
 
 **Scales**
 - No two sessions ever have the same scale. An unpaired session can have any free one, and closing a session, as CANCEL does, frees its scale.
-- A terminal gets a session only if its job has none, and no command, accepted or refused, ends another terminal's or disconnects its scale. That leaves out a command that's cut short by a panic.
+- A job has one session at a time. No terminal's command, accepted or refused, ends another terminal's session or disconnects its scale. This doesn't cover a command that crashes partway.
 
 **Jobs**
 - Each weight that's saved counts exactly once toward what its job has out or has lost, and changes no other job. An issue, a top-up or stones add to that, and a part or the return takes from it.
-- A slip can be had exactly when its job is out, has fewer than 100 and none of that name, and it weighs more than zero and, for a part, no more than what's out. So no job has a slip twice, or has more back before its return than went out. Until the return, the store refuses a repeat as `slip_used`, whatever it weighs.
-- The loss is exactly what went out less what came back, over all of the job's trays. A job is closed exactly when it has been returned and either that loss or gain is no more than the tolerance saved with the return, or it has been signed off. The one exception is a gain from before gains were held, which is closed, and no new return counts as one. Any held job can be signed off, and no other.
-- No change to the saved data reopens a closed job, or closes a held one without a sign-off.
-- A sign-off is saved only by a supervisor's SIGNOFF, for the job that it names and in that supervisor's name. Signing in gives a role only if the token was found among that role's, and the search itself is the library's.
+- A slip is allowed exactly when its job is still `issued`, has fewer than 100 slips and none of that name, and the slip weighs more than zero. A part also has to weigh no more than what's out. So no job has a slip twice, or has more back before its return than went out. Until the return, a repeat that reaches the store is refused as `slip_used`, whatever it weighs.
+- The loss is exactly what went out less what came back, over all of the job's trays.
+- No job closes before its return. It closes then if its loss or gain is within the tolerance saved with the return, and is otherwise held until it's signed off. The one exception is a gain that was recorded before this server held gains, which stays closed.
+- Any held job can be signed off, and no other. No change to the saved data reopens a closed job, or closes a held one without a sign-off.
+- A sign-off is saved only by a supervisor's SIGNOFF, for the job that it names and in that supervisor's name. A client gets a role only with a token from that role's list. Filling each list from the right variable is only tested.
 - RECORD and SIGNOFF succeed only after the store has accepted their change.
 - No change to the saved data alters, reorders or removes a recorded weight or sign-off, adds a weight after the return, or lowers the count of tares. These are also checked on every change.
-- A goldsmith's balance counts each of their jobs once, under its status, with exactly what it has out or has lost, and counts nobody else's. It's refused exactly when they have no jobs. Turning it into BALANCE's reply is only tested.
+- A goldsmith's balance counts each of their jobs once, under its status, with exactly what it has out or has lost, and counts nobody else's. It's refused exactly when they have no jobs.
 
-The proofs assume that the store and the other libraries work as their authors say. The server also has to trust a scale to mark each reading with the right tare, and to say truly whether it's stable.
+The proofs assume that the store, the check of a token and the other libraries work as their authors say. The server also has to trust a scale to mark each reading with the right tare, and to say truly whether it's stable.
 
 ## What's only tested
-- **Lines:** parsing them, the wording of replies, events and listings, and the TARE and STOP that a scale is sent.
-- **Totals and ledgers:** the separate `issued`, `stones` and `returned` in a job's line, and that LEDGER shows every weighing in order.
+- **Lines:** parsing them, sending `OK` or `ERR` to match what was decided, the wording of replies, events and listings, and the TARE and STOP that a scale is sent.
+- **Totals and listings:** the separate `issued`, `stones` and `returned` in a job's line, the figures in BALANCE's reply, that LEDGER shows every weighing in order, and that JOBS lists every job with that status.
 - **Refusals:** which one comes first when several apply to an OPEN or a RECORD.
 - **Connections:** timeouts, a full server, a client that stops reading, and that a lost one ends its session or its pairing.
 - **Going through:** that a good OPEN or TARE is accepted, and that a working store takes a good weight or sign-off.
