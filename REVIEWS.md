@@ -40,3 +40,38 @@ A scratch copy with all four of these slips still passed `stet prove`. Each of t
 - `JOBS held` lists nothing.
 
 README.md also calls it proved that the scale "has sent" nothing further away since a weight. That holds only for the readings that the server has read (item 1).
+
+## 2027-01-06, a second review, at c622522
+**One bug found,** and it's a small one. No weight was lost, changed or counted twice. All of this was seen in the built server.
+
+### Bug: a silent clerk keeps its job for up to 30 minutes if its scale disconnects
+**Input.** A clerk sends `OPEN j issue gil` and `PAIR left`, and then nothing more, though it stays connected. The scale sends `PING` every 5 seconds, and then closes its connection, as one might that switches itself off at an empty bench.
+
+**The right answer.** The clerk gets `BYE idle` 15 minutes after its PAIR, and another clerk can then open the job. README.md says that if a clerk "is silent for 15 minutes, the session ends".
+
+**What it did.** The clerk got `EVENT DISCONNECTED`, and stayed signed in for 15 minutes after that. Meanwhile a second clerk's `OPEN j issue gil` got `ERR job_busy`, and nobody else can end that session.
+
+| The scale closed after | The clerk got `BYE idle` after |
+|-|-|
+| It stayed connected | 15 min, which is right |
+| 2 min | 17 min |
+| 10 min | 25 min |
+| 14 min 30 s | 29 min 30 s |
+
+### What else was tried
+- **Timeouts, in real time:** an idle supervisor, a clerk with no session, a silent clerk whose scale streams, and one that never reads were all dropped by their 15 minutes. One that pinged could record after 15 minutes of flickers. New tares and new sessions didn't keep a silent scale connected.
+- **Slow and failing syncs:** a 45-second save, a shutdown or a lost terminal during a save, and two sign-offs behind a sync that fails.
+- **Journal rewrites and takeovers:** 24 benches filled jobs to 100 slips through nine kills (two during a rewrite), three takeovers by `STET_TAKE_OVER`, and runs of failed syncs. All 286,135 confirmed weighings were there once, no tare's number came twice, and BALANCE matched a separate count.
+- **Going back:** the builds from before gains were held and before slips, taking turns with today's on one folder. Each started or refused as README.md says.
+- **Overload:** thousands of pipelined BALANCE, LEDGER and JOBS lines over 3,000 full jobs delayed a scale by at most 25 ms. With 128 files allowed, 110 strangers didn't shut out a supervisor. With 32 MB of memory, saves got `ERR not_saved` after about 118,000 jobs, and all of those survived a kill.
+- **Input:** 21 odd lists of tokens, exponents and weights near 2^64, lines that ran together, and a SIGNOFF that's cut off before its line ends.
+
+`ERR try_later` is still untried, since it needs a public address.
+
+### For the owner to decide
+These are besides the nine above.
+
+1. **After `ERR maybe_saved`, the ledger can lack a weight that appears after a restart.** With the disk's syncs, truncations and later writes all failing, a part's RECORD got `ERR maybe_saved`. LEDGER didn't list it, and a second RECORD got `ERR not_saved`. After a kill and a restart, the part was there. Repeating it under the same slip is safe, and gets `ERR slip_used`. But a clerk who trusts that LEDGER, and hands the tray back or uses a new slip, leaves the account wrong. Should README.md warn of that?
+2. **A reading that runs into the line before it withdraws nothing.** After `12.500 stable`, a scale's `TARED 1READING 1 2 20 stable` or `PING READING 1 2 20 stable` gets `ERR malformed`, and `RECORD 12.500` gets `OK`. One lost line ending would give the first. NOTES.md allows it, since the line isn't a READING. Should any malformed line from a scale withdraw its reading?
+3. **The server starts with tokens that can never sign in, and gives no warning.** That happens with a token that has a space in it, or a clerk's of over 500 bytes. With a space or a semicolon in place of the comma, as in `ann:TOKEN;bob:TOKEN`, ann's token gets `ERR bad_token`.
+4. **A scale gets no `STOP` if its session ends before any tare,** though README.md says that it gets one "when its session ends". It was never told to start, so this matters only to a scale that waits for one.
