@@ -1,10 +1,11 @@
 // These tests run the real main on a simulated network, disk and clock.
 import net
+import sim
 import tasks
 import time
 import server/scenarios {
   DiskFault, checkpoint, close, count_writes_containing, day, move_clock, power_loss, send_sigterm,
-  set_disk_fault, start, wait, write_bytes, write_file,
+  set_disk_fault, start, wait, write_bytes, write_bytes_until, write_file,
 }
 
 with scenarios
@@ -476,14 +477,19 @@ test "a scale that reconnects has to be paired and tared again, however it left"
   })
 }
 
-// Has Ann's session show a stable weight from a left scale that never reads its connection.
-fn weigh_on_deaf_scale() -> net.Conn {
+// Signs the left scale in again, on a connection whose writes don't wait for their replies.
+fn connect_bare_scale() -> net.Conn {
   close("left")
   wait(1s)
   scale = net.connect("127.0.0.1", scenarios.port)
-  expect Net.write(scale, "LOGIN scale {token("left")}\n") is :sent
+  scale.add("LOGIN scale {token("left")}\n")
   wait(1s)
+  scale
+}
 
+// Has Ann's session show a stable weight from a left scale that never reads its connection.
+fn weigh_on_deaf_scale() -> net.Conn {
+  scale = connect_bare_scale()
   expect_ok("ann", ["OPEN ring issue gil", "PAIR left"])
   expect send("ann", "TARE") == "OK 1"
   expect Net.write(scale, "TARED 1\nREADING 1 1 12.500 stable\n") is :sent
@@ -889,6 +895,90 @@ test "when a RECORD crosses with a flicker, the stable reading is recorded which
     expect lines.trim_prefix("EVENT READING 1 6 12.501 settling\n").trim_end()
       == "OK job=ring status=issued goldsmith=gil issued=12.500"
     expect field("ring", "issue_reading") == some("5")
+  })
+}
+
+// ## Lines ahead of a RECORD
+
+fn is_reply(line: Str) -> Bool { line.starts_with("OK") or line.starts_with("ERR") }
+
+// Returns the reply to a clerk's RECORD, without the events around it.
+fn record(grams: Str, clerk: Str = "ann", timeout: Duration = 3s) -> Text {
+  heard = write_bytes_until(
+    clerk,
+    "RECORD {grams}\n",
+    timeout,
+    reply => reply.bytes().utf8_lossy().lines().any(is_reply),
+  )
+  heard.bytes().utf8_lossy().lines().filter(is_reply).join("\n")
+}
+
+// Has Ann record 12.500 as soon as `act` is done. The server's tasks then run in any order, but the
+// network delays nothing, so whatever `act` sent has reached the server.
+fn record_after(act: fn()) -> Text {
+  simulate(only: [], () => {
+    sim.set_max_delay(0s)
+    act()
+    record("12.500")
+  })
+}
+
+// Returns all that a bare connection is sent, until there's a pause.
+fn read_all(connection: net.Conn) -> Text {
+  var bytes = List<u8>()
+  while tasks.limit_waits(100ms, () => Net.read(connection, edit bytes, 1 << 16)) is :ok(_) {}
+  bytes.utf8_lossy().trim_end()
+}
+
+// Has Ann open a session on a bare left scale, and tare it.
+fn begin_bare_session(scale: net.Conn, open: Str, tare: Int) {
+  _ = receive("ann")
+  expect_ok("ann", ["OPEN {open}", "PAIR left"])
+  expect send("ann", "TARE") == "OK {tare}"
+  scale.add("TARED {tare}\n")
+  expect read_all(scale).ends_with("TARE {tare}\nOK")
+  expect receive("ann") == "EVENT TARED {tare}"
+}
+
+// The lines that report one weight under each of these numbers.
+fn readings(tare: Int, first: Int, last: Int, weight: Str) -> Text {
+  var lines = ""
+  for number in first..=last { lines.add("READING {tare} {number} {weight}\n") }
+  lines
+}
+
+test "a RECORD doesn't overtake a burst of readings that reached the server before it" {
+  with_workshop(() => {
+    scale = connect_bare_scale()
+    begin_bare_session(scale, "a issue gil", 1)
+    scale.add("READING 1 1 12.500 stable\n")
+    expect read_all(scale) == "OK"
+
+    expect record_after(() => {
+      scale.add(readings(1, 2, 51, "12.501 settling") + "READING 1 52 20.000 settling\n")
+    }) == "ERR settling"
+
+    scale.add("READING 1 53 20.000 stable\n")
+    expect record("20.000") == "OK job=a status=issued goldsmith=gil issued=20.000"
+    expect field("a", "issue_reading") == some("53")
+  })
+}
+
+// This many replies are more than the simulated network holds for a scale that doesn't read them.
+const too_many_replies = 23_000
+
+test "a RECORD is refused while its scale's replies are backed up, and goes through afterward" {
+  with_workshop(() => {
+    scale = connect_bare_scale()
+    begin_bare_session(scale, "b issue gil", 1)
+    scale.add(readings(1, 1, too_many_replies, "12.500 stable"))
+    scale.add("READING 1 {too_many_replies + 1} 20.000 stable\n")
+    wait(5s)
+    expect record("12.500") == "ERR scale_behind"
+    expect send("bob", "JOB b") == "ERR unknown_job"
+
+    expect read_all(scale).lines().size == too_many_replies + 1
+    expect record("20.000") == "OK job=b status=issued goldsmith=gil issued=20.000"
   })
 }
 
