@@ -982,6 +982,49 @@ test "a RECORD is refused while its scale's replies are backed up, and goes thro
   })
 }
 
+// Something that a scale sends, with the reply to RECORD 12.500 that it leads to. One without a
+// reply leaves that as it was.
+table Sent    | line: Str                      | reply: Str? {
+  ping        | "PING"                         | none
+  tared       | "TARED 1"                      | none
+  same_weight | "READING 1 NUMBER 12.5 stable" | "OK job=ring status=issued goldsmith=gil issued=12.500"
+  new_weight  | "READING 1 NUMBER 20 stable"   | "ERR weight_differs"
+  movement    | "READING 1 NUMBER 20 settling" | "ERR settling"
+  overload    | "READING 1 NUMBER OL settling" | "ERR no_reading"
+}
+
+table Ending     | text: Str         | is_gone: Bool {
+  falls_quiet    | ""                | false
+  half_sends     | "READING 1 999 3" | false
+  hangs_up       | ""                | true
+  sends_nonsense | "HELLO\n"         | true
+}
+
+test "a RECORD is answered as if the server had already run every whole line that had reached it" (
+  sent: List<Sent>,
+  pings_ahead: u8,
+  bytes_per_write: u8,
+  ending: Ending,
+) {
+  var text = "PING\n".repeat(Int(pings_ahead) * 20)
+  var reply = "OK job=ring status=issued goldsmith=gil issued=12.500"
+  for i, it in sent {
+    text.add(it.line.replace("NUMBER", "{i + 2}") + "\n")
+    if it.reply is some(next) { reply = next }
+  }
+
+  text.add(ending.text)
+  with_workshop(() => {
+    scale = weigh_on_deaf_scale()
+    heard = record_after(() => {
+      for piece in text.bytes.chunks(1 + Int(bytes_per_write) * 40) { scale.add(piece) }
+      if ending is :hangs_up { Net.shutdown(scale) }
+    })
+
+    expect heard == if ending.is_gone { "ERR not_paired" } else { reply }
+  })
+}
+
 // ## Sign-off
 
 // Leaves the job "ring" a milligram over the tolerance.
