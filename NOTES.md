@@ -17,6 +17,7 @@
 11. Until its return, a job never has more back than went out. After it, no weighing is added.
 12. A recorded weight is one that the scale itself reported as stable, with that reading's number.
 13. Once the tray has moved more than 0.002 g from a stable reading, that reading is never recorded.
+14. Once a line that moves the tray more than 0.002 g, or withdraws its reading, has reached the server, no later RECORD takes the stable reading from before it.
 
 ## Other rules
 - A terminal has one session at a time, and so does a job. A session has one scale, so to change to another, cancel it and open it again.
@@ -34,7 +35,8 @@
 - A READING from a session's own scale that's answered `ERR malformed` (whatever tare it names) or `ERR out_of_order` (even an exact repeat) withdraws the latest reading, stable or settling. No other refusal withdraws one. Confirming the current tare a second time changes nothing.
 - Any withdrawal ends the fallback. Settling readings after it get `ERR settling` from RECORD, however close they are, until there's a new stable one.
 - After a withdrawal the pairing and the tare stay, and numbers still have to rise above the last accepted one. So a scale whose numbers start again needs a new tare.
-- RECORD takes its reading before the save begins. A bad reading that arrives during the save is too late to withdraw that weight, but if the save fails, the clerk needs a new reading to try again.
+- The server has caught up with a scale at the first moment after a RECORD when it has no whole line left to run, and no reply left that it can't send. So a scale whose replies have backed up counts as behind, and so does one that sends faster than the server can answer for the whole two seconds.
+- RECORD takes its reading once the server has caught up, and before the save begins. A bad reading that arrives during the save is too late to withdraw that weight, but if the save fails, the clerk needs a new reading to try again.
 - A reading doesn't expire, since some scales report only changes. While its scale stays connected, the latest one, or the stable one that RECORD falls back on, can be recorded however old it is, and the weighing has the time of the RECORD.
 - If any clerk's, scale's or supervisor's token is under 16 bytes, the server exits with code 2 before it listens. Its message names the variable, and never the token.
 - A scale has one connection. A second is refused until the first has closed or timed out.

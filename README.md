@@ -75,6 +75,11 @@ The clerk names the stable weight. It's recorded with the stable reading's numbe
 
 While the scale is settling, RECORD gets `ERR settling` if there has been no stable reading since the tare, or if a reading has since strayed further or been withdrawn. That lasts until there's a new stable one, even if the weight drifts back.
 
+## Lines ahead of a RECORD
+Every whole line from the session's scale that reached the server before a RECORD counts before that RECORD, and so does the scale's disconnection. Later lines may count too, until the save begins. RECORD waits up to two seconds for the server to get through them, and holds up no other session. A scale that's quiet, has half sent a line, or streams 100 readings a second and reads its replies causes no wait that a clerk would notice.
+
+If the server is still behind after that, RECORD gets `ERR scale_behind`. Nothing is saved, and the session stays open so that the clerk can try again. Only `no_session` and `not_paired` come ahead of that refusal.
+
 ## Slips
 Between its issue and its return, a job can take up to 100 more weighings. Each is paired, tared and recorded in the same way, under the name on its tray's paper slip, which that job can use only once.
 
@@ -121,6 +126,7 @@ If a session's scale sends a READING that gets `ERR malformed` or `ERR out_of_or
 If a scale disconnects, or is silent for 30 seconds, its session stays open but has to be paired and tared again. If a clerk disconnects, or is silent for 15 minutes, the session ends and its scale is free. A restart ends all sessions and keeps all jobs. After `ERR maybe_saved`, or no reply, it's safe to repeat a weighing or a sign-off, since it's refused if the first was saved. Repeat a slip under the same name, and that refusal is `ERR slip_used`.
 
 ## Limits
+- A line that's still on its way to the server, or has only partly arrived, can't count. It won't stop a RECORD, even if the scale sent it first.
 - A reading doesn't expire, since some scales report only changes. The last stable one can be recorded however old it is, even through flickers, for as long as its scale counts as connected, which may be 30 seconds after it has lost power.
 - A terminal that falls behind may be shown a flicker without the stable reading before it, or miss a reading that strayed. RECORD still goes by every reading.
 - BALANCE reads every job that its goldsmith has had, and other clients wait meanwhile. That took about 45 ms for 110,000 jobs without slips.
@@ -129,7 +135,7 @@ If a scale disconnects, or is silent for 30 seconds, its session stays open but 
 ## What's proved
 The proofs cover what the server decides, from a line that has been parsed to the change that's handed to the store. Reading lines, sending replies and writing to the disk are only tested. So where a weight, a slip or a sign-off is said to be possible, that means that the rules let it through to be saved.
 
-The rules on weights count only the readings that the server has read when it begins a RECORD. A reading that's still on its way, or waiting behind the scale's earlier lines, can't stop that RECORD, even if it was sent first.
+The rules on weights count the lines that the server has run when RECORD takes its weight. That those include every whole line that had reached it is only tested.
 
 **Weights**
 - A scale's confirmation is accepted exactly when it names its session's current tare. Its reading is accepted exactly when it's marked with that tare, comes after the confirmation, and is numbered higher than the last. Neither reaches any other session. One that's refused changes nothing, except that it may withdraw a reading.
@@ -161,6 +167,7 @@ The proofs assume that the store, the check of a token and the other libraries w
 - **Lines:** parsing them, sending `OK` or `ERR` to match what was decided, the wording of replies, events and listings, and the TARE and STOP that a scale is sent.
 - **Totals and listings:** the separate `issued`, `stones` and `returned` in a job's line, the figures in BALANCE's reply, that LEDGER shows every weighing in order, and that JOBS lists every job with that status.
 - **Refusals:** which one comes first when several apply to an OPEN or a RECORD.
+- **Lines ahead of a RECORD:** that they and a disconnection count first, that RECORD waits two seconds at most, and that a scale that keeps up doesn't cause `ERR scale_behind`.
 - **Connections:** timeouts, a full server, a client that stops reading, and that a lost one ends its session or its pairing.
 - **Going through:** that a good OPEN or TARE is accepted, and that a working store takes a good weight or sign-off.
 - **The disk:** that a confirmed tare, issue, slip, return or sign-off survives crashes, power cuts and disk faults, and that an unconfirmed one is saved whole or not at all.

@@ -22,18 +22,26 @@ pub shared port Workshop = Bench {
   confirm_tare,
   accept_reading,
   withdraw_reading,
+  await_scale,
+  is_awaited,
+  mark_caught_up,
+  caught_up_pairing,
 }
 
 const scale_changed = tasks.Notify.new()
 
-// This is woken whenever a scale's pairing changes.
+// This is woken whenever a scale's pairing changes, or a wait for its lines begins or ends.
 pub fn news_of(scale: ScaleName) -> tasks.Notify { scale_changed.derive_from_text(Str(scale)) }
 
 pub type ScaleUse = free | serving(JobId)
 type Session = unpaired | paired(Pairing)
 
 // A job has at most one session, so a session goes by its job's id.
-pub type Bench { scales: Map<ScaleName, ScaleUse> = Map(), sessions: Map<JobId, Session> = Map() }
+pub type Bench {
+  scales: Map<ScaleName, ScaleUse> = Map(),
+  sessions: Map<JobId, Session> = Map(),
+  awaited: Set<ScaleName> = Set(),  // The scales that have yet to catch up since a RECORD began.
+}
   // A session is only ever paired with a connected scale, and that scale serves no other session.
   claim every job, session in @sessions {
     if session is :paired(pairing) { @scales.get(pairing.scale) == some(:serving(job)) }
@@ -125,6 +133,7 @@ pub fn Bench.disconnect_scale(edit self, scale: ScaleName) {
   claim @keeps_other_scales(old self, scale)
 
   if @scales.swap_remove(scale) is some(:serving(job)) { @sessions[job] = :unpaired }
+  @awaited.swap_remove(scale)
   news_of(scale).wake_all()
 }
 
@@ -300,6 +309,52 @@ inline fn Bench.edit_pairing_with(
   make_edit(edit pairing)
   @sessions[job] = :paired(pairing)
   news_of(scale).wake_all()
+}
+
+// ## Catching up
+//
+// Only a scale's own task can tell whether any of its lines are waiting to be run. So a RECORD
+// marks the scale as awaited, and that task takes the mark off once there are none.
+
+pub fn Bench.await_scale(edit self, job: JobId) -> ScaleName fails Refusal {
+  claim succeeds == ((old self).pairing_of(job) is not none)
+  claim if succeeds { @is_using(job, result) and @is_awaited(result) }
+  claim identical(self, Bench { ..old self, awaited: @awaited })
+
+  pairing = @pairing_of(job) else fail Refusal.not_paired
+  @awaited.add(pairing.scale)
+  news_of(pairing.scale).wake_all()
+  pairing.scale
+}
+
+pub fn Bench.is_awaited(self, scale: ScaleName) -> Bool { @awaited.has(scale) }
+
+pub fn Bench.mark_caught_up(edit self, scale: ScaleName) {
+  // A scale ends the wait for itself, and for no other.
+  claim every other: ScaleName {
+    @is_awaited(other) == (other != scale and (old self).is_awaited(other))
+  }
+
+  claim identical(self, Bench { ..old self, awaited: @awaited })
+
+  @awaited.swap_remove(scale)
+  news_of(scale).wake_all()
+}
+
+// The pairing that a RECORD takes its weight from.
+pub fn Bench.caught_up_pairing(self, job: JobId) -> Pairing fails Refusal {
+  claim match @pairing_of(job) {
+    none => fails Refusal.not_paired
+    some(pairing) => if @is_awaited(pairing.scale) {
+      fails Refusal.scale_behind
+    } else {
+      succeeds and result == pairing
+    }
+  }
+
+  pairing = @pairing_of(job) else fail Refusal.not_paired
+  if @is_awaited(pairing.scale) { fail Refusal.scale_behind }
+  pairing
 }
 
 // ## Whole sessions

@@ -13,6 +13,9 @@ import ./wire
 // A terminal that's left alone for this long is signed out, which frees its scale.
 const idle_timeout = 15m
 
+// A RECORD waits this long for the server to run the lines that its scale has already sent.
+const max_catch_up_time = 2s
+
 // Dropping this closes the session and frees its scale, even if the connection ends in a panic.
 unique type Session {
   job: JobId,
@@ -41,6 +44,9 @@ pub fn serve(edit connection: listener.Connection, clerk: Clerk, tolerance: Weig
 
     connection.mark_idle()
     line = terminal.read_line_or_event(edit connection) else continue
+
+    // A RECORD may wait for its scale, and the replies before it shouldn't.
+    if protocol.is_record(line) { connection.flush() }
     if not wire.answer(edit connection, () => terminal.run(protocol.parse(line))) { return }
   }
 }
@@ -183,8 +189,9 @@ fn Terminal.tare(edit self) -> Text {
   "OK {number}"
 }
 
-// The weight is taken before the save begins, and what the scale does during it makes no
-// difference. If the save fails, the session stays open so that the clerk can try again.
+// The weight is taken once the scale has caught up, and before the save begins. What the scale does
+// during the save makes no difference. If it fails, the session stays open so that the clerk can
+// try again.
 fn Terminal.record(edit self, grams: Weight) -> Text {
   // What's saved is the stable reading of this session's own pairing, as weighed now by this clerk.
   claim before state.save_weighing(job, purpose, weighing, tolerance) {
@@ -195,13 +202,18 @@ fn Terminal.record(edit self, grams: Weight) -> Text {
       and weighing.grams == grams
       and weighing.clerk == old @clerk
       and Clock.now returned weighing.at
-      and last Workshop.pairing_of(job) returned some(pairing)
+      and last Workshop.caught_up_pairing(job) returned pairing
       and pairing.is_source_of(weighing)
   }
 
-  // A steady reading that shows the clerk's weight is always passed on to be saved.
-  claim if (old @session) is some(session) { Workshop.pairing_of(session.job) called }
-  claim after Workshop.pairing_of(_) returned some(pairing) {
+  // Each RECORD has its scale catch up afresh before the reading is looked at.
+  claim before Workshop.caught_up_pairing(job) { Workshop.await_scale(job) returned _ }
+
+  // If the scale does, a steady reading that shows the clerk's weight is always passed on to be
+  // saved.
+  claim if (old @session) is some(session) { Workshop.await_scale(session.job) called }
+  claim after Workshop.await_scale(job) returned _ { Workshop.caught_up_pairing(job) called }
+  claim after Workshop.caught_up_pairing(_) returned pairing {
     if pairing.steady is some(stable) and stable.grams == grams { state.save_weighing called }
   }
 
@@ -210,8 +222,9 @@ fn Terminal.record(edit self, grams: Weight) -> Text {
   claim if succeeds { @session is none } else { (@session is none) == (old @session is none) }
 
   session = @session else fail Refusal.no_session
-  pairing = Workshop.pairing_of(session.job) else fail Refusal.not_paired
-  weighing = pairing.weigh(grams, @clerk, Clock.now())
+  scale = Workshop.await_scale(session.job)
+  _ = bench.news_of(scale).wait_until(max_catch_up_time, () => not Workshop.is_awaited(scale))
+  weighing = Workshop.caught_up_pairing(session.job).weigh(grams, @clerk, Clock.now())
   job = state.save_weighing(session.job, session.purpose, weighing, @tolerance)
 
   reply = "OK {report.summarize(session.job, job)}"

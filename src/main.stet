@@ -37,6 +37,7 @@ claim never uses Workshop.accept_reading except [scale.run]
 claim never uses Workshop.withdraw_reading except [scale.run_line]
 claim never uses scale.run except [scale.run_line]
 claim never uses Workshop.confirm_tare except [scale.run]
+claim never uses Workshop.mark_caught_up except [scale.catch_up]
 claim never uses Workshop.request_tare except [clerk.Terminal.tare]
 claim never uses Workshop.open_session except [clerk.Terminal.open]
 claim never uses Workshop.close_session except [clerk.serve]

@@ -982,6 +982,87 @@ test "a RECORD is refused while its scale's replies are backed up, and goes thro
   })
 }
 
+test "a scale that streams or has half sent a line keeps no RECORD waiting" {
+  with_workshop(() => {
+    scale = connect_bare_scale()
+    begin_bare_session(scale, "c issue gil", 1)
+    reply = tasks.cancel_when(
+      () => {
+        wait(1s)
+        record("5.000", timeout: 50ms)
+      },
+      () => for number in 1..=200 {
+        if Net.write(scale, "READING 1 {number} 5.000 stable\n") is not :sent { return }
+        _ = tasks.sleep(10ms)
+      },
+    )
+    expect reply == "OK job=c status=issued goldsmith=gil issued=5.000"
+
+    begin_bare_session(scale, "c topup t1", 2)
+    scale.add("READING 2 1 1.000 stable\nREADING 2 2 9.0")
+    expect record("1.000", timeout: 50ms)
+      == "OK job=c status=issued goldsmith=gil issued=6.000 out=6.000"
+    scale.add("00 stable\n")
+    expect read_all(scale) == "OK\nSTOP\nERR not_paired"
+  })
+}
+
+// Starts the workshop with Ann's session paired with a left scale whose replies are backed up.
+fn with_scale_behind(scenario: fn(net.Conn)) {
+  with_workshop(() => {
+    scale = connect_bare_scale()
+    expect_ok("ann", ["OPEN ring issue gil", "PAIR left"])
+    scale.add("PING\n".repeat(too_many_replies))
+    scenario(scale)
+  })
+}
+
+test "a RECORD waits two seconds for its scale, and holds up no other session or earlier reply" {
+  with_scale_behind(_ => {
+    put_on_scale("bob", "right", "chain issue gil", tare: 1, reading: 1, "3.000")
+    expect write_bytes("ann", "PING\nRECORD 1\nRECORD 1\n", 50ms).bytes() == "OK\n".bytes
+    expect record("3.000", clerk: "bob", timeout: 50ms).starts_with("OK job=chain ")
+    expect receive("ann") == ""
+
+    // The session hasn't even been tared, but that refusal comes later.
+    for _ in 0..2 {
+      expect write_bytes("ann", "", 2s).bytes() == "ERR scale_behind\n".bytes
+    }
+
+    expect send("bob", "OPEN ring issue gil") == "ERR job_busy"
+  })
+}
+
+test "a RECORD that's waiting goes on as soon as its scale catches up or disconnects" {
+  is_gone = each(false, true)
+  with_scale_behind(scale => {
+    (reply, _) = tasks.all(
+      () => record("1", timeout: 1.1s),
+      () => {
+        wait(1s)
+        if is_gone { Net.close(scale) } else { _ = read_all(scale) }
+      },
+    )
+    expect reply == if is_gone { "ERR not_paired" } else { "ERR not_tared" }
+  })
+}
+
+test "a clerk's RECORDs don't keep a silent scale connected" {
+  unfinished = each("", "READING 1 2")
+  with_workshop(() => {
+    scale = weigh_on_deaf_scale()
+    scale.add(unfinished)
+    for _ in 0..4 {
+      wait(7s)
+      expect record("3.000") == "ERR weight_differs"
+    }
+
+    wait(2.5s)
+    expect record("12.500") == "ERR not_paired"
+    Net.close(scale)
+  })
+}
+
 // Something that a scale sends, with the reply to RECORD 12.500 that it leads to. One without a
 // reply leaves that as it was.
 table Sent    | line: Str                      | reply: Str? {

@@ -64,6 +64,8 @@ pub fn is_reading(line: [u8]) -> Bool {
   line.utf8() is some(text) and text.words().first() == some("READING")
 }
 
+pub fn is_record(line: [u8]) -> Bool { line.trim_start().starts_with("RECORD") }
+
 fn is_command(word: Str) -> Bool {
   word is "LOGIN" | "PING" | "JOB" | "JOBS" | "LEDGER" | "BALANCE" | "SCALES" | "OPEN" | "PAIR"
     | "TARE" | "RECORD" | "CANCEL" | "SIGNOFF" | "TARED" | "READING"

@@ -21,6 +21,7 @@ pub type Refusal =
   | scale_busy         // The scale is serving another session.
   | already_paired     // The session already has a scale.
   | not_paired         // The session has no scale, or the scale has no session.
+  | scale_behind       // The server hasn't got through the lines that the scale has sent it.
   | stale_tare         // That isn't the number of the current tare.
   | not_tared          // The scale hasn't confirmed the current tare.
   | out_of_order       // The reading's number isn't higher than the last one's.

@@ -1,4 +1,5 @@
 // A scale's connection. The server tells the scale when to tare, and the scale reports back.
+import net
 import server/listener
 import ./bench { Workshop }
 import ./identity { Scale }
@@ -30,12 +31,30 @@ pub fn serve(edit connection: listener.Connection, scale: Scale) {
     }
 
     connection.mark_idle()
+    if Workshop.is_awaited(scale.name) { catch_up(edit connection, scale) }
     line = connection.read_line_or(
       wire.max_line_size,
       bench.news_of(scale.name),
-      () => Workshop.wanted_tare(online.scale) != wanted,
+      () => Workshop.wanted_tare(online.scale) != wanted or Workshop.is_awaited(online.scale),
     ) else continue
     if not wire.answer(edit connection, () => run_line(scale, line)) { return }
+  }
+}
+
+// Takes a step toward running every whole line that has reached the server, and lets the waiting
+// RECORD go on once that's done. Half a line doesn't hold it up.
+fn catch_up(edit connection: listener.Connection, scale: Scale) {
+  // The RECORD goes on only if no whole line is buffered, and the socket has nothing more to give.
+  claim before Workshop.mark_caught_up(name) {
+    name == scale.name
+      and not (old connection).buffered().has('\n')
+      and last Net.peek returned :quiet
+  }
+
+  if connection.buffered().has('\n') { return }
+  match Net.peek(connection.socket) {
+    :quiet => Workshop.mark_caught_up(scale.name)
+    :has_input | :broken => connection.fill_buffer()  // This fails if the scale has disconnected.
   }
 }
 

@@ -6,6 +6,7 @@ The test runner starts this in an empty folder, and sets PROGRAM and PORT.
 import contextlib
 import os
 import resource
+import signal
 import socket
 import subprocess
 from concurrent.futures import ThreadPoolExecutor
@@ -19,6 +20,7 @@ FEW_FILES = 128
 WITHDRAWALS = 10_000
 FLICKERS = 200_000
 FLICKERS_PER_BURST = 1_000
+RACES = 50
 MAX_SLIPS = 100
 JOBS_PER_PAGE = 100
 LONGEST_NAME = "n" * 64
@@ -69,6 +71,7 @@ class Client:
     def __init__(self, role, name):
         self.name = name
         self.socket = socket.create_connection(("127.0.0.1", PORT), timeout=30)
+        self.socket.setsockopt(socket.IPPROTO_TCP, socket.TCP_NODELAY, 1)
         self.lines = self.socket.makefile()
         self.ok(f"LOGIN {role} {token(role, name)}")
 
@@ -81,12 +84,17 @@ class Client:
         while self.read() != wanted:
             pass
 
-    def ask(self, line):
-        """Sends a line, and returns its reply."""
-        self.socket.sendall(f"{line}\n".encode())
+    def send(self, *lines):
+        self.socket.sendall("".join(f"{line}\n" for line in lines).encode())
+
+    def reply(self):
         while not (reply := self.read()).startswith(("OK", "ERR")):
             pass
         return reply
+
+    def ask(self, line):
+        self.send(line)
+        return self.reply()
 
     def ok(self, line):
         """Sends a line, and returns what follows the OK in its reply."""
@@ -98,12 +106,18 @@ class Client:
         return [self.read() for _ in range(int(self.ok(line)))]
 
 
-def weigh(clerk, scale, session, grams, readings=READINGS_PER_WEIGHING):
+def begin_session(clerk, scale, session):
+    """Returns the number of its tare."""
     clerk.ok(f"OPEN {session}")
     clerk.ok(f"PAIR {scale.name}")
     tare = clerk.ok("TARE")
     scale.wait_for(f"TARE {tare}")
     scale.ok(f"TARED {tare}")
+    return tare
+
+
+def weigh(clerk, scale, session, grams, readings=READINGS_PER_WEIGHING):
+    tare = begin_session(clerk, scale, session)
     for number in range(readings):
         scale.ok(f"READING {tare} {number} {number}.123 settling")
 
@@ -129,6 +143,27 @@ def fill_jobs_at_bench(i):
         weigh(clerk, scale, f"{job} issue {longest('gus')}", "1000000.000", readings=0)
         for slip in range(MAX_SLIPS):
             weigh(clerk, scale, f"{job} stones {longest(str(slip))}", "1000000.000", readings=0)
+
+
+@contextlib.contextmanager
+def paused(process):
+    """Stops the server, so that it later finds all that was sent meanwhile waiting at once."""
+    process.send_signal(signal.SIGSTOP)
+    os.waitpid(process.pid, os.WUNTRACED)
+    yield
+    process.send_signal(signal.SIGCONT)
+
+
+def back_up_replies(scale):
+    """Sends lines and reads nothing, until the server has stopped taking them."""
+    pings = b"PING\n" * 10_000
+    scale.socket.settimeout(1)
+    sent = 0
+    with contextlib.suppress(socket.timeout):
+        while True:
+            sent += scale.socket.send(pings[sent % len(pings) :])
+    scale.socket.settimeout(30)
+    return sent
 
 
 def allow_few_files():
@@ -228,7 +263,7 @@ with server("0.050"):
             f"READING {tare} {number} {['999999.996', '1000000.000'][number % 2]} settling"
             for number in range(first, first + FLICKERS_PER_BURST)
         ]
-        scale.socket.sendall("".join(f"{line}\n" for line in burst).encode())
+        scale.send(*burst)
         assert all(scale.read() == "OK" for _ in burst)
         clerk.wait_for(f"EVENT {burst[-1]}")
 
@@ -260,3 +295,37 @@ with server("0.050", allow_few_files):
     assert reply == "BYE full\n" and len(terminals) > FEW_FILES // 4, (reply, len(terminals))
     issued = weigh(clerk, scale, "late issue gil", "1.000")
     assert issued == "job=late status=issued goldsmith=gil issued=1.000", issued
+
+# A RECORD overtakes none of its scale's lines, whether they're in the server's buffer or the system's.
+with server("0.050") as process:
+    clerk, scale = Client("clerk", "bench-0"), Client("scale", "bench-0")
+    for race in range(RACES):
+        tare = begin_session(clerk, scale, "race issue gil")
+        scale.ok(f"READING {tare} 0 12.500 stable")
+        burst = [f"READING {tare} {number} 12.501 settling" for number in range(1, 2 + 10 * race)]
+        with paused(process) if race % 2 else contextlib.nullcontext():
+            scale.send(*burst, f"READING {tare} {len(burst) + 1} 20.000 settling")
+            clerk.send("RECORD 12.500")
+        assert clerk.reply() == "ERR settling", race
+        clerk.ok("CANCEL")
+
+    tare = begin_session(clerk, scale, "race issue gil")
+    scale.ok(f"READING {tare} 0 12.500 stable")
+    with paused(process):
+        clerk.send("RECORD 12.500")
+        scale.socket.shutdown(socket.SHUT_WR)
+    assert clerk.reply() == "ERR not_paired"
+
+# It's refused while the scale's replies are backed up, and then half a line doesn't hold it up.
+with server("0.050"):
+    clerk, scale = Client("clerk", "bench-0"), Client("scale", "bench-0")
+    tare = begin_session(clerk, scale, "behind issue gil")
+    scale.ok(f"READING {tare} 0 12.500 stable")
+    lines, extra = divmod(back_up_replies(scale), len("PING\n"))
+    assert clerk.ask("RECORD 12.500") == "ERR scale_behind"
+    assert clerk.ask("JOB behind") == "ERR unknown_job"
+
+    assert scale.lines.read(lines * len("OK\n")) == "OK\n" * lines
+    assert scale.ask("PING"[extra:]) == "OK"
+    scale.socket.sendall(f"READING {tare} 1 20.000 stable\nREADING {tare} 2 9.0".encode())
+    assert clerk.ok("RECORD 20.000").endswith(" issued=20.000")
