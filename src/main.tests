@@ -658,6 +658,50 @@ test "any malformed or repeated reading withdraws the latest, and the scale stay
   })
 }
 
+// Starts the workshop with Ann's session on the left scale under this tare, after all earlier ones.
+fn with_tare(tare: Int, scenario: fn()) {
+  with_workshop(() => {
+    expect_ok("ann", ["OPEN d issue gil", "PAIR left"])
+    for number in 1..=tare { request_tare(number) }
+    confirm_tare(tare)
+    scenario()
+  })
+}
+
+test "a reading that runs into another line, or names a tare that was never requested, withdraws" {
+  (line, reply) = each(
+    ("TARED 5READING 5 99 20 stable", "ERR malformed"),
+    ("PING READING 5 99 20 stable", "ERR malformed"),
+    ("JOB a", "ERR forbidden"),
+    ("READING 0 99 20 stable", "ERR stale_tare"),
+    ("READING 6 99 20 stable", "ERR stale_tare"),
+    ("READING 999999 99 20 stable", "ERR stale_tare"),
+    ("TARED 0", "ERR stale_tare"),
+    ("TARED 999999", "ERR stale_tare"),
+  )
+  with_tare(5, () => {
+    for number in 1..=2 {
+      show("5 {number} 12.500 stable")
+      expect send("left", line) == reply
+      expect receive("ann") == "EVENT WITHDRAWN 5"
+      expect send("ann", "RECORD 12.500") == "ERR no_reading"
+    }
+  })
+}
+
+test "a line that was delayed from any earlier tare changes nothing" {
+  with_tare(6, () => {
+    show("6 1 12.500 stable")
+    for line in ["READING 5 99 20 stable", "READING 1 99 20 stable", "TARED 5", "TARED 1"] {
+      expect send("left", line) == "ERR stale_tare"
+    }
+
+    expect_ok("left", ["TARED 6", "PING"])
+    expect receive("ann") == ""
+    expect send("ann", "RECORD 12.500") == "OK job=d status=issued goldsmith=gil issued=12.500"
+  })
+}
+
 test "a bad reading causes no event if there's nothing to withdraw" {
   with_ring_on_scale(() => {
     request_tare(2)
