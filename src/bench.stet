@@ -502,7 +502,8 @@ pub fn stable_weight_survives_flickers(
 }
 
 // Whatever readings follow a tare, accepted or not, a weight that's taken is one that the scale
-// sent as stable, with that number, and the tray hasn't moved more than 0.002 g from it since.
+// sent as stable, with that number. Every reading since was delayed from an earlier tare, or else
+// shows that the tray hasn't moved more than 0.002 g.
 pub fn weight_is_of_a_still_tray(
   edit bench: Bench,
   job: JobId,
@@ -516,7 +517,8 @@ pub fn weight_is_of_a_still_tray(
     any from in 0..sent.size {
       sent[from] == Reading { tare, number: result.reading, grams: result.grams, is_stable: true }
         and every later in from..sent.size {
-          sent[later].tare != tare or is_near(sent[later].grams, result.grams)
+          1 <= Int(sent[later].tare) < Int(tare)
+            or (sent[later].tare == tare and is_near(sent[later].grams, result.grams))
         }
     }
   }
@@ -530,7 +532,8 @@ pub fn weight_is_of_a_still_tray(
       and now.tare == :confirmed(tare)
     invariant if bench.pairing_of(job)?.steady is some(stable) {
       0 <= from < i and sent[from] == stable and every later in from..i {
-        sent[later].tare != tare or is_near(sent[later].grams, stable.grams)
+        1 <= Int(sent[later].tare) < Int(tare)
+          or (sent[later].tare == tare and is_near(sent[later].grams, stable.grams))
       }
     }
 

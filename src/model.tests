@@ -19,7 +19,18 @@ const weights_mg: List<Int> = [0, 9_949, 9_950, 10_000]
 
 data Reading { tare: Int, number: Int, mg: Int, is_stable: Bool }
 
-type Message = tared(tare: Int) | reading(Reading) | overload(tare: Int)
+// A scale can't have any of these accepted, and none is a well-formed READING or TARED. Each # is
+// a tare's number.
+const bad_lines: List<Text> = [
+  "READING # 9 OL settling",
+  "TARED #READING # 9 20 stable",
+  "PING READING # 9 20 stable",
+  "TARED",
+  "JOB job-1",
+  "RECORD 1",
+]
+
+type Message = tared(tare: Int) | reading(Reading) | bad_line(Text)
 
 data Session {
   job: Text,
@@ -107,19 +118,22 @@ fn Weighing.description(self, label: Str) -> Text {
     + " {label}_clerk={@clerk}"
 }
 
-// The readings that were accepted since the tare was confirmed, and since the last malformed or
-// out-of-order one.
+// The readings that were accepted since the tare was confirmed, and since the last refused line
+// that wasn't delayed.
 fn Model.standing_readings(self, session: Session) -> List<Reading> {
+  current = session.tare else return []
   var is_confirmed = false, highest = -1, readings = List<Reading>()
   for (sender, message) in @history[session.history_at_tare..] {
     if some(sender) != session.scale { continue }
     match message {
-      :tared(tare) => if some(tare) == session.tare { is_confirmed = true }
-      :reading(reading) => if is_confirmed and some(reading.tare) == session.tare {
-        if reading.number > highest { readings.push(reading) } else { readings.clear() }
-        highest = max(highest, reading.number)
+      :tared(tare) if tare == current => is_confirmed = true
+      :reading(it) if is_confirmed and it.tare == current and it.number > highest => {
+        readings.push(it)
+        highest = it.number
       }
-      :overload(_) => readings.clear()
+      :tared(tare) if 1 <= tare < current => {}
+      :reading(it) if 1 <= it.tare < current => {}
+      else => readings.clear()
     }
   }
 
@@ -218,7 +232,7 @@ fn Model.send_from(edit self, scale: Str, message: Message) {
         session is some(served) and @latest_reading(served) == some(it) and before != some(it)
       attempt(scale, "READING {it.tare} {it.number} {grams(it.mg)} {motion}", is_latest)
     }
-    :overload(tare) => attempt(scale, "READING {tare} {@history.size} OL settling", false)
+    :bad_line(line) => attempt(scale, line, false)
   }
 }
 
@@ -330,7 +344,7 @@ fn Model.take_step(edit self, edit rng: random.Rng) {
     0..=3 => @pair(clerk, scale)
     4..=6 => @tare(clerk)
     7..=14 => @send_from(scale, :tared(tare))
-    15 => @send_from(scale, :overload(tare))
+    15 => @send_from(scale, :bad_line(bad_lines[rng.below(bad_lines.size)].replace("#", "{tare}")))
     16..=26 =>
       @send_from(scale, :reading(Reading { tare, number, mg, is_stable: rng.below(4) > 0 }))
     27..=32 => @record(clerk, @latest_reading(session)?.mg else mg)

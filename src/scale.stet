@@ -60,11 +60,9 @@ fn catch_up(edit connection: listener.Connection, scale: Scale) {
 
 // After a reading that's garbled or out of order, the one before it may not be what's on the tray.
 fn run_line(scale: Scale, line: [u8]) -> Text {
-  // Each READING that's refused in one of those ways withdraws this scale's reading, and no other
-  // line does.
+  // A line withdraws this scale's reading exactly when it's refused, and isn't merely delayed.
   claim before Workshop.withdraw_reading(name) { name == scale.name }
-  claim (Workshop.withdraw_reading called)
-    == (protocol.is_reading(line) and (fails Refusal.malformed or fails Refusal.out_of_order))
+  claim (Workshop.withdraw_reading called) == (fails and not was_delayed(scale))
 
   // Every line that parses is run as it is, and a refusal is never turned into an OK.
   claim after protocol.parse(_) returned request { run(_, request) called }
@@ -76,6 +74,18 @@ fn run_line(scale: Scale, line: [u8]) -> Text {
     }
 
     fail reason
+  }
+}
+
+// Says that the line was a well-formed READING or TARED, from a tare before the current one.
+spec fn was_delayed(scale: Scale) -> Bool {
+  any protocol.parse(_) returned :scale(message) {
+    any Workshop.wanted_tare(name) returned some(current) {
+      name == scale.name and match message {
+        :tared(tare) => 1 <= Int(tare) < Int(current)
+        :reading(reading) => 1 <= Int(reading.tare) < Int(current)
+      }
+    }
   }
 }
 
