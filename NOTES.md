@@ -1,7 +1,7 @@
 # Notes
 
 ## Open questions for the owner
-- Should a stable reading survive the withdrawal of a flicker that came after it? Take 12.500 stable, 12.501 settling, a refused `OL`, and 12.501 settling. Every *accepted* reading is within 0.002 g, but the refused one may be the tray moving, so rule 13 wins and RECORD gets `ERR settling`. The same goes for a harmless repeat. It costs the clerk a wait for the next stable reading.
+None.
 
 ## Rules that must always hold
 1. A weight counts only if it's stable, comes from the session's own scale, and was taken after the current tare. A delayed reading from before a new tare never counts.
@@ -32,8 +32,8 @@
 - A supervisor may sign off a job that they weighed, since a small workshop may have nobody else. Both names are recorded.
 - A recorded weight is final. That's why the clerk has to confirm the weight in order to record it.
 - While the latest reading is settling, RECORD falls back on the last stable one since the tare, if every reading accepted since is within 0.002 g of that one, either way. The clerk names the stable weight, and it's the one that's judged and recorded.
-- A READING from a session's own scale that's answered `ERR malformed` (whatever tare it names) or `ERR out_of_order` (even an exact repeat) withdraws the latest reading, stable or settling. No other refusal withdraws one. Confirming the current tare a second time changes nothing.
-- Any withdrawal ends the fallback. Settling readings after it get `ERR settling` from RECORD, however close they are, until there's a new stable one.
+- A refused line withdraws the latest reading, stable or settling, even if it's an exact repeat, or is malformed and names an earlier tare. Confirming the current tare a second time changes nothing.
+- Any withdrawal ends the fallback, even if what's withdrawn is only a flicker. Settling readings after it get `ERR settling` from RECORD, however close they are, until there's a new stable one.
 - After a withdrawal the pairing and the tare stay, and numbers still have to rise above the last accepted one. So a scale whose numbers start again needs a new tare.
 - The server has caught up with a scale at the first moment after a RECORD when it has no whole line left to run, and no reply left that it can't send. So a scale whose replies have backed up counts as behind, and so does one that sends faster than the server can answer for the whole two seconds.
 - RECORD takes its reading once the server has caught up, and before the save begins. A bad reading that arrives during the save is too late to withdraw that weight, but if the save fails, the clerk needs a new reading to try again.

@@ -121,7 +121,7 @@ The server also sends lines unasked, between replies.
 - **A clerk** gets `EVENT TARED tare`, `EVENT READING …`, `EVENT WITHDRAWN tare` and `EVENT DISCONNECTED scale`. A terminal that falls behind skips to the latest reading, or to its withdrawal. It should stop showing a reading on WITHDRAWN or DISCONNECTED, and when its own PAIR, TARE, RECORD or CANCEL gets OK.
 - **Anyone** may get `BYE idle`, `BYE too_long`, `BYE full` or `BYE shutdown` as the server closes the connection. It also closes it after a refused sign-in or an unknown command.
 
-If a session's scale sends a READING that gets `ERR malformed` or `ERR out_of_order`, the latest reading is withdrawn, and RECORD gets `ERR no_reading` until another is accepted.
+Any line from a session's scale that's refused withdraws its latest reading, and RECORD gets `ERR no_reading` until another is accepted. The one exception is a delayed line, which is a well-formed READING or TARED whose tare is at least 1 and below the current one. That gets `ERR stale_tare`, and changes nothing.
 
 If a scale disconnects, or is silent for 30 seconds, its session stays open but has to be paired and tared again. If a clerk disconnects, or is silent for 15 minutes, the session ends and its scale is free. A restart ends all sessions and keeps all jobs. After `ERR maybe_saved`, or no reply, it's safe to repeat a weighing or a sign-off, since it's refused if the first was saved. Repeat a slip under the same name, and that refusal is `ERR slip_used`.
 
@@ -140,8 +140,8 @@ The rules on weights count the lines that the server has run when RECORD takes i
 **Weights**
 - A scale's confirmation is accepted exactly when it names its session's current tare. Its reading is accepted exactly when it's marked with that tare, comes after the confirmation, and is numbered higher than the last. Neither reaches any other session. One that's refused changes nothing, except that it may withdraw a reading.
 - A weight can be taken exactly when it's the last stable reading accepted since the tare, every reading accepted after it is within 0.002 g of it, and there has been no withdrawal since. That holds for any number of flickers. A session that has been opened and tared on a free scale can always get a weight.
-- A weight that's taken is one that the scale reported as stable, with that number, and no later reading under that tare was more than 0.002 g away. For readings that come out of order, this relies on the withdrawal below.
-- A READING that's refused as malformed or out of order withdraws its session's reading, and no other line does. No weight can then be taken until a newer stable reading is accepted, whatever flickers follow. The pairing, the tare and all other sessions stay as they were. Two steps are only tested: telling that a line is a READING, and that one that's out of order gets that refusal and not another.
+- A weight that's taken is one that the scale reported as stable, with that number, and every later reading was either delayed from an earlier tare, or under that tare and no more than 0.002 g away. For readings that are refused, this relies on the withdrawal below.
+- A scale's line withdraws its session's reading exactly when it's refused and isn't a delayed one. No weight can then be taken until a newer stable reading is accepted, whatever flickers follow. The pairing, the tare and all other sessions stay as they were.
 - A new tare discards the reading, and one that's marked with another tare or comes from another scale can't take its place. A tare becomes current only after the store has accepted its number. That no number comes twice, even after a crash, is only tested.
 - A disconnection discards the pairing, and the scale then gives no reading until it's paired and tared again. Noticing the disconnection is only tested.
 - Only RECORD saves a weight, and it saves the one that can be taken from its session's own scale. It's saved for the job and the goldsmith or slip that OPEN named, with the reading's number, the signed-in clerk's name and the time. A return is saved with the tolerance that the server was started with.

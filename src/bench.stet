@@ -5,7 +5,7 @@
 must not panic
 
 import tasks
-import ./pairing { is_near, Pairing, Reading, Weighing }
+import ./pairing { is_earlier_tare, is_near, Pairing, Reading, Weighing }
 import ./refusal { Refusal }
 import ./values { JobId, Name, ScaleName, TareNumber, Weight }
 
@@ -250,7 +250,7 @@ pub fn Bench.accept_reading(edit self, scale: ScaleName, reading: Reading) fails
       and was.tare == :confirmed(reading.tare)
       and was.latest.is_before(reading.number))
 
-  // Any other reading under that tare is refused as out of order, which leads to a withdrawal.
+  // Any other reading under that tare is refused as out of order.
   claim if (old self).pairing_on(scale)?.tare == some(:confirmed(reading.tare)) {
     succeeds or fails Refusal.out_of_order
   }
@@ -538,8 +538,8 @@ pub fn weight_is_of_a_still_tray(
     }
 
     // This is what `scale.run_line` does with a reading.
-    bench.accept_reading(scale, reading) catch reason {
-      if reason is :out_of_order { bench.withdraw_reading(scale) }
+    bench.accept_reading(scale, reading) catch _ {
+      if not is_earlier_tare(reading.tare, tare) { bench.withdraw_reading(scale) }
       continue
     }
 

@@ -519,7 +519,8 @@ test "a scale is dropped 30 seconds after it falls silent, whatever it left unre
     _ = tasks.limit_waits(500ms, () => Net.write(scale, line.repeat(count) + unfinished))
 
     wait(28s)
-    event = if line.starts_with("READING") and count > 0 { "EVENT WITHDRAWN 1\n" } else { "" }
+    is_refused = line.starts_with("READING") or line.starts_with("JOB")
+    event = if is_refused and count > 0 { "EVENT WITHDRAWN 1\n" } else { "" }
     expect send("ann", "PAIR left") == "{event}ERR already_paired"
     wait(2s)
     expect send("ann", "RECORD 12.500") == "EVENT DISCONNECTED left\nERR not_paired"
@@ -528,16 +529,15 @@ test "a scale is dropped 30 seconds after it falls silent, whatever it left unre
   })
 }
 
-test "a stale reading, a second TARED or a bad line that isn't a READING leaves the reading alone" {
+test "a delayed line or a second TARED leaves the reading alone" {
   with_workshop(() => {
     begin_session("ring issue gil", 1)
-    show("1 5 12.500 stable")
-    expect_ok("left", ["TARED 1"])
-    expect send("left", "READING 2 6 9.000 settling") == "ERR stale_tare"
-    expect send("left", "TARED 2") == "ERR stale_tare"
-    for line in ["TARED", "TARED one", "PING READING", "RECORD OL"] {
-      expect send("left", line) == "ERR malformed"
-    }
+    request_tare(2)
+    confirm_tare(2)
+    show("2 5 12.500 stable")
+    expect_ok("left", ["TARED 2"])
+    expect send("left", "READING 1 6 9.000 settling") == "ERR stale_tare"
+    expect send("left", "TARED 1") == "ERR stale_tare"
 
     expect receive("ann") == ""
     expect send("ann", "RECORD 12.500").ends_with(" issued=12.500")
@@ -639,12 +639,16 @@ test "a delayed reading withdraws nothing, and nor does a bad one from another c
   })
 }
 
-test "any malformed or repeated reading withdraws the latest, and the scale stays paired" {
+test "any malformed line or repeated reading withdraws the latest, and the scale stays paired" {
   (line, reply) = each(
     ("READING 1 6 12.5004 stable", "ERR malformed"),
     ("READING 7 6 OL stable", "ERR malformed"),
     (" \tREADING\t1 6\r", "ERR malformed"),
     ("READING", "ERR malformed"),
+    ("TARED", "ERR malformed"),
+    ("TARED one", "ERR malformed"),
+    ("PING READING", "ERR malformed"),
+    ("RECORD OL", "ERR malformed"),
     ("READING 1 5 12.500 stable", "ERR out_of_order"),
   )
   is_settling = each(false, true)
@@ -859,6 +863,7 @@ test "a flicker doesn't bring a stable reading back after a withdrawal" {
     ("READING 1 7 OL settling", "ERR malformed"),
     ("READING 1 4 9.100 settling", "ERR out_of_order"),
     ("READING 1 5 12.500 stable", "ERR out_of_order"),
+    ("READING 7 7 9.100 settling", "ERR stale_tare"),
   )
   is_flicker_withdrawn = each(false, true)
   with_ring_on_scale(() => {
@@ -900,12 +905,14 @@ test "a flicker doesn't bring back a stable reading from an earlier tare, connec
   })
 }
 
-test "a stale reading, a second TARED or another scale's reading doesn't end the fallback" {
+test "a delayed reading, a second TARED or another scale's reading doesn't end the fallback" {
   with_ring_on_scale(() => {
-    show("1 6 12.501 settling")
-    expect send("left", "READING 7 7 9.100 settling") == "ERR stale_tare"
-    expect_ok("left", ["TARED 1"])
-    put_on_scale("bob", "right", "chain issue gil", tare: 2, reading: 1, "3.000")
+    request_tare(2)
+    confirm_tare(2)
+    show_all(2, 5, ["12.500 stable", "12.501 settling"])
+    expect send("left", "READING 1 7 9.100 settling") == "ERR stale_tare"
+    expect_ok("left", ["TARED 2"])
+    put_on_scale("bob", "right", "chain issue gil", tare: 3, reading: 1, "3.000")
     expect_ring_issued("12.500")
   })
 }
@@ -1748,14 +1755,23 @@ test "a tare that can't be saved is refused, and the earlier tare and its readin
     set_disk_fault(fault)
     expect send("ann", "TARE") == refusal
     expect receive("left") == ""
-    expect send("left", "TARED 2") == "ERR stale_tare"
-    expect send("left", "READING 2 6 12.400 stable") == "ERR stale_tare"
     expect_ok("left", ["TARED 1"])
 
     set_disk_fault(:ok)
     wait(5s)
     expect send("ann", "RECORD 12.500").starts_with("OK job=ring status=issued")
     expect (field("ring", "issue_tare"), field("ring", "issue_reading")) == (some("1"), some("5"))
+  })
+}
+
+test "a scale can't use the number of a tare that wasn't saved" {
+  fault = each(DiskFault.full, DiskFault.error)
+  with_ring_on_scale(() => {
+    set_disk_fault(fault)
+    expect send("ann", "TARE").starts_with("ERR ")
+    expect send("left", "TARED 2") == "ERR stale_tare"
+    expect send("left", "READING 2 6 12.400 stable") == "ERR stale_tare"
+    expect receive("ann") == "EVENT WITHDRAWN 1"
   })
 }
 

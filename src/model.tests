@@ -370,7 +370,7 @@ test "the server agrees with the model through a long day of power cuts and new 
   seed = each(1..=4)
   with_workshop(() => {
     var model = Model {}, rng = random.new(seed)
-    for _ in 0..24 {
+    for _ in 0..32 {
       for _ in 0..500 { model.take_step(edit rng) }
 
       model.restart(tolerances_mg[rng.below(tolerances_mg.size)])

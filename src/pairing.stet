@@ -21,6 +21,11 @@ pub fn Tare.number(self) -> TareNumber? {
 // which lines arrive, is how a delayed reading is told from a fresh one.
 pub data Reading { tare: TareNumber, number: Int, grams: ScaleGrams, is_stable: Bool }
 
+// Tares are numbered from 1, so a line that's marked with a lower number wasn't just delayed.
+pub fn is_earlier_tare(marked: TareNumber, current: TareNumber) -> Bool {
+  1 <= Int(marked) < Int(current)
+}
+
 // This has its own copy of the limit, so that a slip in `max_flicker` can't change the claims too.
 pub spec fn is_near(a: Grams, b: Grams) -> Bool { -0.002 <= a - b <= 0.002 }
 

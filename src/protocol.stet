@@ -26,6 +26,13 @@ pub type ClerkCommand = open(JobId, Purpose) | pair(ScaleName) | tare | record(W
 
 pub type ScaleMessage = tared(TareNumber) | reading(Reading)
 
+pub fn ScaleMessage.tare(self) -> TareNumber {
+  match self {
+    :tared(number) => number
+    :reading(reading) => reading.tare
+  }
+}
+
 pub fn parse(line: [u8]) -> Request {
   text = line.utf8() else fail Refusal.unknown_command
   match text.words().list() {
@@ -57,11 +64,6 @@ pub fn parse(line: [u8]) -> Request {
     [word, ..] if is_command(word) => fail Refusal.malformed
     else => fail Refusal.unknown_command
   }
-}
-
-// Says whether the line's command is READING, whether or not the rest of it can be parsed.
-pub fn is_reading(line: [u8]) -> Bool {
-  line.utf8() is some(text) and text.words().first() == some("READING")
 }
 
 pub fn is_record(line: [u8]) -> Bool { line.trim_start().starts_with("RECORD") }

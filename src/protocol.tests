@@ -6,7 +6,6 @@ test "a reading's weight is read exactly" {
 test "any reading that a scale may send is read as it was written" (reading: Reading) {
   Reading { tare, number, grams, is_stable } = copy reading
   line = "READING {tare} {number} {grams} {if is_stable { "stable" } else { "settling" }}"
-  expect is_reading(line)
   if Int(tare) < 0 or number < 0 {
     expect parse(line) fails :malformed
   } else {
@@ -50,7 +49,6 @@ test "a reading that's out of range, too fine or not clearly marked is refused" 
     "READING 9223372036854775808 1 1.000 stable",
   )
   expect parse(line) fails :malformed
-  expect is_reading(line)
 }
 
 test "any bytes are either a request or refused as a bad line" (line: List<u8>) {

@@ -3,6 +3,7 @@ import net
 import server/listener
 import ./bench { Workshop }
 import ./identity { Scale }
+import ./pairing
 import ./protocol { Request }
 import ./refusal { Refusal }
 import ./values { ScaleName, TareNumber }
@@ -58,7 +59,8 @@ fn catch_up(edit connection: listener.Connection, scale: Scale) {
   }
 }
 
-// After a reading that's garbled or out of order, the one before it may not be what's on the tray.
+// A line that's refused may have said that the tray moved, so the reading before it can't be
+// trusted.
 fn run_line(scale: Scale, line: [u8]) -> Text {
   // A line withdraws this scale's reading exactly when it's refused, and isn't merely delayed.
   claim before Workshop.withdraw_reading(name) { name == scale.name }
@@ -68,11 +70,16 @@ fn run_line(scale: Scale, line: [u8]) -> Text {
   claim after protocol.parse(_) returned request { run(_, request) called }
   claim succeeds == (run returned _)
 
-  run(scale, protocol.parse(line)) catch reason {
-    if reason is :malformed | :out_of_order and protocol.is_reading(line) {
-      Workshop.withdraw_reading(scale.name)
-    }
+  request = protocol.parse(line) catch reason {
+    Workshop.withdraw_reading(scale.name)
+    fail reason
+  }
 
+  run(scale, request) catch reason {
+    is_delayed = request is :scale(message)
+      and Workshop.wanted_tare(scale.name) is some(current)
+      and pairing.is_earlier_tare(message.tare(), current)
+    if not is_delayed { Workshop.withdraw_reading(scale.name) }
     fail reason
   }
 }
