@@ -576,6 +576,29 @@ test "a terminal stays signed in by its own lines, and not by its scale's readin
   })
 }
 
+test "a silent clerk's 15 minutes don't start again when its scale disconnects" {
+  with_workshop(() => {
+    expect_ok("ann", ["OPEN e issue gil", "PAIR left"])
+    paired_at = checkpoint().at
+    while checkpoint().at - paired_at < 10m.ms() {
+      wait(5s)
+      expect_ok("left", ["PING"])
+    }
+
+    close("left")
+    expect receive("ann") == "EVENT DISCONNECTED left"
+    wait_until(paired_at + 14m.ms())
+    reconnect("clerk", "bob")
+    expect send("bob", "OPEN e issue gil") == "ERR job_busy"
+
+    wait_until(paired_at + 15m.ms())
+    expect receive("ann") == "BYE idle"
+    expect_ok("bob", ["OPEN e issue gil"])
+  })
+}
+
+fn wait_until(ms: Int) { wait(Duration.from_ms(ms - checkpoint().at)) }
+
 // ## Withdrawals
 
 // Starts the workshop with a stable 12.500, numbered 5, in Ann's session on the left scale.
