@@ -599,6 +599,70 @@ test "a silent clerk's 15 minutes don't start again when its scale disconnects" 
 
 fn wait_until(ms: Int) { wait(Duration.from_ms(ms - checkpoint().at)) }
 
+// What may happen while a clerk sends no line, and reads nothing. Some of these can run into a
+// shorter limit, on half a line or on events that have backed up.
+table Meanwhile      | may_end_early: Bool {
+  scale_reports      | false
+  scale_garbles      | false
+  scale_hangs_up     | false
+  scale_reconnects   | false
+  scale_floods       | true
+  clerk_sends_a_byte | true
+}
+
+// The scale reports every 20 seconds while it's connected, so there are 45 turns in 15 minutes.
+type Turn = Int where 0 <= it < 45
+
+test "a clerk loses its job and its scale 15 minutes after its last line, whatever happens meanwhile" (
+  plan: Map<Turn, Meanwhile>,
+) {
+  check_silent_clerk(plan)
+}
+
+test "nothing in a silent clerk's last seconds gives it more time" {
+  check_silent_clerk(Map.of_pairs([(Turn(44), each(Meanwhile.all))]))
+}
+
+fn check_silent_clerk(plan: Map<Turn, Meanwhile>) {
+  with_workshop(() => {
+    terminal = net.connect("127.0.0.1", scenarios.port)
+    terminal.add("LOGIN clerk {token("ann")}\nOPEN ring issue gil\nPAIR left\nTARE\n")
+    last_line_at = checkpoint().at
+    expect receive("left") == "TARE 1"
+    expect_ok("left", ["TARED 1"])
+
+    var is_connected = true
+    for turn in 0..45 {
+      wait_until(last_line_at + turn * 20_000 + 10_000)
+      first = turn * 10_000
+      match plan.get(turn) else :scale_reports {
+        :clerk_sends_a_byte => _ = Net.write(terminal, " ")
+        _ if not is_connected => {}
+        :scale_reports => {}
+        :scale_garbles => _ = send("left", "READING")
+        :scale_floods => _ = send("left", readings(1, first, first + 2_000, "1 stable").trim_end())
+        :scale_reconnects => reconnect("scale", "left")
+        :scale_hangs_up => {
+          close("left")
+          is_connected = false
+        }
+      }
+
+      if is_connected { _ = send("left", "READING 1 {first + 9_000} 2 settling") }
+    }
+
+    reconnect("clerk", "bob")
+    wait_until(last_line_at + 15m.ms() - 500)
+    is_exact = not plan.any((_, it) => it.may_end_early)
+    if is_exact { expect send("bob", "OPEN ring issue gil") == "ERR job_busy" }
+
+    wait_until(last_line_at + 15m.ms() + 100)
+    expect not send("bob", "SCALES").contains("busy")
+    expect_ok("bob", ["OPEN ring issue gil"])
+    if is_exact { expect read_all(terminal).ends_with("\nBYE idle") }
+  })
+}
+
 // ## Withdrawals
 
 // Starts the workshop with a stable 12.500, numbered 5, in Ann's session on the left scale.
