@@ -18,6 +18,7 @@ None.
 12. A recorded weight is one that the scale itself reported as stable, with that reading's number.
 13. Once the tray has moved more than 0.002 g from a stable reading, that reading is never recorded.
 14. Once a line that moves the tray more than 0.002 g, or withdraws its reading, has reached the server, no later RECORD takes the stable reading from before it.
+15. A clerk who has been silent for 15 minutes holds no job and no scale.
 
 ## Other rules
 - A terminal has one session at a time, and so does a job. A session has one scale, so to change to another, cancel it and open it again.

@@ -123,7 +123,7 @@ The server also sends lines unasked, between replies.
 
 Any line from a session's scale that's refused withdraws its latest reading, and RECORD gets `ERR no_reading` until another is accepted. The one exception is a delayed line, which is a well-formed READING or TARED whose tare is at least 1 and below the current one. That gets `ERR stale_tare`, and changes nothing.
 
-If a scale disconnects, or is silent for 30 seconds, its session stays open but has to be paired and tared again. If a clerk disconnects, or is silent for 15 minutes, the session ends and its scale is free. A restart ends all sessions and keeps all jobs. After `ERR maybe_saved`, or no reply, it's safe to repeat a weighing or a sign-off, since it's refused if the first was saved. Repeat a slip under the same name, and that refusal is `ERR slip_used`.
+If a scale disconnects, or is silent for 30 seconds, its session stays open but has to be paired and tared again. If a clerk disconnects, the session ends and its scale is free. So it does 15 minutes after the clerk's last whole line, whatever the scale does meanwhile. A restart ends all sessions and keeps all jobs. After `ERR maybe_saved`, or no reply, it's safe to repeat a weighing or a sign-off, since it's refused if the first was saved. Repeat a slip under the same name, and that refusal is `ERR slip_used`.
 
 ## Limits
 - A line that's still on its way to the server, or has only partly arrived, can't count. It won't stop a RECORD, even if the scale sent it first.

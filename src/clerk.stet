@@ -1,4 +1,5 @@
 // A clerk's connection, which has at most one session open.
+import tasks
 import server/listener
 import ./bench { Workshop }
 import ./identity { Clerk }
@@ -39,15 +40,26 @@ pub fn serve(edit connection: listener.Connection, clerk: Clerk, tolerance: Weig
   connection.send("OK {clerk.name}\n")
 
   var terminal = Terminal { clerk: clerk.name, tolerance }
+  var line = terminal.next_line(edit connection)
   loop {
-    for event in terminal.take_events() { connection.send("EVENT {event}\n") }
+    // One deadline runs from each line to the next. The connection's own timeouts apply to each
+    // read or write, so an event could make them start again.
+    line = tasks.limit_waits(idle_timeout, () => {
+      // A RECORD may wait for its scale, and the replies before it shouldn't.
+      if protocol.is_record(line) { connection.flush() }
+      if not wire.answer(edit connection, () => terminal.run(protocol.parse(line))) { return none }
+      some(terminal.next_line(edit connection))
+    }) else return
+  }
+}
+
+// Sends events until the clerk's next line has arrived.
+fn Terminal.next_line(edit self, edit connection: listener.Connection) -> List<u8> {
+  loop {
+    for event in @take_events() { connection.send("EVENT {event}\n") }
 
     connection.mark_idle()
-    line = terminal.read_line_or_event(edit connection) else continue
-
-    // A RECORD may wait for its scale, and the replies before it shouldn't.
-    if protocol.is_record(line) { connection.flush() }
-    if not wire.answer(edit connection, () => terminal.run(protocol.parse(line))) { return }
+    if @read_line_or_event(edit connection) is some(line) { return line }
   }
 }
 
