@@ -4,8 +4,8 @@ import sim
 import tasks
 import time
 import server/scenarios {
-  DiskFault, checkpoint, close, count_writes_containing, day, move_clock, power_loss, send_sigterm,
-  set_disk_fault, start, wait, write_bytes, write_bytes_until, write_file,
+  Checkpoint, DiskFault, checkpoint, close, count_writes_containing, day, move_clock, power_loss,
+  send_sigterm, set_disk_fault, start, wait, write_bytes, write_bytes_until, write_file,
 }
 
 with scenarios
@@ -150,6 +150,44 @@ test "the server doesn't start with a token under 16 bytes, and says which varia
 
     start(["{variable}={listed.replace("TOKEN", "{short}6")}"])
     expect send("kim", "LOGIN {role} {short}6") == "OK kim"
+  })
+}
+
+const token_rule = "16 to 256 bytes, with no white space and no colon"
+
+// Checks that the server exits before it listens, and names the variable and the rule.
+fn expect_tokens_refused(variable: Str, listed: Str) -> Checkpoint {
+  since = checkpoint()
+  start(["{variable}={listed}"])
+  expect since.exit_codes() == [2]
+  expect since.output() == ""
+  expect since.log_lines().any(line => line.contains("{variable}: ") and line.contains(token_rule))
+  since
+}
+
+test "the server doesn't start with pairs that have run together, or a token of several words" {
+  (a, b) = ("A".repeat(32), "B".repeat(32))
+  listed = each(
+    "ann:{a};bob:{b}",
+    "ann:{a} bob:{b}",
+    "ann:{a}\nbob:{b}",
+    "ann:correct horse battery staple",
+  )
+  with_server(autostart: false, () => {
+    since = expect_tokens_refused("CLERKS", listed)
+    for part in ["AAAA", "BBBB", "horse"] { expect since.places_reached(part) == [] }
+  })
+}
+
+test "a token may have 256 bytes, and no more" {
+  with_server(autostart: false, () => {
+    for size in [257, 20_000] {
+      since = expect_tokens_refused("SUPERVISORS", "sue:{"S".repeat(size)}")
+      expect since.places_reached("SSSS") == []
+    }
+
+    start(["SUPERVISORS=sue:{"S".repeat(256)}"])
+    expect send("sue", "LOGIN supervisor {"S".repeat(256)}") == "OK sue"
   })
 }
 
