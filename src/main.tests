@@ -1,4 +1,5 @@
 // These tests run the real main on a simulated network, disk and clock.
+import json
 import net
 import sim
 import tasks
@@ -188,6 +189,61 @@ test "a token may have 256 bytes, and no more" {
 
     start(["SUPERVISORS=sue:{"S".repeat(256)}"])
     expect send("sue", "LOGIN supervisor {"S".repeat(256)}") == "OK sue"
+  })
+}
+
+table Mark       | text: Str | is_allowed: Bool {
+  letter         | "x"       | true
+  accent         | "é"       | true
+  punctuation    | `;=\'/`   | true
+  space          | " "       | false
+  tab            | "\t"      | false
+  line_break     | "\r"      | false
+  no_break_space | "\u{a0}"  | false
+  colon          | ":"       | false
+}
+
+table TokenSize | bytes: Int {
+  too_short     | 15
+  shortest      | 16
+  usual         | 32
+  longest       | 256
+  too_long      | 257
+  over_a_line   | 600
+}
+
+// A token of this size, which is letters apart from one mark. `place` says how far along that is.
+data DrawnToken { size: TokenSize, mark: Mark, place: u8 }
+
+fn DrawnToken.text(self, letter: Str) -> Text {
+  letters = @size.bytes - @mark.text.size
+  before = letters * Int(@place) / 255
+  letter.repeat(before) + @mark.text + letter.repeat(letters - before)
+}
+
+test "the server starts exactly when every token follows the rule, and each can then sign in" (
+  role: identity.Role,
+  is_json: Bool,
+  is_first: Bool,
+  drawn: DrawnToken,
+) {
+  variable = "{role.name.upper_ascii()}S"
+  var tokens: List<(Text, Text)> = [(token("al"), "al"), (drawn.text("K"), "kim")]
+  if is_first { tokens.reverse() }
+  listed = if is_json {
+    json.encode(Map.of_pairs(tokens))
+  } else {
+    tokens.map(((text, name)) => "{name}:{text}").join(",")
+  }
+
+  with_server(autostart: false, () => {
+    if drawn.mark.is_allowed and 16 <= drawn.size.bytes <= 256 {
+      start(["{variable}={listed}"])
+      for (text, name) in tokens { expect send(name, "LOGIN {role.name} {text}") == "OK {name}" }
+    } else {
+      since = expect_tokens_refused(variable, listed)
+      for part in ["KKKK", token("")] { expect since.places_reached(part) == [] }
+    }
   })
 }
 
