@@ -19,6 +19,7 @@ None.
 13. Once the tray has moved more than 0.002 g from a stable reading, that reading is never recorded.
 14. Once a line that moves the tray more than 0.002 g, or withdraws its reading, has reached the server, no later RECORD takes the stable reading from before it.
 15. A clerk who has been silent for 15 minutes holds no job and no scale.
+16. If the server starts, every token that it was given can sign in.
 
 ## Other rules
 - A terminal has one session at a time, and so does a job. A session has one scale, so to change to another, cancel it and open it again.
@@ -39,7 +40,7 @@ None.
 - The server has caught up with a scale at the first moment after a RECORD when it has no whole line left to run, and no reply left that it can't send. So a scale whose replies have backed up counts as behind, and so does one that sends faster than the server can answer for the whole two seconds.
 - RECORD takes its reading once the server has caught up, and before the save begins. A bad reading that arrives during the save is too late to withdraw that weight, but if the save fails, the clerk needs a new reading to try again.
 - A reading doesn't expire, since some scales report only changes. While its scale stays connected, the latest one, or the stable one that RECORD falls back on, can be recorded however old it is, and the weighing has the time of the RECORD.
-- If any clerk's, scale's or supervisor's token is under 16 bytes, the server exits with code 2 before it listens. Its message names the variable, and never the token.
+- The rule on tokens also applies to a list that's written as a JSON object, after its escapes are read. White space includes Unicode's, such as a no-break space.
 - A scale has one connection. A second is refused until the first has closed or timed out.
 - A client has 30 seconds to begin its LOGIN line, and 30 more to finish it. A supervisor who is silent for 15 minutes is signed out.
 - A client that stops reading is dropped with no BYE once the network's buffers have been full for 30 seconds if it's a scale, or for a minute otherwise.

@@ -2,7 +2,7 @@
 A TCP server that ties a jewelry workshop's scales to the issue and return of gold. It keeps a running account of what goes out and comes back on each job, works out the loss, and holds a job that lost or gained too much until a supervisor signs it off.
 
 ## Running it
-Give each clerk, scale and supervisor a random token, and keep it for them. Each variable holds comma-separated `name:token` pairs, and no token may be used twice. A token has to be one word, and the server won't start if one is under 16 bytes. It doesn't limit guesses from a private network, so never use one that could be guessed.
+Give each clerk, scale and supervisor a random token, and keep it for them. Each variable holds comma-separated `name:token` pairs, and no token may be used twice. A token has to have 16 to 256 bytes, with no white space and no colon. Otherwise the server exits with code 2 before it listens, and names the variable and that rule without showing any part of a token. The server doesn't limit guesses from a private network, so never use one that could be guessed.
 
     stet build
     export CLERKS="ann:$(openssl rand -hex 16)"
@@ -172,7 +172,7 @@ The proofs assume that the store, the check of a token and the other libraries w
 - **Going through:** that a good OPEN or TARE is accepted, and that a working store takes a good weight or sign-off.
 - **The disk:** that a confirmed tare, issue, slip, return or sign-off survives crashes, power cuts and disk faults, and that an unconfirmed one is saved whole or not at all.
 - **Old data:** that jobs saved before gains were held, or before there were slips, are read with the status that they had, and that one that's still out takes slips.
-- **Tokens:** that a short one stops the server, that a wrong, shared or withdrawn one is refused, and that none is logged, saved or sent back.
+- **Tokens:** that one that breaks the rule stops the server, that any other can sign in, that a wrong, shared or withdrawn one is refused, and that none is logged, saved or sent back.
 - **The time of a sign-off.**
 
 The tests also race clients against each other, and compare the whole server with a plain model through power cuts and changes of tolerance. Nothing tests `ERR try_later`, which only a public address can get.

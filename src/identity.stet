@@ -7,8 +7,9 @@ import server/config
 import ./refusal { Refusal }
 import ./values { Name, ScaleName }
 
-// A shorter token could be guessed.
+// A shorter token could be guessed, and the longest fits in a LOGIN line.
 const min_token_size = 16
+const max_token_size = 256
 
 pub type Role = clerk | scale | supervisor
 
@@ -39,29 +40,35 @@ pub fn Roster.from_env() -> Roster {
 }
 
 fn read_tokens(setting: Literal) -> config.Tokens {
+  // The library keeps only the tokens' hashes, so they're checked in the variable's text. That
+  // comes first, since the library's own refusal would give a looser rule.
+  if settings.secret(setting) is some(listed) and not lists_only_tokens(listed.expose()) {
+    rule: LogLine = "{min_token_size} to {max_token_size} bytes, with no white space and no colon"
+    fail config.invalid(setting, "has to be comma-separated name:token pairs, each token of {rule}")
+  }
+
   tokens = config.tokens_from_env(setting)
   if tokens.names().any(name => Name.of(name) is none) {
     fail config.invalid(setting, "has a name that isn't 1 to 64 letters, digits or any of -_./")
   }
 
-  // The library keeps only the tokens' hashes, so their sizes have to come from the variable.
-  listed = settings.secret(setting) else panic("the tokens were just read from this variable")
-  if not has_only_long_tokens(listed.expose()) {
-    fail config.invalid(setting, "has a token that's under {min_token_size} bytes")
-  }
-
   tokens
 }
 
-// Takes a value that `config.tokens_from_env` has accepted, which is either a JSON object from
-// tokens to names, or else `name:token` pairs.
-fn has_only_long_tokens(listed: Str) -> Bool {
+// `config.tokens_from_env` takes either a JSON object from tokens to names, or `name:token` pairs.
+fn lists_only_tokens(listed: Str) -> Bool {
   if listed.trim_start().starts_with("\{") {
     json.try_decode<Map<Text, Text>>(listed) is some(names)
-      and names.all((token, _) => token.size >= min_token_size)
+      and names.all((token, _) => is_token(token))
   } else {
-    listed.split(',').all(pair => pair.cut(':').1 is some(token) and token.size >= min_token_size)
+    listed.split(',').all(pair => pair.cut(':').1 is some(token) and is_token(token))
   }
+}
+
+// A token has to be one word of a LOGIN line. One with a colon may be two pairs that ran together.
+fn is_token(text: Str) -> Bool {
+  min_token_size <= text.size <= max_token_size
+    and not text.chars.any(c => c.is_space() or c == ':')
 }
 
 pub fn Roster.sign_in(self, socket: net.Conn, role: Role, token: Str) -> Client {

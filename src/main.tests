@@ -139,14 +139,10 @@ test "the server doesn't start with a token under 16 bytes, and says which varia
     "al:{token("al")},kim:TOKEN,zoe:{token("zoe")}",
     ` { "TOKEN": "kim", "a-token-of-more-than-16-bytes": "zoe" }`,
   )
-  short = each("fifteen-bytes:1", "éééééééx")
+  short = each("fifteen-bytes-1", "éééééééx")
   expect short.size == 15
   with_server(autostart: false, () => {
-    since = checkpoint()
-    start(["{variable}={listed.replace("TOKEN", short)}"])
-    expect since.exit_codes() == [2]
-    expect since.output() == ""
-    expect since.was_logged("{variable}: has a token that's under 16 bytes")
+    since = expect_tokens_refused(variable, listed.replace("TOKEN", short))
     expect since.places_reached(short) == []
 
     start(["{variable}={listed.replace("TOKEN", "{short}6")}"])

@@ -4,6 +4,7 @@
 The test runner starts this in an empty folder, and sets PROGRAM and PORT.
 """
 import contextlib
+import itertools
 import os
 import resource
 import signal
@@ -183,11 +184,14 @@ def fill_server():
 for bad in ["-0.001", "0.0005", "1%"]:
     assert subprocess.run(command(bad), env=ENV, capture_output=True, timeout=30).returncode == 2, bad
 
-# A PIN stops the server before it listens, even behind many good tokens.
-for variable in ["CLERKS", "SCALES", "SUPERVISORS"]:
-    env = {**ENV, variable: f"{ENV[variable]},kim:4821"}
+# A PIN, two pairs that ran together or a huge token stops the server before it listens, even behind
+# many good tokens.
+BAD_TOKENS = ["4821", f"{'4821' * 8};bo:{'4821' * 9}", "4821" * 25_000]
+for variable, bad in itertools.product(["CLERKS", "SCALES", "SUPERVISORS"], BAD_TOKENS):
+    env = {**ENV, variable: f"{ENV[variable]},kim:{bad}"}
     ended = subprocess.run(command("0.050"), env=env, capture_output=True, text=True, timeout=30)
     assert (ended.returncode, ended.stdout) == (2, ""), ended
+    assert "16 to 256 bytes" in ended.stderr, ended
     assert variable in ended.stderr and "4821" not in ended.stderr, ended
 
 with server("0.050"):
