@@ -123,19 +123,19 @@ The server also sends lines unasked, between replies.
 
 Any line from a session's scale that's refused withdraws its latest reading, and RECORD gets `ERR no_reading` until another is accepted. The one exception is a delayed line, which is a well-formed READING or TARED whose tare is at least 1 and below the current one. That gets `ERR stale_tare`, and changes nothing.
 
-If a scale disconnects, or is silent for 30 seconds, its session stays open but has to be paired and tared again. If a clerk disconnects, the session ends and its scale is free. So it does 15 minutes after the clerk's last whole line, whatever the scale does meanwhile. A restart ends all sessions and keeps all jobs. After `ERR maybe_saved`, or no reply, it's safe to repeat a weighing or a sign-off, since it's refused if the first was saved. Repeat a slip under the same name, and that refusal is `ERR slip_used`.
+If a scale disconnects, or is silent for 30 seconds, its session stays open but has to be paired and tared again. If a clerk disconnects, or sends no whole line for 15 minutes, the session ends and its scale is free. Nothing that the scale does extends that time. A restart ends all sessions and keeps all jobs. After `ERR maybe_saved`, or no reply, it's safe to repeat a weighing or a sign-off, since it's refused if the first was saved. Repeat a slip under the same name, and that refusal is `ERR slip_used`.
 
 ## Limits
 - A line that's still on its way to the server, or has only partly arrived, can't count. It won't stop a RECORD, even if the scale sent it first.
 - A reading doesn't expire, since some scales report only changes. The last stable one can be recorded however old it is, even through flickers, for as long as its scale counts as connected, which may be 30 seconds after it has lost power.
-- A terminal that falls behind may be shown a flicker without the stable reading before it, or miss a reading that strayed. RECORD still goes by every reading.
+- A terminal that falls behind may be shown a flicker without the stable reading before it, or miss a reading that strayed. RECORD still goes by every reading that has reached the server.
 - BALANCE reads every job that its goldsmith has had, and other clients wait meanwhile. That took about 45 ms for 110,000 jobs without slips.
 - One signed-in client can take every free connection. Newcomers then get `BYE full`, though those who are already signed in carry on.
 
 ## What's proved
 The proofs cover what the server decides, from a line that has been parsed to the change that's handed to the store. Reading lines, sending replies and writing to the disk are only tested. So where a weight, a slip or a sign-off is said to be possible, that means that the rules let it through to be saved.
 
-The rules on weights count the lines that the server has run when RECORD takes its weight. That those include every whole line that had reached it is only tested.
+The rules on weights apply once the server has caught up with the scale, and count the lines that it has run by then. It's only tested that those include every whole line that reached it before the RECORD.
 
 **Weights**
 - A scale's confirmation is accepted exactly when it names its session's current tare. Its reading is accepted exactly when it's marked with that tare, comes after the confirmation, and is numbered higher than the last. Neither reaches any other session. One that's refused changes nothing, except that it may withdraw a reading.
