@@ -1298,7 +1298,7 @@ table Sent    | line: Str                      | reply: Str? {
   tared       | "TARED 1"                      | none
   same_weight | "READING 1 NUMBER 12.5 stable" | "OK job=ring status=issued goldsmith=gil issued=12.500"
   new_weight  | "READING 1 NUMBER 20 stable"   | "ERR weight_differs"
-  movement    | "READING 1 NUMBER 20 settling" | "ERR settling"
+  movement    | "READING 1 NUMBER 30 settling" | "ERR settling"
   overload    | "READING 1 NUMBER OL settling" | "ERR no_reading"
 }
 
