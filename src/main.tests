@@ -8,12 +8,21 @@ import server/scenarios {
   Checkpoint, DiskFault, checkpoint, close, count_writes_containing, day, move_clock, power_loss,
   send_sigterm, set_disk_fault, start, wait, write_bytes, write_bytes_until, write_file,
 }
+import ./scenes/bare {
+  begin_bare_session, connect_bare_scale, read_all, readings, weigh_on_deaf_scale,
+}
+import ./scenes/workshop {
+  begin_session, cancel_session, confirm_tare, expect_ok, expect_recorded, expect_ring_issued,
+  field, hold_ring, last_words, ledger, log_everyone_in, log_in, receive, reconnect, request_tare,
+  restart_workshop, send, show, weigh, with_ring_on_scale, with_workshop,
+}
 
 with scenarios
 
-fn token(name: Str) -> Text { "the-secret-token-of-{name}" }
+pub fn token(name: Str) -> Text { "the-secret-token-of-{name}" }
 
-fn with_server(scenario: fn(), autostart: Bool = true) {
+// Runs the real main on a simulated network, disk and clock. Only this file can name `main`.
+pub fn with_server(scenario: fn(), autostart: Bool = true) {
   scenarios.run(
     main,
     autostart,
@@ -28,27 +37,6 @@ fn with_server(scenario: fn(), autostart: Bool = true) {
     ],
     scenario,
   )
-}
-
-// Sends a line on the named connection, which stays open, and returns all that then arrives.
-pub fn send(connection: Str, line: Str) -> Text {
-  write_bytes(connection, "{line}\n", 5s).bytes().utf8_lossy().trim_end()
-}
-
-fn receive(connection: Str) -> Text {
-  write_bytes(connection, "", 1s).bytes().utf8_lossy().trim_end()
-}
-
-// Sends text, and returns the reply if the server then closes the connection.
-fn last_words(connection: Str, text: Str) -> Text {
-  reply = write_bytes(connection, text, 1s)
-  expect reply.is_closed()
-  reply.bytes().utf8_lossy().trim_end()
-}
-
-// The connection is named after the client.
-pub fn log_in(role: Str, name: Str) {
-  expect send(name, "LOGIN {role} {token(name)}") == "OK {name}"
 }
 
 // ## Connections
@@ -261,32 +249,6 @@ test "a token that's withdrawn doesn't work after the restart" {
 
 // ## Sessions
 
-// Starts the server with two clerks, two scales and a supervisor signed in.
-pub fn with_workshop(scenario: fn()) {
-  with_server(() => {
-    log_everyone_in()
-    scenario()
-  })
-}
-
-fn log_everyone_in() {
-  for name in ["ann", "bob"] { log_in("clerk", name) }
-  for name in ["left", "right"] { log_in("scale", name) }
-  log_in("supervisor", "sue")
-}
-
-// Cuts the power, starts the server with this tolerance, and signs everyone in again.
-pub fn restart_workshop(tolerance: Str = "0.050") {
-  power_loss()
-  start(["--listen", "127.0.0.1:8090", "--tolerance", tolerance])
-  for name in ["ann", "bob", "left", "right", "sue"] { close(name) }
-  log_everyone_in()
-}
-
-fn expect_ok(connection: Str, lines: [Str]) {
-  for line in lines { expect send(connection, line) == "OK" }
-}
-
 test "a scale is busy until its session ends" {
   with_workshop(() => {
     expect_ok("ann", ["OPEN ring issue gil", "PAIR left"])
@@ -382,17 +344,6 @@ test "a terminal that stops reading delays nobody, and loses its session after a
 
 // ## Tares
 
-// Has Ann request a tare, which the left scale is told of.
-fn request_tare(number: Int) {
-  expect send("ann", "TARE") == "OK {number}"
-  expect receive("left") == "TARE {number}"
-}
-
-fn confirm_tare(number: Int) {
-  expect_ok("left", ["TARED {number}"])
-  expect receive("ann") == "EVENT TARED {number}"
-}
-
 test "only the paired scale can confirm a tare, and only the latest one" {
   with_workshop(() => {
     expect_ok("ann", ["OPEN ring issue gil"])
@@ -426,19 +377,6 @@ test "a tare's number isn't used again after a power cut" {
 
 // ## Readings
 
-// Has the left scale send a reading, which Ann is shown.
-fn show(reading: Str) {
-  expect_ok("left", ["READING {reading}"])
-  expect receive("ann") == "EVENT READING {reading}"
-}
-
-// Has Ann open a session on the left scale, and tare it.
-fn begin_session(open: Str, tare: Int) {
-  expect_ok("ann", ["OPEN {open}", "PAIR left"])
-  request_tare(tare)
-  confirm_tare(tare)
-}
-
 test "a reading is refused unless it's the paired scale's newest since the confirmed tare" {
   with_workshop(() => {
     begin_session("ring issue gil", 1)
@@ -471,26 +409,6 @@ test "a burst from the scale ends with the clerk seeing the tare and the last re
 }
 
 // ## Recording
-
-// Has Ann take a whole session, and returns the reply to her RECORD.
-fn weigh(open: Str, tare: Int, grams: Str) -> Text {
-  begin_session(open, tare)
-  show("{tare} 1 {grams} stable")
-  reply = send("ann", "RECORD {grams}")
-  expect receive("left") == "STOP"
-  reply
-}
-
-// Returns one field of a job, as Bob sees it.
-fn field(job: Str, name: Str) -> Text? {
-  prefix = "{name}="
-  reply = send("bob", "JOB {job}")
-  for word in reply.words() {
-    if word.strip_prefix(prefix) is some(value) { return value }
-  }
-
-  none
-}
 
 test "a job whose loss is within the tolerance closes on its return" {
   with_workshop(() => {
@@ -565,26 +483,6 @@ test "a scale that reconnects has to be paired and tared again, however it left"
 
     expect send("ann", "RECORD 12.500") == "ERR not_tared"
   })
-}
-
-// Signs the left scale in again, on a connection whose writes don't wait for their replies.
-fn connect_bare_scale() -> net.Conn {
-  close("left")
-  wait(1s)
-  scale = net.connect("127.0.0.1", scenarios.port)
-  scale.add("LOGIN scale {token("left")}\n")
-  wait(1s)
-  scale
-}
-
-// Has Ann's session show a stable weight from a left scale that never reads its connection.
-fn weigh_on_deaf_scale() -> net.Conn {
-  scale = connect_bare_scale()
-  expect_ok("ann", ["OPEN ring issue gil", "PAIR left"])
-  expect send("ann", "TARE") == "OK 1"
-  expect Net.write(scale, "TARED 1\nREADING 1 1 12.500 stable\n") is :sent
-  expect receive("ann") == "EVENT TARED 1\nEVENT READING 1 1 12.500 stable"
-  scale
 }
 
 test "a scale that has stopped reading is dropped after 30 silent seconds too" {
@@ -754,19 +652,6 @@ fn check_silent_clerk(plan: Map<Turn, Meanwhile>) {
 }
 
 // ## Withdrawals
-
-// Starts the workshop with a stable 12.500, numbered 5, in Ann's session on the left scale.
-fn with_ring_on_scale(scenario: fn()) {
-  with_workshop(() => {
-    begin_session("ring issue gil", 1)
-    show("1 5 12.500 stable")
-    scenario()
-  })
-}
-
-fn expect_ring_issued(grams: Str) {
-  expect send("ann", "RECORD {grams}") == "OK job=ring status=issued goldsmith=gil issued={grams}"
-}
 
 test "an overload withdraws the reading before it, once, and the next good one counts" {
   with_ring_on_scale(() => {
@@ -962,16 +847,6 @@ fn show_all(tare: Int, first: Int, weights: [Str]) {
   for i, weight in weights { show("{tare} {first + i} {weight}") }
 }
 
-fn expect_recorded(grams: Str, job_line: Str) {
-  expect send("ann", "RECORD {grams}") == "OK {job_line}"
-  expect receive("left") == "STOP"
-}
-
-fn cancel_session() {
-  expect_ok("ann", ["CANCEL"])
-  expect receive("left") == "STOP"
-}
-
 test "every kind of session falls back on its stable reading through flickers, and no further" {
   out = "job=ring status=issued goldsmith=gil"
   with_workshop(() => {
@@ -1151,30 +1026,6 @@ fn record_after(act: fn()) -> Text {
   })
 }
 
-// Returns all that a bare connection is sent, until there's a pause.
-fn read_all(connection: net.Conn) -> Text {
-  var bytes = List<u8>()
-  while tasks.limit_waits(100ms, () => Net.read(connection, edit bytes, 1 << 16)) is :ok(_) {}
-  bytes.utf8_lossy().trim_end()
-}
-
-// Has Ann open a session on a bare left scale, and tare it.
-fn begin_bare_session(scale: net.Conn, open: Str, tare: Int) {
-  _ = receive("ann")
-  expect_ok("ann", ["OPEN {open}", "PAIR left"])
-  expect send("ann", "TARE") == "OK {tare}"
-  scale.add("TARED {tare}\n")
-  expect read_all(scale).ends_with("TARE {tare}\nOK")
-  expect receive("ann") == "EVENT TARED {tare}"
-}
-
-// The lines that report one weight under each of these numbers.
-fn readings(tare: Int, first: Int, last: Int, weight: Str) -> Text {
-  var lines = ""
-  for number in first..=last { lines.add("READING {tare} {number} {weight}\n") }
-  lines
-}
-
 test "a RECORD doesn't overtake a burst of readings that reached the server before it" {
   with_workshop(() => {
     scale = connect_bare_scale()
@@ -1335,13 +1186,6 @@ test "a RECORD is answered as if the server had already run every whole line tha
 }
 
 // ## Sign-off
-
-// Leaves the job "ring" a milligram over the tolerance.
-fn hold_ring() {
-  expect weigh("ring issue gil", 1, "12.500").starts_with("OK")
-  expect weigh("ring return", 2, "12.449")
-    == "OK job=ring status=held goldsmith=gil issued=12.500 returned=12.449 loss=0.051 tolerance=0.050"
-}
 
 test "an excess loss keeps the job open until a supervisor signs it off" {
   with_workshop(() => {
@@ -1610,14 +1454,6 @@ test "a job takes 100 slips and then its return, and its totals can pass a tonne
 
 // ## Ledgers
 
-// Returns a job's weighings without their times.
-pub fn ledger(job: Str, client: Str = "ann") -> List<Text> {
-  reply = send(client, "LEDGER {job}")
-  lines = reply.lines()
-  expect lines[0] == "OK {lines.size - 1}"
-  lines[1..].map(line => Text(line.cut_text(" at=").0))
-}
-
 test "a ledger lists every weighing of its job" {
   with_workshop(() => {
     weigh_whole_ring()
@@ -1850,13 +1686,6 @@ test "no token is logged, saved or sent back, even from a line that's refused" {
 }
 
 // ## Races and failures
-
-// Signs a client in on a new connection, as it would after losing the server.
-pub fn reconnect(role: Str, name: Str) {
-  close(name)
-  wait(1s)
-  log_in(role, name)
-}
 
 test "a reading that crosses with a new tare is never recorded after it" {
   with_workshop(() => {

@@ -3,7 +3,7 @@
 // refused, and searches that history whenever a clerk tries to record a weight.
 import random
 import server/scenarios
-import ./main { ledger, reconnect, restart_workshop, send, with_workshop }
+import ./scenes/workshop { ledger, reconnect, restart_workshop, send, with_workshop }
 
 with scenarios
 

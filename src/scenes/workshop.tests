@@ -1,0 +1,149 @@
+// The helpers that this folder's tests share. Each test is a scene, which runs the real main on a
+// simulated network, disk and clock. Ann and Bob are clerks, left and right are scales, and Sue and
+// Sam are supervisors.
+import server/scenarios { close, power_loss, start, wait, write_bytes }
+import ../main { token, with_server }
+
+// ## Talking to the server
+
+// Sends a line on the named connection, which stays open, and returns all that then arrives.
+pub fn send(connection: Str, line: Str) -> Text {
+  write_bytes(connection, "{line}\n", 5s).bytes().utf8_lossy().trim_end()
+}
+
+pub fn receive(connection: Str) -> Text {
+  write_bytes(connection, "", 1s).bytes().utf8_lossy().trim_end()
+}
+
+pub fn expect_ok(connection: Str, lines: [Str]) {
+  for line in lines { expect send(connection, line) == "OK" }
+}
+
+// Sends text, and returns the reply if the server then closes the connection.
+pub fn last_words(connection: Str, text: Str) -> Text {
+  reply = write_bytes(connection, text, 1s)
+  expect reply.is_closed()
+  reply.bytes().utf8_lossy().trim_end()
+}
+
+// ## Signing in
+
+// The connection is named after the client.
+pub fn log_in(role: Str, name: Str) {
+  expect send(name, "LOGIN {role} {token(name)}") == "OK {name}"
+}
+
+// Signs a client in on a new connection, as it would after losing the server.
+pub fn reconnect(role: Str, name: Str) {
+  close(name)
+  wait(1s)
+  log_in(role, name)
+}
+
+pub fn log_everyone_in() {
+  for name in ["ann", "bob"] { log_in("clerk", name) }
+  for name in ["left", "right"] { log_in("scale", name) }
+  log_in("supervisor", "sue")
+}
+
+// Starts the server with two clerks, two scales and a supervisor signed in.
+pub fn with_workshop(scenario: fn()) {
+  with_server(() => {
+    log_everyone_in()
+    scenario()
+  })
+}
+
+// Cuts the power, starts the server with this tolerance, and signs everyone in again.
+pub fn restart_workshop(tolerance: Str = "0.050") {
+  power_loss()
+  start(["--listen", "127.0.0.1:8090", "--tolerance", tolerance])
+  for name in ["ann", "bob", "left", "right", "sue"] { close(name) }
+  log_everyone_in()
+}
+
+// ## Weighing
+
+// Has Ann request a tare, which the left scale is told of.
+pub fn request_tare(number: Int) {
+  expect send("ann", "TARE") == "OK {number}"
+  expect receive("left") == "TARE {number}"
+}
+
+pub fn confirm_tare(number: Int) {
+  expect_ok("left", ["TARED {number}"])
+  expect receive("ann") == "EVENT TARED {number}"
+}
+
+// Has Ann open a session on the left scale, and tare it.
+pub fn begin_session(open: Str, tare: Int) {
+  expect_ok("ann", ["OPEN {open}", "PAIR left"])
+  request_tare(tare)
+  confirm_tare(tare)
+}
+
+// Has the left scale send a reading, which Ann is shown.
+pub fn show(reading: Str) {
+  expect_ok("left", ["READING {reading}"])
+  expect receive("ann") == "EVENT READING {reading}"
+}
+
+// Has Ann take a whole session, and returns the reply to her RECORD.
+pub fn weigh(open: Str, tare: Int, grams: Str) -> Text {
+  begin_session(open, tare)
+  show("{tare} 1 {grams} stable")
+  reply = send("ann", "RECORD {grams}")
+  expect receive("left") == "STOP"
+  reply
+}
+
+pub fn expect_recorded(grams: Str, job_line: Str) {
+  expect send("ann", "RECORD {grams}") == "OK {job_line}"
+  expect receive("left") == "STOP"
+}
+
+pub fn expect_ring_issued(grams: Str) {
+  expect send("ann", "RECORD {grams}") == "OK job=ring status=issued goldsmith=gil issued={grams}"
+}
+
+pub fn cancel_session() {
+  expect_ok("ann", ["CANCEL"])
+  expect receive("left") == "STOP"
+}
+
+// Starts the workshop with a stable 12.500, numbered 5, in Ann's session on the left scale.
+pub fn with_ring_on_scale(scenario: fn()) {
+  with_workshop(() => {
+    begin_session("ring issue gil", 1)
+    show("1 5 12.500 stable")
+    scenario()
+  })
+}
+
+// Leaves the job "ring" a milligram over the tolerance.
+pub fn hold_ring() {
+  expect weigh("ring issue gil", 1, "12.500").starts_with("OK")
+  expect weigh("ring return", 2, "12.449")
+    == "OK job=ring status=held goldsmith=gil issued=12.500 returned=12.449 loss=0.051 tolerance=0.050"
+}
+
+// ## Reading jobs back
+
+// Returns one field of a job, as Bob sees it.
+pub fn field(job: Str, name: Str) -> Text? {
+  prefix = "{name}="
+  reply = send("bob", "JOB {job}")
+  for word in reply.words() {
+    if word.strip_prefix(prefix) is some(value) { return value }
+  }
+
+  none
+}
+
+// Returns a job's weighings without their times.
+pub fn ledger(job: Str, client: Str = "ann") -> List<Text> {
+  reply = send(client, "LEDGER {job}")
+  lines = reply.lines()
+  expect lines[0] == "OK {lines.size - 1}"
+  lines[1..].map(line => Text(line.cut_text(" at=").0))
+}
