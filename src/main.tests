@@ -6,15 +6,16 @@ import tasks
 import time
 import server/scenarios {
   Checkpoint, DiskFault, checkpoint, close, count_writes_containing, day, move_clock, power_loss,
-  send_sigterm, set_disk_fault, start, wait, write_bytes, write_bytes_until, write_file,
+  send_sigterm, set_disk_fault, start, wait, write_bytes, write_file,
 }
 import ./scenes/bare {
   begin_bare_session, connect_bare_scale, read_all, readings, weigh_on_deaf_scale,
 }
 import ./scenes/workshop {
   begin_session, cancel_session, confirm_tare, expect_ok, expect_recorded, expect_ring_issued,
-  field, hold_ring, last_words, ledger, log_everyone_in, log_in, receive, reconnect, request_tare,
-  restart_workshop, send, show, weigh, with_ring_on_scale, with_workshop,
+  expect_stamp, field, hold_ring, last_words, ledger, log_everyone_in, log_in, put_on_scale,
+  receive, reconnect, record, request_tare, restart_workshop, send, show, weigh, with_ring_on_scale,
+  with_workshop,
 }
 
 with scenarios
@@ -1003,19 +1004,6 @@ test "when a RECORD crosses with a flicker, the stable reading is recorded which
 
 // ## Lines ahead of a RECORD
 
-fn is_reply(line: Str) -> Bool { line.starts_with("OK") or line.starts_with("ERR") }
-
-// Returns the reply to a clerk's RECORD, without the events around it.
-fn record(grams: Str, clerk: Str = "ann", timeout: Duration = 3s) -> Text {
-  heard = write_bytes_until(
-    clerk,
-    "RECORD {grams}\n",
-    timeout,
-    reply => reply.bytes().utf8_lossy().lines().any(is_reply),
-  )
-  heard.bytes().utf8_lossy().lines().filter(is_reply).join("\n")
-}
-
 // Has Ann record 12.500 as soon as `act` is done. The server's tasks then run in any order, but the
 // network delays nothing, so whatever `act` sent has reached the server.
 fn record_after(act: fn()) -> Text {
@@ -1542,27 +1530,6 @@ test "jobs from either earlier build have ledgers and balances, and one that's o
 }
 
 // ## Who and when
-
-// Sends a line that has to be accepted, and checks that the job's field has the time of that.
-fn expect_stamp(connection: Str, line: Str, job: Str, name: Str) -> Moment {
-  wait(5s)  // so that the time of an earlier step won't do
-  sent = checkpoint().at
-  expect send(connection, line).starts_with("OK job={job} ")
-  answered = checkpoint().at
-
-  stamp = time.parse(field(job, name) else "") else panic("{name} isn't a time")
-  expect sent <= stamp.ms() <= answered
-  stamp
-}
-
-// Has the clerk open a session on the scale, which shows a stable weight.
-fn put_on_scale(clerk: Str, scale: Str, open: Str, tare: Int, reading: Int, grams: Str) {
-  expect_ok(clerk, ["OPEN {open}", "PAIR {scale}"])
-  expect send(clerk, "TARE") == "OK {tare}"
-  expect receive(scale) == "TARE {tare}"
-  expect_ok(scale, ["TARED {tare}", "READING {tare} {reading} {grams} stable"])
-  expect receive(clerk) == "EVENT TARED {tare}\nEVENT READING {tare} {reading} {grams} stable"
-}
 
 test "a job keeps its goldsmith, and who weighed and signed it, when, and from which reading" {
   (issuer, receiver, goldsmith) = each(("ann", "bob", "guy"), ("bob", "ann", "Zoe_9"))

@@ -1,7 +1,10 @@
 // The helpers that this folder's tests share. Each test is a scene, which runs the real main on a
 // simulated network, disk and clock. Ann and Bob are clerks, left and right are scales, and Sue and
 // Sam are supervisors.
-import server/scenarios { close, power_loss, start, wait, write_bytes }
+import time
+import server/scenarios {
+  checkpoint, close, power_loss, start, wait, write_bytes, write_bytes_until,
+}
 import ../main { token, with_server }
 
 // ## Talking to the server
@@ -88,6 +91,28 @@ pub fn show(reading: Str) {
   expect receive("ann") == "EVENT READING {reading}"
 }
 
+// Has the clerk open a session on the scale, which shows a stable weight.
+pub fn put_on_scale(clerk: Str, scale: Str, open: Str, tare: Int, reading: Int, grams: Str) {
+  expect_ok(clerk, ["OPEN {open}", "PAIR {scale}"])
+  expect send(clerk, "TARE") == "OK {tare}"
+  expect receive(scale) == "TARE {tare}"
+  expect_ok(scale, ["TARED {tare}", "READING {tare} {reading} {grams} stable"])
+  expect receive(clerk) == "EVENT TARED {tare}\nEVENT READING {tare} {reading} {grams} stable"
+}
+
+fn is_reply(line: Str) -> Bool { line.starts_with("OK") or line.starts_with("ERR") }
+
+// Returns the reply to a clerk's RECORD, without the events around it.
+pub fn record(grams: Str, clerk: Str = "ann", timeout: Duration = 3s) -> Text {
+  heard = write_bytes_until(
+    clerk,
+    "RECORD {grams}\n",
+    timeout,
+    reply => reply.bytes().utf8_lossy().lines().any(is_reply),
+  )
+  heard.bytes().utf8_lossy().lines().filter(is_reply).join("\n")
+}
+
 // Has Ann take a whole session, and returns the reply to her RECORD.
 pub fn weigh(open: Str, tare: Int, grams: Str) -> Text {
   begin_session(open, tare)
@@ -146,4 +171,16 @@ pub fn ledger(job: Str, client: Str = "ann") -> List<Text> {
   lines = reply.lines()
   expect lines[0] == "OK {lines.size - 1}"
   lines[1..].map(line => Text(line.cut_text(" at=").0))
+}
+
+// Sends a line that has to be accepted, and checks that the job's field has the time of that.
+pub fn expect_stamp(connection: Str, line: Str, job: Str, name: Str) -> Moment {
+  wait(5s)  // so that the time of an earlier step won't do
+  sent = checkpoint().at
+  expect send(connection, line).starts_with("OK job={job} ")
+  answered = checkpoint().at
+
+  stamp = time.parse(field(job, name) else "") else panic("{name} isn't a time")
+  expect sent <= stamp.ms() <= answered
+  stamp
 }
