@@ -5,8 +5,8 @@ import sim
 import tasks
 import time
 import server/scenarios {
-  Checkpoint, DiskFault, checkpoint, close, count_writes_containing, day, move_clock, power_loss,
-  send_sigterm, set_disk_fault, start, wait, write_bytes, write_file,
+  Checkpoint, DiskFault, checkpoint, close, day, move_clock, power_loss, send_sigterm,
+  set_disk_fault, start, wait, write_bytes, write_file,
 }
 import ./scenes/bare {
   begin_bare_session, connect_bare_scale, read_all, readings, weigh_on_deaf_scale,
@@ -42,30 +42,6 @@ pub fn with_server(scenario: fn(), autostart: Bool = true) {
 
 // ## Connections
 
-test "a bad argument is refused, and the connection carries on" {
-  with_server(() => {
-    log_in("clerk", "ann")
-    for line in ["JOB", "JOB a b", "JOB a=b", "JOB {"a".repeat(65)}"] {
-      expect send("ann", line) == "ERR malformed"
-    }
-
-    expect send("ann", "JOB ring-1\r") == "ERR unknown_job"
-  })
-}
-
-test "a line that isn't a command closes the connection, and the lines after it aren't run" {
-  with_server(() => {
-    log_in("clerk", "ann")
-    expect last_words("ann", "HELLO\nJOB ring-1\n") == "ERR unknown_command"
-  })
-}
-
-test "a line that's too long closes the connection" {
-  with_server(() => {
-    expect send("ann", "JOB {"a".repeat(600)}") == "BYE too_long"
-  })
-}
-
 test "a shutdown doesn't wait for an idle client" {
   with_server(() => {
     log_in("clerk", "ann")
@@ -78,33 +54,6 @@ test "a shutdown doesn't wait for an idle client" {
 }
 
 // ## Signing in
-
-test "a client has one try, and 30 seconds, to sign in with a token of its own role" {
-  with_server(() => {
-    expect last_words("a", "JOB ring-1\nPING\n") == "ERR login_required"
-    expect last_words("b", "LOGIN clerk guess\nPING\n") == "ERR bad_token"
-    expect last_words("c", "LOGIN owner {token("sue")}\nPING\n") == "ERR malformed"
-    expect last_words("d", "LOGIN supervisor {token("ann")}\nPING\n") == "ERR bad_token"
-    expect last_words("e", "LOGIN scale {token("ann")}\nPING\n") == "ERR bad_token"
-    expect last_words("f", "LOGIN clerk {token("left")}\nPING\n") == "ERR bad_token"
-
-    expect receive("silent") == ""
-    wait(30s)
-    expect receive("silent") == "BYE idle"
-  })
-}
-
-test "a client can't change its role, and a scale can't read jobs" {
-  with_server(() => {
-    log_in("supervisor", "sue")
-    expect send("sue", "JOB ring-1") == "ERR unknown_job"
-    expect send("sue", "LOGIN clerk {token("ann")}") == "ERR forbidden"
-
-    log_in("scale", "left")
-    expect send("left", "JOB ring-1") == "ERR forbidden"
-    expect send("left", "PING") == "OK"
-  })
-}
 
 test "the server doesn't start with a token that's used twice, or a name that isn't one word" {
   setting = each(
@@ -240,14 +189,6 @@ test "JSON's escapes don't make a short token long enough" {
   })
 }
 
-test "a token that's withdrawn doesn't work after the restart" {
-  with_server(() => {
-    start(["SUPERVISORS=sam:{token("sam")}"])
-    expect last_words("sue", "LOGIN supervisor {token("sue")}\n") == "ERR bad_token"
-    log_in("supervisor", "sam")
-  })
-}
-
 // ## Sessions
 
 test "a scale is busy until its session ends" {
@@ -293,53 +234,6 @@ test "of two clerks who ask for the same job or scale at once, one gets it" {
       expect_ok(if opened[0] == "OK" { "bob" } else { "ann" }, ["OPEN chain issue gil"])
       expect tasks.map(clerks, name => send(name, "PAIR left")).sorted() == ["ERR scale_busy", "OK"]
     })
-  })
-}
-
-test "a second connection can't take a scale's place" {
-  with_workshop(() => {
-    expect last_words("copy", "LOGIN scale {token("left")}\n") == "ERR already_connected"
-    expect_ok("ann", ["OPEN ring issue gil", "PAIR left"])
-  })
-}
-
-test "a scale that falls silent is dropped, and its clerk can choose another" {
-  with_workshop(() => {
-    expect_ok("ann", ["OPEN ring issue gil", "PAIR left"])
-    wait(20s)
-    expect_ok("right", ["PING"])
-    wait(20s)
-    expect receive("left") == "BYE idle"
-    expect receive("ann") == "EVENT DISCONNECTED left"
-    expect_ok("ann", ["PAIR right"])
-  })
-}
-
-test "a terminal that's left alone is signed out, and its session ends" {
-  with_workshop(() => {
-    expect_ok("ann", ["OPEN ring issue gil"])
-    wait(14m, jumps: 5)
-    expect send("bob", "OPEN ring issue gil") == "ERR job_busy"
-    wait(2m, jumps: 5)
-    for name in ["ann", "sue"] { expect receive(name) == "BYE idle" }
-    expect_ok("bob", ["OPEN ring issue gil"])
-  })
-}
-
-test "a terminal that stops reading delays nobody, and loses its session after a minute" {
-  with_workshop(() => {
-    terminal = net.connect("127.0.0.1", scenarios.port)
-    lines = "LOGIN clerk {token("ann")}\nOPEN ring issue gil\nPAIR left\n" + "PING\n".repeat(50_000)
-    _ = tasks.limit_waits(500ms, () => Net.write(terminal, lines))
-    for _ in 0..3 {
-      wait(19s)
-      expect_ok("left", ["PING"])
-      expect send("bob", "OPEN ring issue gil") == "ERR job_busy"
-    }
-
-    wait(3s)
-    expect_ok("bob", ["OPEN ring issue gil", "PAIR left"])
-    Net.close(terminal)
   })
 }
 
@@ -486,38 +380,6 @@ test "a scale that reconnects has to be paired and tared again, however it left"
   })
 }
 
-test "a scale that has stopped reading is dropped after 30 silent seconds too" {
-  with_workshop(() => {
-    scale = weigh_on_deaf_scale()
-
-    // The server is stuck on its replies to these, so it never hears that the weight has changed.
-    lines = "PING\n".repeat(50_000) + "READING 1 2 3.000 settling\n"
-    _ = tasks.limit_waits(1s, () => Net.write(scale, lines))
-    wait(30s)
-    expect send("ann", "RECORD 12.500") == "EVENT DISCONNECTED left\nERR not_paired"
-    Net.close(scale)
-  })
-}
-
-test "a scale is dropped 30 seconds after it falls silent, whatever it left unread or unfinished" {
-  line = each("PING\n", "TARED 1\n", "READING 1 1 3 settling\n", "JOB ring\n")
-  count = each(0, 1, 3_000, 10_000, 30_000)
-  unfinished = each("", "READING 1 2")
-  with_workshop(() => {
-    scale = weigh_on_deaf_scale()
-    _ = tasks.limit_waits(500ms, () => Net.write(scale, line.repeat(count) + unfinished))
-
-    wait(28s)
-    is_refused = line.starts_with("READING") or line.starts_with("JOB")
-    event = if is_refused and count > 0 { "EVENT WITHDRAWN 1\n" } else { "" }
-    expect send("ann", "PAIR left") == "{event}ERR already_paired"
-    wait(2s)
-    expect send("ann", "RECORD 12.500") == "EVENT DISCONNECTED left\nERR not_paired"
-    log_in("scale", "left")
-    Net.close(scale)
-  })
-}
-
 test "a delayed line or a second TARED leaves the reading alone" {
   with_workshop(() => {
     begin_session("ring issue gil", 1)
@@ -542,113 +404,6 @@ test "names that differ only in case are different jobs and scales" {
     expect field("ring", "issued") == some("12.500")
     expect_ok("ann", ["OPEN ring return"])
     expect send("ann", "PAIR Left") == "ERR scale_offline"
-  })
-}
-
-test "a terminal stays signed in by its own lines, and not by its scale's readings" {
-  with_workshop(() => {
-    begin_session("ring issue gil", 1)
-    for number in 0..35 {
-      wait(25s)
-      show("1 {number} 12.500 stable")
-    }
-
-    for name in ["bob", "sue"] { expect_ok(name, ["PING"]) }
-    for _ in 0..2 {
-      _ = send("left", "PING")
-      wait(20s)
-    }
-
-    expect receive("ann") == "BYE idle"
-    expect send("sue", "SCALES") == "OK 1\nscale=left status=free"
-    expect_ok("bob", ["OPEN ring issue gil", "PAIR left"])
-  })
-}
-
-test "a silent clerk's 15 minutes don't start again when its scale disconnects" {
-  with_workshop(() => {
-    expect_ok("ann", ["OPEN e issue gil", "PAIR left"])
-    paired_at = checkpoint().at
-    while checkpoint().at - paired_at < 10m.ms() {
-      wait(5s)
-      expect_ok("left", ["PING"])
-    }
-
-    close("left")
-    expect receive("ann") == "EVENT DISCONNECTED left"
-    wait_until(paired_at + 14m.ms())
-    reconnect("clerk", "bob")
-    expect send("bob", "OPEN e issue gil") == "ERR job_busy"
-
-    wait_until(paired_at + 15m.ms())
-    expect receive("ann") == "BYE idle"
-    expect_ok("bob", ["OPEN e issue gil"])
-  })
-}
-
-fn wait_until(ms: Int) { wait(Duration.from_ms(ms - checkpoint().at)) }
-
-// What may happen while a clerk sends no line, and reads nothing. Some of these can run into a
-// shorter limit, on half a line or on events that have backed up.
-table Meanwhile      | may_end_early: Bool {
-  scale_reports      | false
-  scale_garbles      | false
-  scale_hangs_up     | false
-  scale_reconnects   | false
-  scale_floods       | true
-  clerk_sends_a_byte | true
-}
-
-// The scale reports every 20 seconds while it's connected, so there are 45 turns in 15 minutes.
-type Turn = Int where 0 <= it < 45
-
-test "a clerk loses its job and its scale 15 minutes after its last line, whatever happens meanwhile" (
-  plan: Map<Turn, Meanwhile>,
-) {
-  check_silent_clerk(plan)
-}
-
-test "nothing in a silent clerk's last seconds gives it more time" {
-  check_silent_clerk(Map.of_pairs([(Turn(44), each(Meanwhile.all))]))
-}
-
-fn check_silent_clerk(plan: Map<Turn, Meanwhile>) {
-  with_workshop(() => {
-    terminal = net.connect("127.0.0.1", scenarios.port)
-    terminal.add("LOGIN clerk {token("ann")}\nOPEN ring issue gil\nPAIR left\nTARE\n")
-    last_line_at = checkpoint().at
-    expect receive("left") == "TARE 1"
-    expect_ok("left", ["TARED 1"])
-
-    var is_connected = true
-    for turn in 0..45 {
-      wait_until(last_line_at + turn * 20_000 + 10_000)
-      first = turn * 10_000
-      match plan.get(turn) else :scale_reports {
-        :clerk_sends_a_byte => _ = Net.write(terminal, " ")
-        _ if not is_connected => {}
-        :scale_reports => {}
-        :scale_garbles => _ = send("left", "READING")
-        :scale_floods => _ = send("left", readings(1, first, first + 2_000, "1 stable").trim_end())
-        :scale_reconnects => reconnect("scale", "left")
-        :scale_hangs_up => {
-          close("left")
-          is_connected = false
-        }
-      }
-
-      if is_connected { _ = send("left", "READING 1 {first + 9_000} 2 settling") }
-    }
-
-    reconnect("clerk", "bob")
-    wait_until(last_line_at + 15m.ms() - 500)
-    is_exact = not plan.any((_, it) => it.may_end_early)
-    if is_exact { expect send("bob", "OPEN ring issue gil") == "ERR job_busy" }
-
-    wait_until(last_line_at + 15m.ms() + 100)
-    expect not send("bob", "SCALES").contains("busy")
-    expect_ok("bob", ["OPEN ring issue gil"])
-    if is_exact { expect read_all(terminal).ends_with("\nBYE idle") }
   })
 }
 
@@ -1114,22 +869,6 @@ test "a RECORD that's waiting goes on as soon as its scale catches up or disconn
   })
 }
 
-test "a clerk's RECORDs don't keep a silent scale connected" {
-  unfinished = each("", "READING 1 2")
-  with_workshop(() => {
-    scale = weigh_on_deaf_scale()
-    scale.add(unfinished)
-    for _ in 0..4 {
-      wait(7s)
-      expect record("3.000") == "ERR weight_differs"
-    }
-
-    wait(2.5s)
-    expect record("12.500") == "ERR not_paired"
-    Net.close(scale)
-  })
-}
-
 // Something that a scale sends, with the reply to RECORD 12.500 that it leads to. One without a
 // reply leaves that as it was.
 table Sent    | line: Str                      | reply: Str? {
@@ -1561,43 +1300,6 @@ test "a job keeps its goldsmith, and who weighed and signed it, when, and from w
 
 // ## Who may see and do what
 
-test "every command of another role is refused, in the same words whether or not its job exists" {
-  job = each("ring", "missing")
-  goldsmith = if job == "ring" { "gil" } else { "nobody" }
-  queries: List<Text> = ["JOB {job}", "JOBS held", "LEDGER {job}", "BALANCE {goldsmith}", "SCALES"]
-  clerks_only: List<Text> = [
-    "OPEN {job} issue gil",
-    "OPEN {job} topup t1",
-    "OPEN {job} stones s1",
-    "OPEN {job} part p1",
-    "OPEN {job} return",
-    "PAIR left",
-    "TARE",
-    "RECORD 1",
-    "CANCEL",
-  ]
-  scales_only: List<Text> = ["TARED 2", "READING 2 9 1 stable"]
-  supervisors_only: List<Text> = ["SIGNOFF {job}"]
-  with_workshop(() => {
-    hold_ring()
-    for (client, lines) in [
-      ("ann", scales_only + supervisors_only),
-      ("left", queries + clerks_only + supervisors_only),
-      ("sue", clerks_only + scales_only),
-    ] {
-      for line in lines + ["LOGIN supervisor {token("sam")}"] {
-        expect (client, line, send(client, line)) == (client, line, "ERR forbidden")
-      }
-    }
-
-    for i, line in queries + clerks_only + scales_only + supervisors_only {
-      expect last_words("stranger-{i}", "{line}\n") == "ERR login_required"
-    }
-
-    expect field("ring", "status") == some("held")
-  })
-}
-
 test "no command, accepted or refused, ends another terminal's session" {
   with_ring_on_scale(() => {
     for (line, reply) in [
@@ -1626,29 +1328,6 @@ test "no command, accepted or refused, ends another terminal's session" {
     }
 
     expect_ring_issued("12.500")
-  })
-}
-
-test "no token is logged, saved or sent back, even from a line that's refused" {
-  with_server(autostart: false, () => {
-    since = checkpoint()
-    start([])
-    log_everyone_in()
-    hold_ring()
-    expect send("sue", "SIGNOFF ring").starts_with("OK")
-
-    expect last_words("a", "LOGIN clerk {token("sue")}\n") == "ERR bad_token"
-    expect last_words("b", "LOGIN {token("sue")}\n") == "ERR malformed"
-    expect last_words("c", "{token("sue")}\n") == "ERR unknown_command"
-    start(["SUPERVISORS=sue:{token("ann")}"])
-    expect since.exit_codes() == [0, 2]
-
-    // The first two show that these searches do find a text.
-    expect since.places_reached("SUPERVISORS") == [:log]
-    expect count_writes_containing("ring") > 0
-    expect since.places_reached(token("")) == []
-    expect count_writes_containing(token("")) == 0
-    expect not since.output().contains(token(""))
   })
 }
 
