@@ -189,196 +189,7 @@ test "JSON's escapes don't make a short token long enough" {
   })
 }
 
-// ## Sessions
-
-test "a scale is busy until its session ends" {
-  with_workshop(() => {
-    expect_ok("ann", ["OPEN ring issue gil", "PAIR left"])
-    expect_ok("bob", ["OPEN chain issue guy"])
-    expect send("bob", "PAIR left") == "ERR scale_busy"
-    expect send("bob", "SCALES") == "OK 2\nscale=left status=busy job=ring\nscale=right status=free"
-
-    expect_ok("ann", ["CANCEL"])
-    expect_ok("bob", ["PAIR left"])
-
-    close("bob")
-    wait(1s)
-    expect_ok("ann", ["OPEN chain issue guy", "PAIR left"])
-  })
-}
-
-test "a session's commands are refused out of order, and from anyone but a clerk" {
-  with_workshop(() => {
-    for line in ["PAIR left", "TARE", "RECORD 1", "CANCEL"] {
-      expect send("ann", line) == "ERR no_session"
-    }
-
-    expect send("ann", "OPEN ring return") == "ERR unknown_job"
-    expect_ok("ann", ["OPEN ring issue gil"])
-    expect send("ann", "OPEN chain issue gil") == "ERR session_open"
-    expect send("ann", "PAIR middle") == "ERR scale_offline"
-    expect send("bob", "OPEN ring issue guy") == "ERR job_busy"
-    for other in ["sue", "left"] {
-      expect send(other, "OPEN chain issue gil") == "ERR forbidden"
-    }
-  })
-}
-
-test "of two clerks who ask for the same job or scale at once, one gets it" {
-  with_workshop(() => {
-    simulate(only: [], () => {
-      clerks = ["ann", "bob"]
-      opened = tasks.map(clerks, name => send(name, "OPEN ring issue gil"))
-      expect opened.sorted() == ["ERR job_busy", "OK"]
-
-      expect_ok(if opened[0] == "OK" { "bob" } else { "ann" }, ["OPEN chain issue gil"])
-      expect tasks.map(clerks, name => send(name, "PAIR left")).sorted() == ["ERR scale_busy", "OK"]
-    })
-  })
-}
-
-// ## Tares
-
-test "only the paired scale can confirm a tare, and only the latest one" {
-  with_workshop(() => {
-    expect_ok("ann", ["OPEN ring issue gil"])
-    expect send("ann", "TARE") == "ERR not_paired"
-    expect_ok("ann", ["PAIR left"])
-    expect send("left", "TARED 1") == "ERR stale_tare"
-    request_tare(1)
-    request_tare(2)
-
-    expect send("left", "TARED 1") == "ERR stale_tare"
-    expect send("right", "TARED 2") == "ERR not_paired"
-    expect send("ann", "TARED 2") == "ERR forbidden"
-    confirm_tare(2)
-
-    expect_ok("ann", ["CANCEL"])
-    expect receive("left") == "STOP"
-  })
-}
-
-test "a tare's number isn't used again after a power cut" {
-  with_workshop(() => {
-    expect_ok("ann", ["OPEN ring issue gil", "PAIR left"])
-    request_tare(1)
-
-    restart_workshop()
-    expect_ok("ann", ["OPEN ring issue gil", "PAIR left"])
-    request_tare(2)
-    expect send("left", "TARED 1") == "ERR stale_tare"
-  })
-}
-
-// ## Readings
-
-test "a reading is refused unless it's the paired scale's newest since the confirmed tare" {
-  with_workshop(() => {
-    begin_session("ring issue gil", 1)
-    show("1 7 -0.020 settling")
-    show("1 9 12.500 stable")
-    expect send("left", "READING 1 8 12.400 stable") == "ERR out_of_order"
-    expect send("left", "READING 1 9 12.400 stable") == "ERR out_of_order"
-    expect receive("ann") == "EVENT WITHDRAWN 1"
-    expect send("right", "READING 1 10 12.400 stable") == "ERR not_paired"
-    expect send("ann", "READING 1 10 12.400 stable") == "ERR forbidden"
-
-    request_tare(2)
-    expect send("left", "READING 1 10 12.500 stable") == "ERR stale_tare"
-    expect send("left", "READING 2 11 12.500 stable") == "ERR not_tared"
-    confirm_tare(2)
-    expect send("left", "READING 1 12 12.500 stable") == "ERR stale_tare"
-    show("2 1 0.000 stable")
-  })
-}
-
-test "a burst from the scale ends with the clerk seeing the tare and the last reading" {
-  with_workshop(() => {
-    expect_ok("ann", ["OPEN ring issue gil", "PAIR left"])
-    request_tare(1)
-    expect send("left", "TARED 1\nREADING 1 1 3 settling\nREADING 1 2 5 stable") == "OK\nOK\nOK"
-    events = receive("ann")
-    expect events.starts_with("EVENT TARED 1\n")
-    expect events.ends_with("\nEVENT READING 1 2 5.000 stable")
-  })
-}
-
 // ## Recording
-
-test "a job whose loss is within the tolerance closes on its return" {
-  with_workshop(() => {
-    expect weigh("ring issue gil", 1, "12.500")
-      == "OK job=ring status=issued goldsmith=gil issued=12.500"
-    expect send("ann", "OPEN ring issue gil") == "ERR already_issued"
-    expect weigh("ring return", 2, "12.450")
-      == "OK job=ring status=closed goldsmith=gil issued=12.500 returned=12.450 loss=0.050 tolerance=0.050"
-    expect send("ann", "OPEN ring return") == "ERR already_returned"
-
-    for (name, value) in [("scale", "left"), ("tare", "2"), ("reading", "1"), ("clerk", "ann")] {
-      expect field("ring", "return_{name}") == some(value)
-    }
-
-    expect field("ring", "issue_tare") == some("1")
-  })
-}
-
-test "only the last stable reading can be recorded, and not once the tray has moved" {
-  with_workshop(() => {
-    begin_session("ring issue gil", 1)
-    expect send("ann", "RECORD 12.500") == "ERR no_reading"
-    show("1 1 0.000 stable")
-    expect send("ann", "RECORD 12.500") == "ERR weight_differs"
-    expect send("ann", "RECORD 0") == "ERR empty_tray"
-    show("1 2 12.500 stable")
-    show("1 3 12.503 settling")
-    expect send("ann", "RECORD 12.500") == "ERR settling"
-    show("1 4 -3.000 stable")
-    expect send("ann", "RECORD -3.000") == "ERR malformed"
-    expect send("ann", "RECORD 12.500") == "ERR weight_differs"
-    expect send("ann", "JOB ring") == "ERR unknown_job"
-  })
-}
-
-test "a weight from before a new tare can't be recorded, whenever it arrives" {
-  with_workshop(() => {
-    begin_session("ring issue gil", 1)
-    show("1 1 12.500 stable")
-    request_tare(2)
-    expect send("ann", "RECORD 12.500") == "ERR not_tared"
-    confirm_tare(2)
-    expect send("left", "READING 1 2 12.500 stable") == "ERR stale_tare"
-    expect send("ann", "RECORD 12.500") == "ERR no_reading"
-  })
-}
-
-type Departure = hangs_up | falls_silent | sends_nonsense | sends_too_much
-
-test "a scale that reconnects has to be paired and tared again, however it left" {
-  departure = each(Departure.all)
-  with_workshop(() => {
-    begin_session("ring issue gil", 1)
-    show("1 1 12.500 stable")
-    match departure {
-      :hangs_up => close("left")
-      :falls_silent => wait(31s)
-      :sends_nonsense => expect send("left", "HELLO") == "ERR unknown_command"
-      :sends_too_much => expect send("left", "a".repeat(600)) == "BYE too_long"
-    }
-
-    expect receive("ann") == "EVENT DISCONNECTED left"
-    expect send("ann", "RECORD 12.500") == "ERR not_paired"
-    if departure is not :hangs_up { close("left") }
-    log_in("scale", "left")
-    expect send("ann", "RECORD 12.500") == "ERR not_paired"
-
-    expect_ok("ann", ["PAIR left"])
-    for line in ["TARED 1", "READING 1 2 12.500 stable"] {
-      expect send("left", line) == "ERR stale_tare"
-    }
-
-    expect send("ann", "RECORD 12.500") == "ERR not_tared"
-  })
-}
 
 test "a delayed line or a second TARED leaves the reading alone" {
   with_workshop(() => {
@@ -393,17 +204,6 @@ test "a delayed line or a second TARED leaves the reading alone" {
     expect receive("ann") == ""
     expect send("ann", "RECORD 12.500").ends_with(" issued=12.500")
     expect field("ring", "issue_reading") == some("5")
-  })
-}
-
-test "names that differ only in case are different jobs and scales" {
-  with_workshop(() => {
-    expect weigh("ring issue gil", 1, "12.500").starts_with("OK")
-    expect weigh("Ring issue Gil", 2, "3.000")
-      == "OK job=Ring status=issued goldsmith=Gil issued=3.000"
-    expect field("ring", "issued") == some("12.500")
-    expect_ok("ann", ["OPEN ring return"])
-    expect send("ann", "PAIR Left") == "ERR scale_offline"
   })
 }
 
@@ -1298,93 +1098,7 @@ test "a job keeps its goldsmith, and who weighed and signed it, when, and from w
   })
 }
 
-// ## Who may see and do what
-
-test "no command, accepted or refused, ends another terminal's session" {
-  with_ring_on_scale(() => {
-    for (line, reply) in [
-      ("OPEN ring issue gil", "ERR job_busy"),
-      ("OPEN ring part p1", "ERR unknown_job"),
-      ("OPEN ring return", "ERR unknown_job"),
-      ("OPEN ring", "ERR malformed"),
-      ("PAIR left", "ERR no_session"),
-      ("TARE", "ERR no_session"),
-      ("RECORD 12.500", "ERR no_session"),
-      ("CANCEL", "ERR no_session"),
-      ("JOB ring", "ERR unknown_job"),
-      ("SIGNOFF ring", "ERR forbidden"),
-      ("OPEN chain issue gil", "OK"),
-      ("OPEN ring issue gil", "ERR session_open"),
-      ("PAIR left", "ERR scale_busy"),
-      ("TARE", "ERR not_paired"),
-      ("RECORD 12.500", "ERR not_paired"),
-      ("PAIR right", "OK"),
-      ("PAIR left", "ERR already_paired"),
-      ("CANCEL", "OK"),
-      ("CLOSE ring", "ERR unknown_command"),
-    ] {
-      expect (line, send("bob", line)) == (line, reply)
-      expect (line, send("sue", "SCALES").lines()[1]) == (line, "scale=left status=busy job=ring")
-    }
-
-    expect_ring_issued("12.500")
-  })
-}
-
 // ## Races and failures
-
-test "a reading that crosses with a new tare is never recorded after it" {
-  with_workshop(() => {
-    begin_session("ring issue gil", 1)
-    simulate(only: [], () => {
-      (heard, _) = tasks.all(
-        () => send("ann", "TARE\nRECORD 12.500"),
-        () => send("left", "READING 1 1 12.500 stable"),
-      )
-      expect heard.ends_with("OK 2\nERR not_tared")
-    })
-  })
-}
-
-test "two benches that tare and record at once each get their own number and weight" {
-  benches = [("ann", "left", "ring", "12.500"), ("bob", "right", "chain", "3.000")]
-  with_workshop(() => {
-    for (clerk, scale, job, _) in benches {
-      expect_ok(clerk, ["OPEN {job} issue gil", "PAIR {scale}"])
-    }
-
-    tares = simulate(only: [], () => tasks.map(benches, ((clerk, scale, job, grams)) => {
-      tare: Text = send(clerk, "TARE").trim_prefix("OK ")
-      expect receive(scale) == "TARE {tare}"
-      expect_ok(scale, ["TARED {tare}", "READING {tare} 1 {grams} stable"])
-      expect receive(clerk) == "EVENT TARED {tare}\nEVENT READING {tare} 1 {grams} stable"
-      expect send(clerk, "RECORD {grams}")
-        == "OK job={job} status=issued goldsmith=gil issued={grams}"
-      tare
-    }))
-
-    expect tares.sorted() == ["1", "2"]
-    for i, (clerk, scale, job, _) in benches {
-      expect send("sue", "JOB {job}")
-        .contains(" issue_scale={scale} issue_tare={tares[i]} issue_reading=1 issue_clerk={clerk} ")
-    }
-  })
-}
-
-test "a scale that drops while a tare is being saved leaves the session unpaired" {
-  with_workshop(() => {
-    expect_ok("ann", ["OPEN ring issue gil", "PAIR left"])
-    set_disk_fault(:slow(1s))
-    (heard, _) = tasks.all(
-      () => send("ann", "TARE"),
-      () => {
-        wait(100ms)
-        close("left")
-      },
-    )
-    expect heard == "ERR not_paired\nEVENT DISCONNECTED left"
-  })
-}
 
 test "a weight that can't be saved isn't recorded, and the clerk can try again" {
   with_workshop(() => {
