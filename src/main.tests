@@ -12,10 +12,9 @@ import ./scenes/bare {
   begin_bare_session, connect_bare_scale, read_all, readings, weigh_on_deaf_scale,
 }
 import ./scenes/workshop {
-  begin_session, cancel_session, confirm_tare, expect_ok, expect_recorded, expect_ring_issued,
-  expect_stamp, field, hold_ring, last_words, ledger, log_everyone_in, log_in, put_on_scale,
-  receive, reconnect, record, request_tare, restart_workshop, send, show, weigh, with_ring_on_scale,
-  with_workshop,
+  begin_session, expect_ok, expect_stamp, field, hold_ring, last_words, ledger, log_everyone_in,
+  log_in, put_on_scale, receive, reconnect, record, restart_workshop, send, show, weigh,
+  with_ring_on_scale, with_workshop,
 }
 
 with scenarios
@@ -186,374 +185,6 @@ test "JSON's escapes don't make a short token long enough" {
     since = checkpoint()
     start([`SUPERVISORS={"\u0031\u0032\u0033\u0034":"sue"}`])
     expect since.exit_codes() == [2]
-  })
-}
-
-// ## Recording
-
-test "a delayed line or a second TARED leaves the reading alone" {
-  with_workshop(() => {
-    begin_session("ring issue gil", 1)
-    request_tare(2)
-    confirm_tare(2)
-    show("2 5 12.500 stable")
-    expect_ok("left", ["TARED 2"])
-    expect send("left", "READING 1 6 9.000 settling") == "ERR stale_tare"
-    expect send("left", "TARED 1") == "ERR stale_tare"
-
-    expect receive("ann") == ""
-    expect send("ann", "RECORD 12.500").ends_with(" issued=12.500")
-    expect field("ring", "issue_reading") == some("5")
-  })
-}
-
-// ## Withdrawals
-
-test "an overload withdraws the reading before it, once, and the next good one counts" {
-  with_ring_on_scale(() => {
-    for _ in 0..2 {
-      expect send("left", "READING 1 6 OL settling") == "ERR malformed"
-    }
-
-    expect receive("ann") == "EVENT WITHDRAWN 1"
-    expect send("ann", "RECORD 12.500") == "ERR no_reading"
-    show("1 6 9.100 stable")
-    expect_ring_issued("9.100")
-  })
-}
-
-test "a scale whose numbers start again loses its reading, and needs a new tare" {
-  with_ring_on_scale(() => {
-    expect send("left", "READING 1 1 9.100 stable") == "ERR out_of_order"
-    expect receive("ann") == "EVENT WITHDRAWN 1"
-    expect_ok("left", ["TARED 1"])
-    for line in ["READING 1 2 9.100 stable", "READING 1 5 12.500 stable"] {
-      expect send("left", line) == "ERR out_of_order"
-    }
-
-    expect send("ann", "RECORD 12.500") == "ERR no_reading"
-    request_tare(2)
-    confirm_tare(2)
-    show("2 1 9.100 stable")
-    expect_ring_issued("9.100")
-  })
-}
-
-test "a delayed reading withdraws nothing, and nor does a bad one from another client" {
-  with_ring_on_scale(() => {
-    request_tare(2)
-    confirm_tare(2)
-    show("2 1 9.100 stable")
-    expect send("left", "READING 1 6 12.500 stable") == "ERR stale_tare"
-    expect send("left", "READING 1 1 12.500 stable") == "ERR stale_tare"
-    for other in ["right", "bob", "sue"] {
-      expect send(other, "READING 2 2 OL settling") == "ERR malformed"
-    }
-
-    put_on_scale("bob", "right", "chain issue gil", tare: 3, reading: 1, "3.000")
-    expect send("right", "READING 2 2 OL settling") == "ERR malformed"
-    expect receive("bob") == "EVENT WITHDRAWN 3"
-    expect_ring_issued("9.100")
-  })
-}
-
-test "any malformed line or repeated reading withdraws the latest, and the scale stays paired" {
-  (line, reply) = each(
-    ("READING 1 6 12.5004 stable", "ERR malformed"),
-    ("READING 7 6 OL stable", "ERR malformed"),
-    (" \tREADING\t1 6\r", "ERR malformed"),
-    ("READING", "ERR malformed"),
-    ("TARED", "ERR malformed"),
-    ("TARED one", "ERR malformed"),
-    ("PING READING", "ERR malformed"),
-    ("RECORD OL", "ERR malformed"),
-    ("READING 1 5 12.500 stable", "ERR out_of_order"),
-  )
-  is_settling = each(false, true)
-  with_ring_on_scale(() => {
-    if is_settling { show("1 6 12.500 settling") }
-    expect send("left", line) == reply
-    expect receive("ann") == "EVENT WITHDRAWN 1"
-    expect send("ann", "RECORD 12.500") == "ERR no_reading"
-    expect send("ann", "SCALES") == "OK 2\nscale=left status=busy job=ring\nscale=right status=free"
-    expect receive("left") == ""
-  })
-}
-
-// Starts the workshop with Ann's session on the left scale under this tare, after all earlier ones.
-fn with_tare(tare: Int, scenario: fn()) {
-  with_workshop(() => {
-    expect_ok("ann", ["OPEN d issue gil", "PAIR left"])
-    for number in 1..=tare { request_tare(number) }
-    confirm_tare(tare)
-    scenario()
-  })
-}
-
-test "a reading that runs into another line, or names a tare that was never requested, withdraws" {
-  (line, reply) = each(
-    ("TARED 5READING 5 99 20 stable", "ERR malformed"),
-    ("PING READING 5 99 20 stable", "ERR malformed"),
-    ("JOB a", "ERR forbidden"),
-    ("READING 0 99 20 stable", "ERR stale_tare"),
-    ("READING 6 99 20 stable", "ERR stale_tare"),
-    ("READING 999999 99 20 stable", "ERR stale_tare"),
-    ("TARED 0", "ERR stale_tare"),
-    ("TARED 999999", "ERR stale_tare"),
-  )
-  with_tare(5, () => {
-    for number in 1..=2 {
-      show("5 {number} 12.500 stable")
-      expect send("left", line) == reply
-      expect receive("ann") == "EVENT WITHDRAWN 5"
-      expect send("ann", "RECORD 12.500") == "ERR no_reading"
-    }
-  })
-}
-
-test "a line that was delayed from any earlier tare changes nothing" {
-  with_tare(6, () => {
-    show("6 1 12.500 stable")
-    for line in ["READING 5 99 20 stable", "READING 1 99 20 stable", "TARED 5", "TARED 1"] {
-      expect send("left", line) == "ERR stale_tare"
-    }
-
-    expect_ok("left", ["TARED 6", "PING"])
-    expect receive("ann") == ""
-    expect send("ann", "RECORD 12.500") == "OK job=d status=issued goldsmith=gil issued=12.500"
-  })
-}
-
-test "a bad reading causes no event if there's nothing to withdraw" {
-  with_ring_on_scale(() => {
-    request_tare(2)
-    expect send("left", "READING 2 1 OL settling") == "ERR malformed"
-    confirm_tare(2)
-    expect send("left", "READING 2 1 OL settling") == "ERR malformed"
-    expect receive("ann") == ""
-  })
-}
-
-test "a terminal that falls behind is never left showing a withdrawn reading" {
-  (burst, event) = each(
-    ("READING", "WITHDRAWN 1"),
-    ("READING 1 6 9.100 stable\nREADING", "WITHDRAWN 1"),
-    ("READING\nREADING 1 6 9.100 stable\nREADING", "WITHDRAWN 1"),
-    ("READING\nREADING 1 6 12.500 stable", "READING 1 6 12.500 stable"),
-    ("READING\nHELLO", "DISCONNECTED left"),
-  )
-  with_ring_on_scale(() => {
-    expect record_while_scale_sends(burst, :error) == "ERR maybe_saved\nEVENT {event}"
-  })
-}
-
-// Keeps Ann's RECORD waiting on the disk while the scale sends these lines. Returns what she hears.
-fn record_while_scale_sends(lines: Str, outcome: DiskFault) -> Text {
-  set_disk_fault(:slow(2s))
-  (heard, _) = tasks.all(
-    () => send("ann", "RECORD 12.500"),
-    () => {
-      wait(100ms)
-      _ = send("left", lines)
-      set_disk_fault(outcome)
-    },
-  )
-  heard
-}
-
-test "a reading that's withdrawn during a save that fails can't be recorded by trying again" {
-  with_ring_on_scale(() => {
-    expect record_while_scale_sends("READING 1 6 OL settling", :error)
-      == "ERR maybe_saved\nEVENT WITHDRAWN 1"
-    set_disk_fault(:ok)
-    wait(5s)
-    expect send("ann", "RECORD 12.500") == "ERR no_reading"
-    expect send("ann", "JOB ring") == "ERR unknown_job"
-  })
-}
-
-test "a bad reading is too late for a weight that's already being saved" {
-  with_ring_on_scale(() => {
-    expect record_while_scale_sends("READING 1 6 OL settling", :ok)
-      == "OK job=ring status=issued goldsmith=gil issued=12.500"
-    expect receive("ann") == ""
-  })
-}
-
-test "when a RECORD crosses with a bad reading, the weight is recorded or withdrawn, never both" {
-  line = each("READING 1 6 OL settling", "READING 1 5 12.500 stable")
-  with_ring_on_scale(() => {
-    (heard, _) = simulate(
-      only: [],
-      () => tasks.all(() => send("ann", "RECORD 12.500"), () => send("left", line)),
-    )
-    lines = "{heard}\n{receive("ann")}"
-    if field("ring", "issued") is none {
-      expect lines.lines().sorted() == ["ERR no_reading", "EVENT WITHDRAWN 1"]
-    } else {
-      expect lines == "OK job=ring status=issued goldsmith=gil issued=12.500\n"
-    }
-  })
-}
-
-// ## Flickers
-
-// Has the left scale send these weights under one tare, numbered from `first`. Ann is shown each.
-fn show_all(tare: Int, first: Int, weights: [Str]) {
-  for i, weight in weights { show("{tare} {first + i} {weight}") }
-}
-
-test "every kind of session falls back on its stable reading through flickers, and no further" {
-  out = "job=ring status=issued goldsmith=gil"
-  with_workshop(() => {
-    begin_session("ring issue gil", 1)
-    show("1 1 12.500 settling")
-    expect send("ann", "RECORD 12.500") == "ERR settling"
-    show_all(1, 2, ["12.500 stable", "12.501 settling", "12.498 settling"])
-    expect send("ann", "RECORD 12.498") == "ERR weight_differs"
-    expect_recorded("12.500", "{out} issued=12.500")
-    expect field("ring", "issue_reading") == some("2")
-
-    // A reading that has strayed isn't forgiven when the weight drifts back.
-    begin_session("ring topup t1", 2)
-    show_all(2, 1, ["2.500 stable", "2.503 settling"])
-    expect send("ann", "RECORD 2.500") == "ERR settling"
-    show("2 3 2.500 settling")
-    expect send("ann", "RECORD 2.500") == "ERR settling"
-    show_all(2, 4, ["2.500 stable", "2.502 settling"])
-    expect_recorded("2.500", "{out} issued=15.000 out=15.000")
-    expect ledger("ring")[1]
-      == "kind=topup slip=t1 grams=2.500 scale=left tare=2 reading=4 clerk=ann"
-
-    // Small steps add up.
-    begin_session("ring stones s1", 3)
-    show_all(3, 1, ["0.600 stable", "0.599 settling", "0.598 settling", "0.597 settling"])
-    for grams in ["0.600", "0.597"] { expect send("ann", "RECORD {grams}") == "ERR settling" }
-    cancel_session()
-
-    // A new stable reading replaces the one before it, however close they are.
-    begin_session("ring part p1", 4)
-    show_all(4, 1, ["3.000 stable", "3.001 stable", "3.000 settling"])
-    expect send("ann", "RECORD 3.000") == "ERR weight_differs"
-    expect_recorded("3.001", "{out} issued=15.000 returned=3.001 out=11.999")
-
-    // It's the stable weight that's empty, too heavy or over the tolerance.
-    begin_session("ring part p2", 5)
-    show_all(5, 1, ["0.000 stable", "-0.001 settling"])
-    expect send("ann", "RECORD 0") == "ERR empty_tray"
-    show_all(5, 3, ["12.000 stable", "11.999 settling"])
-    expect send("ann", "RECORD 12.000") == "ERR more_than_out"
-    expect send("ann", "RECORD 11.999") == "ERR weight_differs"
-    cancel_session()
-
-    begin_session("ring return", 6)
-    show("6 1 11.948 stable")
-    for number in 2..=1_001 { show("6 {number} 11.950 settling") }
-    expect send("ann", "RECORD 11.950") == "ERR weight_differs"
-    expect_recorded(
-      "11.948",
-      "job=ring status=held goldsmith=gil issued=15.000 returned=14.949 loss=0.051 tolerance=0.050",
-    )
-    expect field("ring", "return_reading") == some("1")
-  })
-}
-
-test "a weight that's recorded through a flicker has the time of its RECORD" {
-  with_ring_on_scale(() => {
-    show("1 6 12.500 settling")
-    _ = expect_stamp("ann", "RECORD 12.500", "ring", "issue_at")
-    expect field("ring", "issue_reading") == some("5")
-  })
-}
-
-test "a flicker doesn't bring a stable reading back after a withdrawal" {
-  (line, reply) = each(
-    ("READING 1 7 OL settling", "ERR malformed"),
-    ("READING 1 4 9.100 settling", "ERR out_of_order"),
-    ("READING 1 5 12.500 stable", "ERR out_of_order"),
-    ("READING 7 7 9.100 settling", "ERR stale_tare"),
-  )
-  is_flicker_withdrawn = each(false, true)
-  with_ring_on_scale(() => {
-    if is_flicker_withdrawn { show("1 6 12.501 settling") }
-    expect send("left", line) == reply
-    expect receive("ann") == "EVENT WITHDRAWN 1"
-    expect send("ann", "RECORD 12.500") == "ERR no_reading"
-    show("1 8 12.501 settling")
-    expect send("ann", "RECORD 12.500") == "ERR settling"
-
-    show_all(1, 9, ["12.500 stable", "12.501 settling"])
-    expect_ring_issued("12.500")
-    expect field("ring", "issue_reading") == some("9")
-  })
-}
-
-type Restart = new_tare | new_connection | new_session
-
-test "a flicker doesn't bring back a stable reading from an earlier tare, connection or session" {
-  restart = each(Restart.all)
-  with_ring_on_scale(() => {
-    match restart {
-      :new_tare => {}
-      :new_connection => {
-        reconnect("scale", "left")
-        expect receive("ann") == "EVENT DISCONNECTED left"
-        expect_ok("ann", ["PAIR left"])
-      }
-      :new_session => {
-        cancel_session()
-        expect_ok("ann", ["OPEN ring issue gil", "PAIR left"])
-      }
-    }
-
-    request_tare(2)
-    confirm_tare(2)
-    show("2 6 12.501 settling")
-    expect send("ann", "RECORD 12.500") == "ERR settling"
-  })
-}
-
-test "a delayed reading, a second TARED or another scale's reading doesn't end the fallback" {
-  with_ring_on_scale(() => {
-    request_tare(2)
-    confirm_tare(2)
-    show_all(2, 5, ["12.500 stable", "12.501 settling"])
-    expect send("left", "READING 1 7 9.100 settling") == "ERR stale_tare"
-    expect_ok("left", ["TARED 2"])
-    put_on_scale("bob", "right", "chain issue gil", tare: 3, reading: 1, "3.000")
-    expect_ring_issued("12.500")
-  })
-}
-
-test "after a failed save, a RECORD can be repeated if the tray only flickered meanwhile" {
-  (grams, reply) = each(
-    ("12.502", "OK job=ring status=issued goldsmith=gil issued=12.500"),
-    ("12.503", "ERR settling"),
-  )
-  with_ring_on_scale(() => {
-    // Ann is never shown the first of these, but it counts.
-    burst = "READING 1 6 {grams} settling\nREADING 1 7 12.500 settling"
-    expect record_while_scale_sends(burst, :error)
-      == "ERR maybe_saved\nEVENT READING 1 7 12.500 settling"
-    set_disk_fault(:ok)
-    wait(5s)
-    expect send("ann", "RECORD 12.500") == reply
-  })
-}
-
-test "when a RECORD crosses with a flicker, the stable reading is recorded whichever comes first" {
-  with_ring_on_scale(() => {
-    (heard, _) = simulate(
-      only: [],
-      () => tasks.all(
-        () => send("ann", "RECORD 12.500"),
-        () => send("left", "READING 1 6 12.501 settling"),
-      ),
-    )
-    lines = "{heard}\n{receive("ann")}"
-    expect lines.trim_prefix("EVENT READING 1 6 12.501 settling\n").trim_end()
-      == "OK job=ring status=issued goldsmith=gil issued=12.500"
-    expect field("ring", "issue_reading") == some("5")
   })
 }
 

@@ -91,6 +91,11 @@ pub fn show(reading: Str) {
   expect receive("ann") == "EVENT READING {reading}"
 }
 
+// Has the left scale send these weights under one tare, numbered from `first`. Ann is shown each.
+pub fn show_all(tare: Int, first: Int, weights: [Str]) {
+  for i, weight in weights { show("{tare} {first + i} {weight}") }
+}
+
 // Has the clerk open a session on the scale, which shows a stable weight.
 pub fn put_on_scale(clerk: Str, scale: Str, open: Str, tare: Int, reading: Int, grams: Str) {
   expect_ok(clerk, ["OPEN {open}", "PAIR {scale}"])
