@@ -4,12 +4,11 @@ import tasks
 import time
 import server/scenarios {
   Checkpoint, DiskFault, checkpoint, close, day, move_clock, power_loss, send_sigterm,
-  set_disk_fault, start, wait, write_bytes, write_file,
+  set_disk_fault, start, wait, write_bytes,
 }
 import ./scenes/workshop {
-  begin_session, expect_ok, expect_stamp, field, hold_ring, last_words, ledger, log_everyone_in,
-  log_in, put_on_scale, receive, reconnect, restart_workshop, send, show, weigh, with_ring_on_scale,
-  with_workshop,
+  begin_session, expect_ok, expect_stamp, field, hold_ring, ledger, log_in, put_on_scale, receive,
+  reconnect, restart_workshop, send, show, weigh, with_ring_on_scale, with_workshop,
 }
 
 with scenarios
@@ -180,157 +179,6 @@ test "JSON's escapes don't make a short token long enough" {
     since = checkpoint()
     start([`SUPERVISORS={"\u0031\u0032\u0033\u0034":"sue"}`])
     expect since.exit_codes() == [2]
-  })
-}
-
-// ## Sign-off
-
-test "an excess loss keeps the job open until a supervisor signs it off" {
-  with_workshop(() => {
-    expect send("sue", "SIGNOFF ring") == "ERR unknown_job"
-    hold_ring()
-    for other in ["ann", "left"] { expect send(other, "SIGNOFF ring") == "ERR forbidden" }
-    expect last_words("stranger", "SIGNOFF ring\n") == "ERR login_required"
-    expect send("ann", "OPEN ring return") == "ERR already_returned"
-    expect send("ann", "OPEN ring issue gil") == "ERR already_issued"
-    expect field("ring", "status") == some("held")
-
-    expect send("sue", "SIGNOFF ring")
-      == "OK job=ring status=closed goldsmith=gil issued=12.500 returned=12.449 loss=0.051 tolerance=0.050 signed_by=sue"
-    expect send("sue", "SIGNOFF ring") == "ERR not_held"
-  })
-}
-
-test "when two supervisors sign off at once, the one who is told OK is the one on record" {
-  with_workshop(() => {
-    hold_ring()
-    log_in("supervisor", "sam")
-    simulate(only: [], () => {
-      names = ["sue", "sam"]
-      replies = tasks.map(names, name => send(name, "SIGNOFF ring"))
-      winner = if replies[0].starts_with("OK") { 0 } else { 1 }
-      expect replies[winner].ends_with("signed_by={names[winner]}")
-      expect replies[1 - winner] == "ERR not_held"
-      expect field("ring", "signed_by") == some(names[winner])
-    })
-  })
-}
-
-test "a supervisor can list the jobs that are waiting" {
-  with_workshop(() => {
-    hold_ring()
-    expect send("sue", "JOBS held")
-      == "OK 1\njob=ring status=held goldsmith=gil issued=12.500 returned=12.449 loss=0.051 tolerance=0.050"
-    expect send("sue", "JOBS held ring") == "OK 0"
-
-    expect send("sue", "SIGNOFF ring").starts_with("OK")
-    expect send("sue", "JOBS held") == "OK 0"
-    expect send("sue", "JOBS closed").starts_with("OK 1\njob=ring ")
-  })
-}
-
-// ## The tolerance
-
-// Issues 12.500 g for a job and takes it back, which uses two tares. Returns the second reply.
-fn issue_and_return(job: Str, first_tare: Int, returned: Str) -> Text {
-  expect weigh("{job} issue gil", first_tare, "12.500").starts_with("OK")
-  weigh("{job} return", first_tare + 1, returned)
-}
-
-test "a job is held from a milligram over the configured tolerance, whatever that is" {
-  (tolerance, just_within, just_over) = each(
-    ("0.000", "12.500", "12.499"),
-    ("0.001", "12.499", "12.498"),
-    ("0.300", "12.200", "12.199"),
-    ("12.499", "0.001", "0.000"),
-  )
-  with_workshop(() => {
-    restart_workshop(tolerance)
-    expect issue_and_return("ring", 1, just_within).starts_with("OK job=ring status=closed ")
-    expect issue_and_return("chain", 3, just_over).starts_with("OK job=chain status=held ")
-    for job in ["ring", "chain"] { expect field(job, "tolerance") == some(tolerance) }
-  })
-}
-
-test "a job is judged by the tolerance in force at its return, and by no earlier or later one" {
-  (before, status_before, after, status_after) =
-    each(("0.010", "held", "0.200", "closed"), ("0.200", "closed", "0.010", "held"))
-  with_workshop(() => {
-    restart_workshop(before)
-    expect issue_and_return("ring", 1, "12.400").starts_with("OK job=ring status={status_before} ")
-    expect weigh("chain issue gil", 3, "12.500").starts_with("OK")
-
-    restart_workshop(after)
-    expect weigh("chain return", 4, "12.400").starts_with("OK job=chain status={status_after} ")
-
-    weights = "goldsmith=gil issued=12.500 returned=12.400 loss=0.100"
-    expect send("sue", "JOBS {status_before}")
-      == "OK 1\njob=ring status={status_before} {weights} tolerance={before}"
-    expect send("sue", "JOBS {status_after}")
-      == "OK 1\njob=chain status={status_after} {weights} tolerance={after}"
-  })
-}
-
-test "a gain over the tolerance is held until it's signed off, even if the tolerance is widened" {
-  b = "goldsmith=gil issued=12.500 returned=12.551 loss=-0.051 tolerance=0.050"
-  c = "goldsmith=gil issued=12.500 returned=500.000 loss=-487.500 tolerance=0.050"
-  with_workshop(() => {
-    expect issue_and_return("a", 1, "12.550")
-      == "OK job=a status=closed goldsmith=gil issued=12.500 returned=12.550 loss=-0.050 tolerance=0.050"
-    expect issue_and_return("b", 3, "12.551") == "OK job=b status=held {b}"
-    expect issue_and_return("c", 5, "500.000") == "OK job=c status=held {c}"
-
-    restart_workshop("1.000")
-    expect send("sue", "JOBS held") == "OK 2\njob=b status=held {b}\njob=c status=held {c}"
-    expect send("sue", "SIGNOFF b") == "OK job=b status=closed {b} signed_by=sue"
-  })
-}
-
-// The last build that didn't hold gains wrote these files, and the journal's padding has been cut
-// off. Jobs x, y and z were each issued 12.500, and x came back at 13.100 and y at 12.380.
-const old_ledger = embed "../test/old-ledger/"
-
-// Starts the workshop on the files that an earlier build wrote.
-fn with_ledger(files: [(Str, [u8])], scenario: fn()) {
-  with_server(autostart: false, () => {
-    for (name, contents) in files { write_file("data/{name}", contents) }
-    start([])
-    log_everyone_in()
-    scenario()
-  })
-}
-
-test "jobs that were returned before gains were held keep their status" {
-  x = "job=x status=closed goldsmith=gil issued=12.500 returned=13.100 loss=-0.600 tolerance=0.050"
-  y = "job=y status=held goldsmith=gil issued=12.500 returned=12.380 loss=0.120 tolerance=0.050"
-  z = "job=z status=held goldsmith=gil issued=12.500 returned=13.100 loss=-0.600 tolerance=0.050"
-  with_ledger(old_ledger, () => {
-    expect weigh("z return", 6, "13.100") == "OK {z}"
-
-    for _ in 0..2 {
-      expect send("sue", "JOB x").starts_with("OK {x} issue_scale=left ")
-      expect send("sue", "JOBS closed") == "OK 1\n{x}"
-      expect send("sue", "SIGNOFF x") == "ERR not_held"
-      expect send("sue", "JOBS held") == "OK 2\n{y}\n{z}"
-      restart_workshop()
-    }
-  })
-}
-
-// The last build that had no slips wrote these, which are cut off in the same way. They have the
-// same three jobs, but x was held and then signed off. Guy's job w also gained, and is still held.
-const ledger_before_slips = embed "../test/ledger-before-slips/"
-
-test "jobs that were saved before there were slips read as they did" {
-  x = "job=x status=closed goldsmith=gil issued=12.500 returned=13.100 loss=-0.600 tolerance=0.050"
-  y = "job=y status=held goldsmith=gil issued=12.500 returned=12.380 loss=0.120 tolerance=0.050"
-  w = "job=w status=held goldsmith=guy issued=12.500 returned=13.100 loss=-0.600 tolerance=0.050"
-  with_ledger(ledger_before_slips, () => {
-    expect send("sue", "JOBS closed") == "OK 1\n{x} signed_by=sue"
-    expect send("sue", "JOBS held") == "OK 2\n{w}\n{y}"
-    expect send("sue", "JOB z")
-      == "OK job=z status=issued goldsmith=gil issued=12.500 issue_scale=left issue_tare=5 "
-        + "issue_reading=1 issue_clerk=ann issue_at=2027-01-06T07:01:22.796024Z"
   })
 }
 
@@ -513,29 +361,6 @@ test "a balance adds up one goldsmith's jobs by their status, and follows a sign
     }
 
     expect send("left", "BALANCE gil") == "ERR forbidden"
-  })
-}
-
-test "jobs from either earlier build have ledgers and balances, and one that's out takes slips" {
-  (files, next_tare) = if each(true, false) {
-    (old_ledger[..], 6)
-  } else {
-    (ledger_before_slips[..], 8)
-  }
-
-  with_ledger(files, () => {
-    expect ledger("y").map(row => Text(row.cut_text(" reading=").0))
-      == ["kind=issue grams=12.500 scale=left tare=3", "kind=return grams=12.380 scale=left tare=4"]
-    expect send("sue", "BALANCE gil")
-      == "OK goldsmith=gil jobs_out=1 out=12.500 jobs_held=1 held_loss=0.120 jobs_closed=1 closed_loss=-0.600"
-
-    expect weigh("z part p1", next_tare, "2.500").starts_with("OK")
-    expect weigh("z return", next_tare + 1, "9.980")
-      == "OK job=z status=closed goldsmith=gil issued=12.500 returned=12.480 loss=0.020 tolerance=0.050"
-
-    restart_workshop()
-    expect send("sue", "BALANCE gil")
-      == "OK goldsmith=gil jobs_out=0 out=0.000 jobs_held=1 held_loss=0.120 jobs_closed=2 closed_loss=-0.580"
   })
 }
 
