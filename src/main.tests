@@ -1,14 +1,13 @@
 // These tests run the real main on a simulated network, disk and clock.
 import json
 import tasks
-import time
 import server/scenarios {
-  Checkpoint, DiskFault, checkpoint, close, day, move_clock, power_loss, send_sigterm,
-  set_disk_fault, start, wait, write_bytes,
+  Checkpoint, DiskFault, checkpoint, close, power_loss, send_sigterm, set_disk_fault, start, wait,
+  write_bytes,
 }
 import ./scenes/workshop {
-  begin_session, expect_ok, expect_stamp, field, hold_ring, ledger, log_in, put_on_scale, receive,
-  reconnect, restart_workshop, send, show, weigh, with_ring_on_scale, with_workshop,
+  begin_session, expect_ok, field, hold_ring, ledger, log_in, receive, reconnect, restart_workshop,
+  send, show, weigh, with_ring_on_scale, with_workshop,
 }
 
 with scenarios
@@ -179,218 +178,6 @@ test "JSON's escapes don't make a short token long enough" {
     since = checkpoint()
     start([`SUPERVISORS={"\u0031\u0032\u0033\u0034":"sue"}`])
     expect since.exit_codes() == [2]
-  })
-}
-
-// ## Slips
-
-// Takes the job "ring" from its issue to its return, with one slip of each kind. It uses five
-// tares.
-fn weigh_whole_ring() {
-  out = "OK job=ring status=issued goldsmith=gil"
-  expect weigh("ring issue gil", 1, "12.500") == "{out} issued=12.500"
-  expect weigh("ring topup t1", 2, "2.500") == "{out} issued=15.000 out=15.000"
-  expect weigh("ring stones s1", 3, "0.600") == "{out} issued=15.000 stones=0.600 out=15.600"
-  expect weigh("ring part p1", 4, "3.000")
-    == "{out} issued=15.000 stones=0.600 returned=3.000 out=12.600"
-  expect weigh("ring return", 5, "12.550")
-    == "OK job=ring status=closed goldsmith=gil issued=15.000 stones=0.600 returned=15.550 loss=0.050 tolerance=0.050"
-}
-
-test "a job's line adds up its slips, and JOB still describes its issue and its return" {
-  with_workshop(() => {
-    weigh_whole_ring()
-    expect (field("ring", "issue_tare"), field("ring", "return_tare")) == (some("1"), some("5"))
-    expect field("ring", "returned") == some("15.550")
-    expect send("ann", "OPEN ring topup t1") == "ERR already_returned"
-  })
-}
-
-// Leaves the job "chain" held, though each half is within the tolerance. It uses three tares.
-fn hold_chain(first_tare: Int) {
-  expect weigh("chain issue gil", first_tare, "20.000").starts_with("OK")
-  expect weigh("chain part p1", first_tare + 1, "9.960").starts_with("OK")
-  expect weigh("chain return", first_tare + 2, "9.960")
-    == "OK job=chain status=held goldsmith=gil issued=20.000 returned=19.920 loss=0.080 tolerance=0.050"
-}
-
-test "a loss that's spread over two trays is held, and the job then takes no more slips" {
-  with_workshop(() => {
-    hold_chain(1)
-    expect send("ann", "OPEN chain part p2") == "ERR already_returned"
-    expect send("ann", "OPEN nope stones s1") == "ERR unknown_job"
-    expect send("ann", "OPEN chain topup") == "ERR malformed"
-  })
-}
-
-// Leaves Guy's job "cuff" held for a gain, after all of its issue came back early. It uses four
-// tares.
-fn hold_cuff(first_tare: Int) {
-  expect weigh("cuff issue guy", first_tare, "10.000").starts_with("OK")
-  begin_session("cuff part a", first_tare + 1)
-  for i, (grams, reply) in [
-    ("10.001", "ERR more_than_out"),
-    ("0.000", "ERR empty_tray"),
-    ("10.000", "OK job=cuff status=issued goldsmith=guy issued=10.000 returned=10.000 out=0.000"),
-  ] {
-    show("{first_tare + 1} {i + 1} {grams} stable")
-    expect send("ann", "RECORD {grams}") == reply
-  }
-
-  expect receive("left") == "STOP"
-  expect send("sue", "SIGNOFF cuff") == "ERR not_held"
-  expect weigh("cuff topup b", first_tare + 2, "1.000").starts_with("OK")
-  expect weigh("cuff return", first_tare + 3, "1.051")
-    == "OK job=cuff status=held goldsmith=guy issued=11.000 returned=11.051 loss=-0.051 tolerance=0.050"
-}
-
-test "a part that's empty or too heavy is refused, and a job with nothing out stays issued" {
-  with_workshop(() => hold_cuff(1))
-}
-
-// Leaves the job "pin" out, with a top-up that was canceled once. It uses two tares.
-fn top_up_pin(first_tare: Int) {
-  expect weigh("pin issue gil", first_tare, "5.000").starts_with("OK")
-  expect_ok("ann", ["OPEN pin topup t1"])
-  expect send("bob", "OPEN pin return") == "ERR job_busy"
-  expect_ok("ann", ["CANCEL"])
-  expect weigh("pin topup t1", first_tare + 1, "1.000").starts_with("OK")
-}
-
-test "a slip is used up once it's recorded, for every kind, even after a power cut" {
-  with_workshop(() => {
-    top_up_pin(1)
-    restart_workshop()
-    for kind in ["topup", "stones", "part"] {
-      expect send("ann", "OPEN pin {kind} t1") == "ERR slip_used"
-    }
-
-    expect send("ann", "JOBS issued")
-      == "OK 1\njob=pin status=issued goldsmith=gil issued=6.000 out=6.000"
-
-    expect_ok("ann", ["OPEN pin part T1"])
-    expect send("ann", "OPEN pin topup t1") == "ERR session_open"
-    expect send("bob", "OPEN pin topup t1") == "ERR slip_used"
-    expect send("bob", "OPEN pin topup t2") == "ERR job_busy"
-  })
-}
-
-test "a job takes 100 slips and then its return, and its totals can pass a tonne" {
-  with_workshop(() => {
-    expect weigh("bar issue gus", 1, "1000000.000").starts_with("OK")
-    for n in 1..=100 {
-      expect weigh("bar topup t{n}", n + 1, "1000000.000").starts_with("OK")
-    }
-
-    reconnect("clerk", "bob")
-    expect_ok("bob", ["OPEN bar return"])
-    expect send("ann", "OPEN bar part p1") == "ERR job_full"
-    expect send("ann", "OPEN bar topup t7") == "ERR slip_used"
-    expect_ok("bob", ["CANCEL"])
-    expect weigh("bar return", 102, "0.000")
-      == "OK job=bar status=held goldsmith=gus issued=101000000.000 returned=0.000 loss=101000000.000 tolerance=0.050"
-
-    rows = ledger("bar")
-    expect rows.size == 102
-    for n in 1..=100 {
-      expect rows[n].starts_with("kind=topup slip=t{n} grams=1000000.000 ")
-    }
-  })
-}
-
-// ## Ledgers
-
-test "a ledger lists every weighing of its job" {
-  with_workshop(() => {
-    weigh_whole_ring()
-    expect send("sue", "LEDGER nope") == "ERR unknown_job"
-    expect send("left", "LEDGER ring") == "ERR forbidden"
-    expect send("sue", "LEDGER ring") == send("ann", "LEDGER ring")
-    expect ledger("ring") == [
-      "kind=issue grams=12.500 scale=left tare=1 reading=1 clerk=ann",
-      "kind=topup slip=t1 grams=2.500 scale=left tare=2 reading=1 clerk=ann",
-      "kind=stones slip=s1 grams=0.600 scale=left tare=3 reading=1 clerk=ann",
-      "kind=part slip=p1 grams=3.000 scale=left tare=4 reading=1 clerk=ann",
-      "kind=return grams=12.550 scale=left tare=5 reading=1 clerk=ann",
-    ]
-  })
-}
-
-test "each slip has its own clerk, scale and time, and keeps its place if the clock goes back" {
-  with_workshop(() => {
-    expect weigh("ring issue gil", 1, "12.500").starts_with("OK")
-    move_clock(day * -1)
-    put_on_scale("bob", "right", "ring part p1", tare: 2, reading: 17, "3.000")
-    sent = checkpoint().at
-    expect send("bob", "RECORD 3.000").starts_with("OK")
-    answered = checkpoint().at
-
-    reply = send("sue", "LEDGER ring")
-    rows = reply.lines()
-    expect rows[1].ends_with(" at={field("ring", "issue_at") else "?"}")
-    (part, at) = rows[2].cut_text(" at=")
-    expect part == "kind=part slip=p1 grams=3.000 scale=right tare=2 reading=17 clerk=bob"
-    expect time.parse(at else "") is some(stamp) and sent <= stamp.ms() <= answered
-
-    restart_workshop()
-    expect send("sue", "LEDGER ring") == reply
-  })
-}
-
-// ## Balances
-
-test "a balance adds up one goldsmith's jobs by their status, and follows a sign-off" {
-  with_workshop(() => {
-    weigh_whole_ring()
-    hold_chain(6)
-    hold_cuff(9)
-    top_up_pin(13)
-    restart_workshop()
-
-    expect send("ann", "BALANCE gil")
-      == "OK goldsmith=gil jobs_out=1 out=6.000 jobs_held=1 held_loss=0.080 jobs_closed=1 closed_loss=0.050"
-    expect send("sue", "SIGNOFF chain").starts_with("OK")
-    expect send("sue", "BALANCE gil")
-      == "OK goldsmith=gil jobs_out=1 out=6.000 jobs_held=0 held_loss=0.000 jobs_closed=2 closed_loss=0.130"
-    expect send("sue", "BALANCE guy")
-      == "OK goldsmith=guy jobs_out=0 out=0.000 jobs_held=1 held_loss=-0.051 jobs_closed=0 closed_loss=0.000"
-
-    expect_ok("ann", ["OPEN bangle issue Gil"])
-    for name in ["Gil", "gi", "gill"] {
-      expect send("sue", "BALANCE {name}") == "ERR unknown_goldsmith"
-    }
-
-    expect send("left", "BALANCE gil") == "ERR forbidden"
-  })
-}
-
-// ## Who and when
-
-test "a job keeps its goldsmith, and who weighed and signed it, when, and from which reading" {
-  (issuer, receiver, goldsmith) = each(("ann", "bob", "guy"), ("bob", "ann", "Zoe_9"))
-  with_workshop(() => {
-    put_on_scale(issuer, "right", "ring issue {goldsmith}", tare: 1, reading: 17, "12.500")
-    issued_at = expect_stamp(issuer, "RECORD 12.500", "ring", "issue_at")
-
-    move_clock(day * 3)
-    put_on_scale(receiver, "left", "ring return", tare: 2, reading: 40, "11.000")
-    returned_at = expect_stamp(receiver, "RECORD 11.000", "ring", "return_at")
-
-    move_clock(day)
-    log_in("supervisor", "sam")
-    signed_at = expect_stamp("sam", "SIGNOFF ring", "ring", "signed_at")
-
-    whole_job = [
-      "OK job=ring status=closed goldsmith={goldsmith} issued=12.500 returned=11.000 loss=1.500",
-      "tolerance=0.050 signed_by=sam",
-      "issue_scale=right issue_tare=1 issue_reading=17 issue_clerk={issuer} issue_at={issued_at}",
-      "return_scale=left return_tare=2 return_reading=40 return_clerk={receiver}",
-      "return_at={returned_at} signed_at={signed_at}",
-    ].join(" ")
-    expect send("sue", "JOB ring") == whole_job
-
-    restart_workshop()
-    expect send("sue", "JOB ring") == whole_job
   })
 }
 
@@ -580,22 +367,6 @@ test "a slip that wasn't saved isn't used up, and counts once when its RECORD is
     expect send("ann", "RECORD 12.500").starts_with("OK job=ring status=issued ")
     restart_workshop()
     expect_slip_counted_once(kind)
-  })
-}
-
-test "two benches that use one slip's name at once, for one goldsmith, each count once" {
-  with_workshop(() => {
-    expect weigh("ring issue gil", 1, "10.000").starts_with("OK")
-    expect weigh("chain issue gil", 2, "20.000").starts_with("OK")
-    put_on_scale("ann", "left", "ring topup a", tare: 3, reading: 1, "1.000")
-    put_on_scale("bob", "right", "chain part a", tare: 4, reading: 1, "4.000")
-
-    lines = [("ann", "RECORD 1.000"), ("bob", "RECORD 4.000"), ("sue", "BALANCE gil")]
-    replies = simulate(only: [], () => tasks.map(lines, ((client, line)) => send(client, line)))
-    expect replies[0].ends_with(" issued=11.000 out=11.000")
-    expect replies[1].ends_with(" issued=20.000 returned=4.000 out=16.000")
-    expect [30, 31, 26, 27].any(out => replies[2].contains(" jobs_out=2 out={out}.000 "))
-    expect send("sue", "BALANCE gil").contains(" jobs_out=2 out=27.000 ")
   })
 }
 

@@ -1,0 +1,100 @@
+// What JOB, LEDGER and BALANCE say about the weights that were recorded.
+import time
+import server/scenarios { checkpoint, day, move_clock }
+import ./slips { hold_chain, hold_cuff, top_up_pin, weigh_whole_ring }
+import ./workshop {
+  expect_ok, expect_stamp, field, ledger, log_in, put_on_scale, restart_workshop, send, weigh,
+  with_workshop,
+}
+
+with scenarios
+
+test "a job keeps its goldsmith, and who weighed and signed it, when, and from which reading" {
+  (issuer, receiver, goldsmith) = each(("ann", "bob", "guy"), ("bob", "ann", "Zoe_9"))
+  with_workshop(() => {
+    put_on_scale(issuer, "right", "ring issue {goldsmith}", tare: 1, reading: 17, "12.500")
+    issued_at = expect_stamp(issuer, "RECORD 12.500", "ring", "issue_at")
+
+    move_clock(day * 3)
+    put_on_scale(receiver, "left", "ring return", tare: 2, reading: 40, "11.000")
+    returned_at = expect_stamp(receiver, "RECORD 11.000", "ring", "return_at")
+
+    move_clock(day)
+    log_in("supervisor", "sam")
+    signed_at = expect_stamp("sam", "SIGNOFF ring", "ring", "signed_at")
+
+    whole_job = [
+      "OK job=ring status=closed goldsmith={goldsmith} issued=12.500 returned=11.000 loss=1.500",
+      "tolerance=0.050 signed_by=sam",
+      "issue_scale=right issue_tare=1 issue_reading=17 issue_clerk={issuer} issue_at={issued_at}",
+      "return_scale=left return_tare=2 return_reading=40 return_clerk={receiver}",
+      "return_at={returned_at} signed_at={signed_at}",
+    ].join(" ")
+    expect send("sue", "JOB ring") == whole_job
+
+    restart_workshop()
+    expect send("sue", "JOB ring") == whole_job
+  })
+}
+
+test "a ledger lists every weighing of its job" {
+  with_workshop(() => {
+    weigh_whole_ring()
+    expect send("sue", "LEDGER nope") == "ERR unknown_job"
+    expect send("left", "LEDGER ring") == "ERR forbidden"
+    expect send("sue", "LEDGER ring") == send("ann", "LEDGER ring")
+    expect ledger("ring") == [
+      "kind=issue grams=12.500 scale=left tare=1 reading=1 clerk=ann",
+      "kind=topup slip=t1 grams=2.500 scale=left tare=2 reading=1 clerk=ann",
+      "kind=stones slip=s1 grams=0.600 scale=left tare=3 reading=1 clerk=ann",
+      "kind=part slip=p1 grams=3.000 scale=left tare=4 reading=1 clerk=ann",
+      "kind=return grams=12.550 scale=left tare=5 reading=1 clerk=ann",
+    ]
+  })
+}
+
+test "each slip has its own clerk, scale and time, and keeps its place if the clock goes back" {
+  with_workshop(() => {
+    expect weigh("ring issue gil", 1, "12.500").starts_with("OK")
+    move_clock(day * -1)
+    put_on_scale("bob", "right", "ring part p1", tare: 2, reading: 17, "3.000")
+    sent = checkpoint().at
+    expect send("bob", "RECORD 3.000").starts_with("OK")
+    answered = checkpoint().at
+
+    reply = send("sue", "LEDGER ring")
+    rows = reply.lines()
+    expect rows[1].ends_with(" at={field("ring", "issue_at") else "?"}")
+    (part, at) = rows[2].cut_text(" at=")
+    expect part == "kind=part slip=p1 grams=3.000 scale=right tare=2 reading=17 clerk=bob"
+    expect time.parse(at else "") is some(stamp) and sent <= stamp.ms() <= answered
+
+    restart_workshop()
+    expect send("sue", "LEDGER ring") == reply
+  })
+}
+
+test "a balance adds up one goldsmith's jobs by their status, and follows a sign-off" {
+  with_workshop(() => {
+    weigh_whole_ring()
+    hold_chain(6)
+    hold_cuff(9)
+    top_up_pin(13)
+    restart_workshop()
+
+    expect send("ann", "BALANCE gil")
+      == "OK goldsmith=gil jobs_out=1 out=6.000 jobs_held=1 held_loss=0.080 jobs_closed=1 closed_loss=0.050"
+    expect send("sue", "SIGNOFF chain").starts_with("OK")
+    expect send("sue", "BALANCE gil")
+      == "OK goldsmith=gil jobs_out=1 out=6.000 jobs_held=0 held_loss=0.000 jobs_closed=2 closed_loss=0.130"
+    expect send("sue", "BALANCE guy")
+      == "OK goldsmith=guy jobs_out=0 out=0.000 jobs_held=1 held_loss=-0.051 jobs_closed=0 closed_loss=0.000"
+
+    expect_ok("ann", ["OPEN bangle issue Gil"])
+    for name in ["Gil", "gi", "gill"] {
+      expect send("sue", "BALANCE {name}") == "ERR unknown_goldsmith"
+    }
+
+    expect send("left", "BALANCE gil") == "ERR forbidden"
+  })
+}
