@@ -1,10 +1,9 @@
 // What JOB, LEDGER and BALANCE say about the weights that were recorded.
 import time
 import server/scenarios { checkpoint, day, move_clock }
-import ./slips { hold_chain, hold_cuff, top_up_pin, weigh_whole_ring }
 import ./workshop {
   expect_ok, expect_stamp, field, ledger, log_in, put_on_scale, restart_workshop, send, weigh,
-  with_workshop,
+  weigh_all, with_workshop,
 }
 
 with scenarios
@@ -37,9 +36,18 @@ test "a job keeps its goldsmith, and who weighed and signed it, when, and from w
   })
 }
 
+// A job with one slip of each kind, which closes with a loss of 0.050.
+const whole_ring: [(Str, Str)] = [
+  ("ring issue gil", "12.500"),
+  ("ring topup t1", "2.500"),
+  ("ring stones s1", "0.600"),
+  ("ring part p1", "3.000"),
+  ("ring return", "12.550"),
+]
+
 test "a ledger lists every weighing of its job" {
   with_workshop(() => {
-    weigh_whole_ring()
+    weigh_all(1, whole_ring)
     expect send("sue", "LEDGER nope") == "ERR unknown_job"
     expect send("left", "LEDGER ring") == "ERR forbidden"
     expect send("sue", "LEDGER ring") == send("ann", "LEDGER ring")
@@ -76,10 +84,18 @@ test "each slip has its own clerk, scale and time, and keeps its place if the cl
 
 test "a balance adds up one goldsmith's jobs by their status, and follows a sign-off" {
   with_workshop(() => {
-    weigh_whole_ring()
-    hold_chain(6)
-    hold_cuff(9)
-    top_up_pin(13)
+    weigh_all(1, whole_ring)
+    weigh_all(6, [
+      ("chain issue gil", "20.000"),
+      ("chain part p1", "9.960"),
+      ("chain return", "9.960"),
+      ("cuff issue guy", "10.000"),
+      ("cuff part a", "10.000"),
+      ("cuff topup b", "1.000"),
+      ("cuff return", "1.051"),
+      ("pin issue gil", "5.000"),
+      ("pin topup t1", "1.000"),
+    ])
     restart_workshop()
 
     expect send("ann", "BALANCE gil")

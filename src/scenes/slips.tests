@@ -3,87 +3,70 @@ import tasks
 import server/scenarios
 import ./workshop {
   begin_session, expect_ok, field, ledger, put_on_scale, receive, reconnect, restart_workshop, send,
-  show, weigh, with_workshop,
+  show, weigh, weigh_all, with_workshop,
 }
 
 with scenarios
 
-// Takes the job "ring" from its issue to its return, with one slip of each kind. It uses five
-// tares.
-pub fn weigh_whole_ring() {
-  out = "OK job=ring status=issued goldsmith=gil"
-  expect weigh("ring issue gil", 1, "12.500") == "{out} issued=12.500"
-  expect weigh("ring topup t1", 2, "2.500") == "{out} issued=15.000 out=15.000"
-  expect weigh("ring stones s1", 3, "0.600") == "{out} issued=15.000 stones=0.600 out=15.600"
-  expect weigh("ring part p1", 4, "3.000")
-    == "{out} issued=15.000 stones=0.600 returned=3.000 out=12.600"
-  expect weigh("ring return", 5, "12.550")
-    == "OK job=ring status=closed goldsmith=gil issued=15.000 stones=0.600 returned=15.550 loss=0.050 tolerance=0.050"
-}
-
 test "a job's line adds up its slips, and JOB still describes its issue and its return" {
   with_workshop(() => {
-    weigh_whole_ring()
+    out = "OK job=ring status=issued goldsmith=gil"
+    expect weigh("ring issue gil", 1, "12.500") == "{out} issued=12.500"
+    expect weigh("ring topup t1", 2, "2.500") == "{out} issued=15.000 out=15.000"
+    expect weigh("ring stones s1", 3, "0.600") == "{out} issued=15.000 stones=0.600 out=15.600"
+    expect weigh("ring part p1", 4, "3.000")
+      == "{out} issued=15.000 stones=0.600 returned=3.000 out=12.600"
+    expect weigh("ring return", 5, "12.550")
+      == "OK job=ring status=closed goldsmith=gil issued=15.000 stones=0.600 returned=15.550 loss=0.050 tolerance=0.050"
+
     expect (field("ring", "issue_tare"), field("ring", "return_tare")) == (some("1"), some("5"))
     expect field("ring", "returned") == some("15.550")
     expect send("ann", "OPEN ring topup t1") == "ERR already_returned"
   })
 }
 
-// Leaves the job "chain" held, though each half is within the tolerance. It uses three tares.
-pub fn hold_chain(first_tare: Int) {
-  expect weigh("chain issue gil", first_tare, "20.000").starts_with("OK")
-  expect weigh("chain part p1", first_tare + 1, "9.960").starts_with("OK")
-  expect weigh("chain return", first_tare + 2, "9.960")
-    == "OK job=chain status=held goldsmith=gil issued=20.000 returned=19.920 loss=0.080 tolerance=0.050"
-}
-
 test "a loss that's spread over two trays is held, and the job then takes no more slips" {
   with_workshop(() => {
-    hold_chain(1)
+    weigh_all(1, [("chain issue gil", "20.000"), ("chain part p1", "9.960")])
+    expect weigh("chain return", 3, "9.960")
+      == "OK job=chain status=held goldsmith=gil issued=20.000 returned=19.920 loss=0.080 tolerance=0.050"
+
     expect send("ann", "OPEN chain part p2") == "ERR already_returned"
     expect send("ann", "OPEN nope stones s1") == "ERR unknown_job"
     expect send("ann", "OPEN chain topup") == "ERR malformed"
   })
 }
 
-// Leaves Guy's job "cuff" held for a gain, after all of its issue came back early. It uses four
-// tares.
-pub fn hold_cuff(first_tare: Int) {
-  expect weigh("cuff issue guy", first_tare, "10.000").starts_with("OK")
-  begin_session("cuff part a", first_tare + 1)
-  for i, (grams, reply) in [
-    ("10.001", "ERR more_than_out"),
-    ("0.000", "ERR empty_tray"),
-    ("10.000", "OK job=cuff status=issued goldsmith=guy issued=10.000 returned=10.000 out=0.000"),
-  ] {
-    show("{first_tare + 1} {i + 1} {grams} stable")
-    expect send("ann", "RECORD {grams}") == reply
-  }
-
-  expect receive("left") == "STOP"
-  expect send("sue", "SIGNOFF cuff") == "ERR not_held"
-  expect weigh("cuff topup b", first_tare + 2, "1.000").starts_with("OK")
-  expect weigh("cuff return", first_tare + 3, "1.051")
-    == "OK job=cuff status=held goldsmith=guy issued=11.000 returned=11.051 loss=-0.051 tolerance=0.050"
-}
-
 test "a part that's empty or too heavy is refused, and a job with nothing out stays issued" {
-  with_workshop(() => hold_cuff(1))
-}
+  with_workshop(() => {
+    expect weigh("cuff issue guy", 1, "10.000").starts_with("OK")
+    begin_session("cuff part a", 2)
+    for i, (grams, reply) in [
+      ("10.001", "ERR more_than_out"),
+      ("0.000", "ERR empty_tray"),
+      ("10.000", "OK job=cuff status=issued goldsmith=guy issued=10.000 returned=10.000 out=0.000"),
+    ] {
+      show("2 {i + 1} {grams} stable")
+      expect send("ann", "RECORD {grams}") == reply
+    }
 
-// Leaves the job "pin" out, with a top-up that was canceled once. It uses two tares.
-pub fn top_up_pin(first_tare: Int) {
-  expect weigh("pin issue gil", first_tare, "5.000").starts_with("OK")
-  expect_ok("ann", ["OPEN pin topup t1"])
-  expect send("bob", "OPEN pin return") == "ERR job_busy"
-  expect_ok("ann", ["CANCEL"])
-  expect weigh("pin topup t1", first_tare + 1, "1.000").starts_with("OK")
+    expect receive("left") == "STOP"
+    expect send("sue", "SIGNOFF cuff") == "ERR not_held"
+    expect weigh("cuff topup b", 3, "1.000").starts_with("OK")
+    expect weigh("cuff return", 4, "1.051")
+      == "OK job=cuff status=held goldsmith=guy issued=11.000 returned=11.051 loss=-0.051 tolerance=0.050"
+    expect send("sue", "BALANCE guy").contains(" out=0.000 jobs_held=1 held_loss=-0.051 ")
+  })
 }
 
 test "a slip is used up once it's recorded, for every kind, even after a power cut" {
   with_workshop(() => {
-    top_up_pin(1)
+    expect weigh("pin issue gil", 1, "5.000").starts_with("OK")
+    expect_ok("ann", ["OPEN pin topup t1"])
+    expect send("bob", "OPEN pin return") == "ERR job_busy"
+    expect_ok("ann", ["CANCEL"])
+    expect weigh("pin topup t1", 2, "1.000").starts_with("OK")
+
     restart_workshop()
     for kind in ["topup", "stones", "part"] {
       expect send("ann", "OPEN pin {kind} t1") == "ERR slip_used"

@@ -118,13 +118,18 @@ pub fn record(grams: Str, clerk: Str = "ann", timeout: Duration = 3s) -> Text {
   heard.bytes().utf8_lossy().lines().filter(is_reply).join("\n")
 }
 
-// Has Ann take a whole session, and returns the reply to her RECORD.
+// Has Ann take a whole session, from OPEN to RECORD, and returns the reply to that.
 pub fn weigh(open: Str, tare: Int, grams: Str) -> Text {
   begin_session(open, tare)
   show("{tare} 1 {grams} stable")
   reply = send("ann", "RECORD {grams}")
   expect receive("left") == "STOP"
   reply
+}
+
+// Weighs each `(open, grams)` in turn, under one tare each. All of them have to be accepted.
+pub fn weigh_all(first_tare: Int, trays: [(Str, Str)]) {
+  for i, (open, grams) in trays { expect weigh(open, first_tare + i, grams).starts_with("OK") }
 }
 
 pub fn expect_recorded(grams: Str, job_line: Str) {
