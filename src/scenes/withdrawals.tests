@@ -2,8 +2,8 @@
 import tasks
 import server/scenarios { DiskFault, set_disk_fault, wait }
 import ./workshop {
-  begin_session, confirm_tare, expect_ok, expect_ring_issued, field, put_on_scale, receive,
-  request_tare, send, show, show_all, with_ring_on_scale, with_workshop,
+  confirm_tare, expect_ok, expect_ring_issued, field, put_on_scale, receive, request_tare, send,
+  show, with_ring_on_scale, with_workshop,
 }
 
 with scenarios
@@ -63,16 +63,6 @@ test "any malformed line or repeated reading withdraws the latest, and the scale
   })
 }
 
-// Starts the workshop with Ann's session on the left scale under this tare, after all earlier ones.
-fn with_tare(tare: Int, scenario: fn()) {
-  with_workshop(() => {
-    expect_ok("ann", ["OPEN d issue gil", "PAIR left"])
-    for number in 1..=tare { request_tare(number) }
-    confirm_tare(tare)
-    scenario()
-  })
-}
-
 test "a reading that runs into another line, or names a tare that was never requested, withdraws" {
   (line, reply) = each(
     ("TARED 5READING 5 99 20 stable", "ERR malformed"),
@@ -84,7 +74,10 @@ test "a reading that runs into another line, or names a tare that was never requ
     ("TARED 0", "ERR stale_tare"),
     ("TARED 999999", "ERR stale_tare"),
   )
-  with_tare(5, () => {
+  with_workshop(() => {
+    expect_ok("ann", ["OPEN ring issue gil", "PAIR left"])
+    for number in 1..=5 { request_tare(number) }
+    confirm_tare(5)
     for number in 1..=2 {
       show("5 {number} 12.500 stable")
       expect send("left", line) == reply
@@ -112,61 +105,46 @@ test "when a RECORD crosses with a bad reading, the weight is recorded or withdr
 
 // ## Lines that change nothing
 
-test "a delayed line or a second TARED leaves the reading alone" {
-  with_workshop(() => {
-    begin_session("ring issue gil", 1)
-    request_tare(2)
-    confirm_tare(2)
-    show("2 5 12.500 stable")
-    expect_ok("left", ["TARED 2"])
-    expect send("left", "READING 1 6 9.000 settling") == "ERR stale_tare"
-    expect send("left", "TARED 1") == "ERR stale_tare"
+test "a line from any earlier tare, a second TARED or a PING changes nothing, even in a flicker" {
+  tare = each(2, 6)
+  (grams, flicker) = each(("12.500", "12.501"), ("9.100", "9.101"))
+  is_flickering = each(false, true)
+
+  // These are numbered below, at and above the readings of the current tare.
+  delayed = ["1 12.500 stable", "5 12.500 stable", "6 9 settling", "7 9.1 settling", "99 20 stable"]
+  with_ring_on_scale(() => {
+    for number in 2..=tare { request_tare(number) }
+    confirm_tare(tare)
+    show("{tare} 5 {grams} stable")
+    if is_flickering { show("{tare} 6 {flicker} settling") }
+
+    for earlier in 1..tare {
+      for it in delayed {
+        expect send("left", "READING {earlier} {it}") == "ERR stale_tare"
+      }
+
+      expect send("left", "TARED {earlier}") == "ERR stale_tare"
+      expect_ok("left", ["TARED {tare}", "PING"])
+    }
 
     expect receive("ann") == ""
-    expect send("ann", "RECORD 12.500").ends_with(" issued=12.500")
+    expect_ring_issued(grams)
     expect field("ring", "issue_reading") == some("5")
   })
 }
 
-test "a delayed reading withdraws nothing, and nor does a bad one from another client" {
+test "another client's reading, good or bad, changes nothing, even in a flicker" {
+  is_flickering = each(false, true)
   with_ring_on_scale(() => {
-    request_tare(2)
-    confirm_tare(2)
-    show("2 1 9.100 stable")
-    expect send("left", "READING 1 6 12.500 stable") == "ERR stale_tare"
-    expect send("left", "READING 1 1 12.500 stable") == "ERR stale_tare"
+    if is_flickering { show("1 6 12.501 settling") }
     for other in ["right", "bob", "sue"] {
-      expect send(other, "READING 2 2 OL settling") == "ERR malformed"
+      expect send(other, "READING 1 7 OL settling") == "ERR malformed"
     }
 
-    put_on_scale("bob", "right", "chain issue gil", tare: 3, reading: 1, "3.000")
-    expect send("right", "READING 2 2 OL settling") == "ERR malformed"
-    expect receive("bob") == "EVENT WITHDRAWN 3"
-    expect_ring_issued("9.100")
-  })
-}
-
-test "a line that was delayed from any earlier tare changes nothing" {
-  with_tare(6, () => {
-    show("6 1 12.500 stable")
-    for line in ["READING 5 99 20 stable", "READING 1 99 20 stable", "TARED 5", "TARED 1"] {
-      expect send("left", line) == "ERR stale_tare"
-    }
-
-    expect_ok("left", ["TARED 6", "PING"])
-    expect receive("ann") == ""
-    expect send("ann", "RECORD 12.500") == "OK job=d status=issued goldsmith=gil issued=12.500"
-  })
-}
-
-test "a delayed reading, a second TARED or another scale's reading doesn't end the fallback" {
-  with_ring_on_scale(() => {
-    request_tare(2)
-    confirm_tare(2)
-    show_all(2, 5, ["12.500 stable", "12.501 settling"])
-    expect send("left", "READING 1 7 9.100 settling") == "ERR stale_tare"
-    expect_ok("left", ["TARED 2"])
-    put_on_scale("bob", "right", "chain issue gil", tare: 3, reading: 1, "3.000")
+    // A malformed line withdraws its own scale's reading, even though it names an earlier tare.
+    put_on_scale("bob", "right", "chain issue gil", tare: 2, reading: 1, "3.000")
+    expect send("right", "READING 1 7 OL settling") == "ERR malformed"
+    expect receive("bob") == "EVENT WITHDRAWN 2"
     expect_ring_issued("12.500")
   })
 }
