@@ -2,7 +2,8 @@
 import server/scenarios { checkpoint, count_writes_containing, start, wait }
 import ../main { token, with_server }
 import ./workshop {
-  expect_ok, field, hold_ring, last_words, log_everyone_in, log_in, receive, send, with_workshop,
+  field, hold_ring, last_words, log_everyone_in, log_in, open_and_pair, receive, send,
+  with_workshop,
 }
 
 with scenarios
@@ -33,7 +34,7 @@ test "a token that's withdrawn doesn't work after the restart" {
 test "a second connection can't take a scale's place" {
   with_workshop(() => {
     expect last_words("copy", "LOGIN scale {token("left")}\n") == "ERR already_connected"
-    expect_ok("ann", ["OPEN ring issue gil", "PAIR left"])
+    open_and_pair("ring issue gil")
   })
 }
 

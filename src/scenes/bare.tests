@@ -4,7 +4,7 @@ import net
 import tasks
 import server/scenarios { close, wait }
 import ../main { token }
-import ./workshop { expect_ok, receive, send }
+import ./workshop { open_and_pair, receive, send }
 
 // Signs the left scale in again, on a connection whose writes don't wait for their replies.
 pub fn connect_bare_scale() -> net.Conn {
@@ -33,7 +33,7 @@ pub fn readings(tare: Int, first: Int, last: Int, weight: Str) -> Text {
 // Has Ann open a session on a bare left scale, and tare it.
 pub fn begin_bare_session(scale: net.Conn, open: Str, tare: Int) {
   _ = receive("ann")
-  expect_ok("ann", ["OPEN {open}", "PAIR left"])
+  open_and_pair("{open}")
   expect send("ann", "TARE") == "OK {tare}"
   scale.add("TARED {tare}\n")
   expect read_all(scale).ends_with("TARE {tare}\nOK")
@@ -43,7 +43,7 @@ pub fn begin_bare_session(scale: net.Conn, open: Str, tare: Int) {
 // Has Ann's session show a stable weight from a left scale that never reads its connection.
 pub fn weigh_on_deaf_scale() -> net.Conn {
   scale = connect_bare_scale()
-  expect_ok("ann", ["OPEN ring issue gil", "PAIR left"])
+  open_and_pair("ring issue gil")
   expect send("ann", "TARE") == "OK 1"
   expect Net.write(scale, "TARED 1\nREADING 1 1 12.500 stable\n") is :sent
   expect receive("ann") == "EVENT TARED 1\nEVENT READING 1 1 12.500 stable"

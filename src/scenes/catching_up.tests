@@ -4,7 +4,9 @@ import sim
 import tasks
 import server/scenarios { wait, write_bytes }
 import ./bare { begin_bare_session, connect_bare_scale, read_all, readings, weigh_on_deaf_scale }
-import ./workshop { expect_ok, field, put_on_scale, receive, record, send, with_workshop }
+import ./workshop {
+  begin_session, field, open_and_pair, receive, record, send, show, with_workshop,
+}
 
 with scenarios
 
@@ -127,7 +129,7 @@ test "a RECORD is refused while its scale's replies are backed up, and goes thro
 fn with_scale_behind(scenario: fn(net.Conn)) {
   with_workshop(() => {
     scale = connect_bare_scale()
-    expect_ok("ann", ["OPEN ring issue gil", "PAIR left"])
+    open_and_pair("ring issue gil")
     scale.add("PING\n".repeat(too_many_replies))
     scenario(scale)
   })
@@ -135,7 +137,8 @@ fn with_scale_behind(scenario: fn(net.Conn)) {
 
 test "a RECORD waits two seconds for its scale, and holds up no other session or earlier reply" {
   with_scale_behind(_ => {
-    put_on_scale("bob", "right", "chain issue gil", tare: 1, reading: 1, "3.000")
+    begin_session("chain issue gil", 1, "bob", "right")
+    show("1 1 3.000 stable", "bob", "right")
     expect write_bytes("ann", "PING\nRECORD 1\nRECORD 1\n", 50ms).bytes() == "OK\n".bytes
     expect record("3.000", clerk: "bob", timeout: 50ms).starts_with("OK job=chain ")
     expect receive("ann") == ""

@@ -2,8 +2,8 @@
 import tasks
 import server/scenarios { DiskFault, close, power_loss, set_disk_fault, start, wait, write_bytes }
 import ./workshop {
-  begin_session, expect_ok, field, hold_ring, ledger, log_in, receive, reconnect, restart_workshop,
-  send, show, weigh, with_ring_on_scale, with_workshop,
+  begin_session, expect_ok, field, hold_ring, ledger, log_in, open_and_pair, receive, reconnect,
+  restart_workshop, send, show, weigh, with_ring_on_scale, with_workshop,
 }
 
 with scenarios
@@ -44,7 +44,7 @@ test "whatever fails, a tare's number that anyone has heard isn't used again" {
     (reply, order) = simulate(() => tasks.all(() => send("ann", "TARE"), () => receive("left")))
 
     restart_workshop()
-    expect_ok("ann", ["OPEN ring issue gil", "PAIR left"])
+    open_and_pair("ring issue gil")
     next = send("ann", "TARE")
     if reply.starts_with("OK") or order.starts_with("TARE") {
       expect next == "OK 3"

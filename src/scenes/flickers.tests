@@ -2,9 +2,9 @@
 import tasks
 import server/scenarios
 import ./workshop {
-  begin_session, cancel_session, confirm_tare, expect_ok, expect_recorded, expect_ring_issued,
-  expect_stamp, field, ledger, receive, reconnect, request_tare, send, show, show_all,
-  with_ring_on_scale, with_workshop,
+  begin_session, cancel_session, confirm_tare, expect_ok, expect_recorded, expect_stamp, field,
+  ledger, open_and_pair, receive, reconnect, request_tare, send, show, show_all, with_ring_on_scale,
+  with_workshop,
 }
 
 with scenarios
@@ -89,7 +89,7 @@ test "a flicker doesn't bring a stable reading back after a withdrawal" {
     expect send("ann", "RECORD 12.500") == "ERR settling"
 
     show_all(1, 9, ["12.500 stable", "12.501 settling"])
-    expect_ring_issued("12.500")
+    expect_recorded("12.500")
     expect field("ring", "issue_reading") == some("9")
   })
 }
@@ -108,7 +108,7 @@ test "a flicker doesn't bring back a stable reading from an earlier tare, connec
       }
       :new_session => {
         cancel_session()
-        expect_ok("ann", ["OPEN ring issue gil", "PAIR left"])
+        open_and_pair("ring issue gil")
       }
     }
 

@@ -2,8 +2,8 @@
 import tasks
 import server/scenarios { close, set_disk_fault, wait }
 import ./workshop {
-  begin_session, confirm_tare, expect_ok, field, receive, request_tare, restart_workshop, send,
-  show, weigh, with_workshop,
+  begin_session, confirm_tare, expect_ok, field, open_and_pair, receive, request_tare,
+  restart_workshop, send, show, weigh, with_workshop,
 }
 
 with scenarios
@@ -31,11 +31,11 @@ test "only the paired scale can confirm a tare, and only the latest one" {
 
 test "a tare's number isn't used again after a power cut" {
   with_workshop(() => {
-    expect_ok("ann", ["OPEN ring issue gil", "PAIR left"])
+    open_and_pair("ring issue gil")
     request_tare(1)
 
     restart_workshop()
-    expect_ok("ann", ["OPEN ring issue gil", "PAIR left"])
+    open_and_pair("ring issue gil")
     request_tare(2)
     expect send("left", "TARED 1") == "ERR stale_tare"
   })
@@ -43,7 +43,7 @@ test "a tare's number isn't used again after a power cut" {
 
 test "a scale that drops while a tare is being saved leaves the session unpaired" {
   with_workshop(() => {
-    expect_ok("ann", ["OPEN ring issue gil", "PAIR left"])
+    open_and_pair("ring issue gil")
     set_disk_fault(:slow(1s))
     (heard, _) = tasks.all(
       () => send("ann", "TARE"),
@@ -80,7 +80,7 @@ test "a reading is refused unless it's the paired scale's newest since the confi
 
 test "a burst from the scale ends with the clerk seeing the tare and the last reading" {
   with_workshop(() => {
-    expect_ok("ann", ["OPEN ring issue gil", "PAIR left"])
+    open_and_pair("ring issue gil")
     request_tare(1)
     expect send("left", "TARED 1\nREADING 1 1 3 settling\nREADING 1 2 5 stable") == "OK\nOK\nOK"
     events = receive("ann")
@@ -153,9 +153,7 @@ test "a reading that crosses with a new tare is never recorded after it" {
 test "two benches that tare and record at once each get their own number and weight" {
   benches = [("ann", "left", "ring", "12.500"), ("bob", "right", "chain", "3.000")]
   with_workshop(() => {
-    for (clerk, scale, job, _) in benches {
-      expect_ok(clerk, ["OPEN {job} issue gil", "PAIR {scale}"])
-    }
+    for (clerk, scale, job, _) in benches { open_and_pair("{job} issue gil", clerk, scale) }
 
     tares = simulate(only: [], () => tasks.map(benches, ((clerk, scale, job, grams)) => {
       tare: Text = send(clerk, "TARE").trim_prefix("OK ")

@@ -2,8 +2,8 @@
 import time
 import server/scenarios { checkpoint, day, move_clock }
 import ./workshop {
-  expect_ok, expect_stamp, field, ledger, log_in, put_on_scale, restart_workshop, send, weigh,
-  weigh_all, with_workshop,
+  begin_session, expect_ok, expect_stamp, field, ledger, log_in, restart_workshop, send, show,
+  weigh, weigh_all, with_workshop,
 }
 
 with scenarios
@@ -11,11 +11,13 @@ with scenarios
 test "a job keeps its goldsmith, and who weighed and signed it, when, and from which reading" {
   (issuer, receiver, goldsmith) = each(("ann", "bob", "guy"), ("bob", "ann", "Zoe_9"))
   with_workshop(() => {
-    put_on_scale(issuer, "right", "ring issue {goldsmith}", tare: 1, reading: 17, "12.500")
+    begin_session("ring issue {goldsmith}", 1, issuer, "right")
+    show("1 17 12.500 stable", issuer, "right")
     issued_at = expect_stamp(issuer, "RECORD 12.500", "ring", "issue_at")
 
     move_clock(day * 3)
-    put_on_scale(receiver, "left", "ring return", tare: 2, reading: 40, "11.000")
+    begin_session("ring return", 2, receiver, "left")
+    show("2 40 11.000 stable", receiver, "left")
     returned_at = expect_stamp(receiver, "RECORD 11.000", "ring", "return_at")
 
     move_clock(day)
@@ -65,7 +67,8 @@ test "each slip has its own clerk, scale and time, and keeps its place if the cl
   with_workshop(() => {
     expect weigh("ring issue gil", 1, "12.500").starts_with("OK")
     move_clock(day * -1)
-    put_on_scale("bob", "right", "ring part p1", tare: 2, reading: 17, "3.000")
+    begin_session("ring part p1", 2, "bob", "right")
+    show("2 17 3.000 stable", "bob", "right")
     sent = checkpoint().at
     expect send("bob", "RECORD 3.000").starts_with("OK")
     answered = checkpoint().at

@@ -2,15 +2,15 @@
 import tasks
 import server/scenarios { close, wait }
 import ./workshop {
-  begin_session, expect_ok, expect_ring_issued, field, log_in, receive, send, show, weigh,
-  with_ring_on_scale, with_workshop,
+  begin_session, expect_ok, expect_recorded, field, log_in, open_and_pair, receive, send, show,
+  weigh, with_ring_on_scale, with_workshop,
 }
 
 with scenarios
 
 test "a scale is busy until its session ends" {
   with_workshop(() => {
-    expect_ok("ann", ["OPEN ring issue gil", "PAIR left"])
+    open_and_pair("ring issue gil")
     expect_ok("bob", ["OPEN chain issue guy"])
     expect send("bob", "PAIR left") == "ERR scale_busy"
     expect send("bob", "SCALES") == "OK 2\nscale=left status=busy job=ring\nscale=right status=free"
@@ -20,7 +20,7 @@ test "a scale is busy until its session ends" {
 
     close("bob")
     wait(1s)
-    expect_ok("ann", ["OPEN chain issue guy", "PAIR left"])
+    open_and_pair("chain issue guy")
   })
 }
 
@@ -92,7 +92,7 @@ test "no command, accepted or refused, ends another terminal's session" {
       expect (line, send("sue", "SCALES").lines()[1]) == (line, "scale=left status=busy job=ring")
     }
 
-    expect_ring_issued("12.500")
+    expect_recorded("12.500")
   })
 }
 

@@ -2,8 +2,8 @@
 import tasks
 import server/scenarios
 import ./workshop {
-  begin_session, expect_ok, field, ledger, put_on_scale, receive, reconnect, restart_workshop, send,
-  show, weigh, weigh_all, with_workshop,
+  begin_session, expect_ok, field, ledger, receive, reconnect, restart_workshop, send, show, weigh,
+  weigh_all, with_workshop,
 }
 
 with scenarios
@@ -109,8 +109,10 @@ test "two benches that use one slip's name at once, for one goldsmith, each coun
   with_workshop(() => {
     expect weigh("ring issue gil", 1, "10.000").starts_with("OK")
     expect weigh("chain issue gil", 2, "20.000").starts_with("OK")
-    put_on_scale("ann", "left", "ring topup a", tare: 3, reading: 1, "1.000")
-    put_on_scale("bob", "right", "chain part a", tare: 4, reading: 1, "4.000")
+    begin_session("ring topup a", 3)
+    show("3 1 1.000 stable")
+    begin_session("chain part a", 4, "bob", "right")
+    show("4 1 4.000 stable", "bob", "right")
 
     lines = [("ann", "RECORD 1.000"), ("bob", "RECORD 4.000"), ("sue", "BALANCE gil")]
     replies = simulate(only: [], () => tasks.map(lines, ((client, line)) => send(client, line)))

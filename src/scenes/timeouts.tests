@@ -5,7 +5,8 @@ import server/scenarios { checkpoint, close, wait }
 import ../main { token }
 import ./bare { read_all, readings, weigh_on_deaf_scale }
 import ./workshop {
-  begin_session, expect_ok, log_in, receive, reconnect, record, send, show, with_workshop,
+  begin_session, expect_ok, log_in, open_and_pair, receive, reconnect, record, send, show,
+  with_workshop,
 }
 
 with scenarios
@@ -14,7 +15,7 @@ with scenarios
 
 test "a scale that falls silent is dropped, and its clerk can choose another" {
   with_workshop(() => {
-    expect_ok("ann", ["OPEN ring issue gil", "PAIR left"])
+    open_and_pair("ring issue gil")
     wait(20s)
     expect_ok("right", ["PING"])
     wait(20s)
@@ -97,7 +98,7 @@ test "a terminal that stops reading delays nobody, and loses its session after a
     }
 
     wait(3s)
-    expect_ok("bob", ["OPEN ring issue gil", "PAIR left"])
+    open_and_pair("ring issue gil", "bob")
     Net.close(terminal)
   })
 }
@@ -118,7 +119,7 @@ test "a terminal stays signed in by its own lines, and not by its scale's readin
 
     expect receive("ann") == "BYE idle"
     expect send("sue", "SCALES") == "OK 1\nscale=left status=free"
-    expect_ok("bob", ["OPEN ring issue gil", "PAIR left"])
+    open_and_pair("ring issue gil", "bob")
   })
 }
 
@@ -126,7 +127,7 @@ fn wait_until(ms: Int) { wait(Duration.from_ms(ms - checkpoint().at)) }
 
 test "a silent clerk's 15 minutes don't start again when its scale disconnects" {
   with_workshop(() => {
-    expect_ok("ann", ["OPEN e issue gil", "PAIR left"])
+    open_and_pair("e issue gil")
     paired_at = checkpoint().at
     while checkpoint().at - paired_at < 10m.ms() {
       wait(5s)

@@ -2,8 +2,8 @@
 import tasks
 import server/scenarios { DiskFault, set_disk_fault, wait }
 import ./workshop {
-  confirm_tare, expect_ok, expect_ring_issued, field, put_on_scale, receive, request_tare, send,
-  show, with_ring_on_scale, with_workshop,
+  begin_session, confirm_tare, expect_ok, expect_recorded, field, open_and_pair, receive,
+  request_tare, send, show, with_ring_on_scale, with_workshop,
 }
 
 with scenarios
@@ -19,7 +19,7 @@ test "an overload withdraws the reading before it, once, and the next good one c
     expect receive("ann") == "EVENT WITHDRAWN 1"
     expect send("ann", "RECORD 12.500") == "ERR no_reading"
     show("1 6 9.100 stable")
-    expect_ring_issued("9.100")
+    expect_recorded("9.100")
   })
 }
 
@@ -36,7 +36,7 @@ test "a scale whose numbers start again loses its reading, and needs a new tare"
     request_tare(2)
     confirm_tare(2)
     show("2 1 9.100 stable")
-    expect_ring_issued("9.100")
+    expect_recorded("9.100")
   })
 }
 
@@ -75,7 +75,7 @@ test "a reading that runs into another line, or names a tare that was never requ
     ("TARED 999999", "ERR stale_tare"),
   )
   with_workshop(() => {
-    expect_ok("ann", ["OPEN ring issue gil", "PAIR left"])
+    open_and_pair("ring issue gil")
     for number in 1..=5 { request_tare(number) }
     confirm_tare(5)
     for number in 1..=2 {
@@ -128,7 +128,7 @@ test "a line from any earlier tare, a second TARED or a PING changes nothing, ev
     }
 
     expect receive("ann") == ""
-    expect_ring_issued(grams)
+    expect_recorded(grams)
     expect field("ring", "issue_reading") == some("5")
   })
 }
@@ -142,10 +142,11 @@ test "another client's reading, good or bad, changes nothing, even in a flicker"
     }
 
     // A malformed line withdraws its own scale's reading, even though it names an earlier tare.
-    put_on_scale("bob", "right", "chain issue gil", tare: 2, reading: 1, "3.000")
+    begin_session("chain issue gil", 2, "bob", "right")
+    show("2 1 3.000 stable", "bob", "right")
     expect send("right", "READING 1 7 OL settling") == "ERR malformed"
     expect receive("bob") == "EVENT WITHDRAWN 2"
-    expect_ring_issued("12.500")
+    expect_recorded("12.500")
   })
 }
 

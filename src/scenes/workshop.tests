@@ -65,44 +65,33 @@ pub fn restart_workshop(tolerance: Str = "0.050") {
   log_everyone_in()
 }
 
-// ## Weighing
+// ## The steps of a session
+//
+// Each checks what both the clerk and the scale hear. They're Ann and left unless others are named.
 
-// Has Ann request a tare, which the left scale is told of.
-pub fn request_tare(number: Int) {
-  expect send("ann", "TARE") == "OK {number}"
-  expect receive("left") == "TARE {number}"
+pub fn open_and_pair(open: Str, clerk: Str = "ann", scale: Str = "left") {
+  expect_ok(clerk, ["OPEN {open}", "PAIR {scale}"])
 }
 
-pub fn confirm_tare(number: Int) {
-  expect_ok("left", ["TARED {number}"])
-  expect receive("ann") == "EVENT TARED {number}"
+pub fn request_tare(number: Int, clerk: Str = "ann", scale: Str = "left") {
+  expect send(clerk, "TARE") == "OK {number}"
+  expect receive(scale) == "TARE {number}"
 }
 
-// Has Ann open a session on the left scale, and tare it.
-pub fn begin_session(open: Str, tare: Int) {
-  expect_ok("ann", ["OPEN {open}", "PAIR left"])
-  request_tare(tare)
-  confirm_tare(tare)
+pub fn confirm_tare(number: Int, clerk: Str = "ann", scale: Str = "left") {
+  expect_ok(scale, ["TARED {number}"])
+  expect receive(clerk) == "EVENT TARED {number}"
 }
 
-// Has the left scale send a reading, which Ann is shown.
-pub fn show(reading: Str) {
-  expect_ok("left", ["READING {reading}"])
-  expect receive("ann") == "EVENT READING {reading}"
+// Has the scale send a reading, which the clerk is shown.
+pub fn show(reading: Str, clerk: Str = "ann", scale: Str = "left") {
+  expect_ok(scale, ["READING {reading}"])
+  expect receive(clerk) == "EVENT READING {reading}"
 }
 
 // Has the left scale send these weights under one tare, numbered from `first`. Ann is shown each.
 pub fn show_all(tare: Int, first: Int, weights: [Str]) {
   for i, weight in weights { show("{tare} {first + i} {weight}") }
-}
-
-// Has the clerk open a session on the scale, which shows a stable weight.
-pub fn put_on_scale(clerk: Str, scale: Str, open: Str, tare: Int, reading: Int, grams: Str) {
-  expect_ok(clerk, ["OPEN {open}", "PAIR {scale}"])
-  expect send(clerk, "TARE") == "OK {tare}"
-  expect receive(scale) == "TARE {tare}"
-  expect_ok(scale, ["TARED {tare}", "READING {tare} {reading} {grams} stable"])
-  expect receive(clerk) == "EVENT TARED {tare}\nEVENT READING {tare} {reading} {grams} stable"
 }
 
 fn is_reply(line: Str) -> Bool { line.starts_with("OK") or line.starts_with("ERR") }
@@ -118,6 +107,28 @@ pub fn record(grams: Str, clerk: Str = "ann", timeout: Duration = 3s) -> Text {
   heard.bytes().utf8_lossy().lines().filter(is_reply).join("\n")
 }
 
+// Has Ann record this weight. The reply has to be `job_line`, or by default the ring's issue to
+// Gil.
+pub fn expect_recorded(grams: Str, job_line: Str? = none) {
+  ring_issued = "job=ring status=issued goldsmith=gil issued={grams}"
+  expect send("ann", "RECORD {grams}") == "OK {job_line else ring_issued}"
+  expect receive("left") == "STOP"
+}
+
+pub fn cancel_session() {
+  expect_ok("ann", ["CANCEL"])
+  expect receive("left") == "STOP"
+}
+
+// ## Several steps at once
+
+// Opens, pairs and tares a session.
+pub fn begin_session(open: Str, tare: Int, clerk: Str = "ann", scale: Str = "left") {
+  open_and_pair(open, clerk, scale)
+  request_tare(tare, clerk, scale)
+  confirm_tare(tare, clerk, scale)
+}
+
 // Has Ann take a whole session, from OPEN to RECORD, and returns the reply to that.
 pub fn weigh(open: Str, tare: Int, grams: Str) -> Text {
   begin_session(open, tare)
@@ -130,20 +141,6 @@ pub fn weigh(open: Str, tare: Int, grams: Str) -> Text {
 // Weighs each `(open, grams)` in turn, under one tare each. All of them have to be accepted.
 pub fn weigh_all(first_tare: Int, trays: [(Str, Str)]) {
   for i, (open, grams) in trays { expect weigh(open, first_tare + i, grams).starts_with("OK") }
-}
-
-pub fn expect_recorded(grams: Str, job_line: Str) {
-  expect send("ann", "RECORD {grams}") == "OK {job_line}"
-  expect receive("left") == "STOP"
-}
-
-pub fn expect_ring_issued(grams: Str) {
-  expect send("ann", "RECORD {grams}") == "OK job=ring status=issued goldsmith=gil issued={grams}"
-}
-
-pub fn cancel_session() {
-  expect_ok("ann", ["CANCEL"])
-  expect receive("left") == "STOP"
 }
 
 // Starts the workshop with a stable 12.500, numbered 5, in Ann's session on the left scale.
