@@ -4,17 +4,7 @@ import net
 import tasks
 import server/scenarios { close, wait }
 import ../main { token }
-import ./workshop { open_and_pair, receive, send }
-
-// Signs the left scale in again, on a connection whose writes don't wait for their replies.
-pub fn connect_bare_scale() -> net.Conn {
-  close("left")
-  wait(1s)
-  scale = net.connect("127.0.0.1", scenarios.port)
-  scale.add("LOGIN scale {token("left")}\n")
-  wait(1s)
-  scale
-}
+import ./workshop { open_and_pair, receive, send, with_workshop }
 
 // Returns all that a bare connection is sent, until there's a pause.
 pub fn read_all(connection: net.Conn) -> Text {
@@ -30,22 +20,32 @@ pub fn readings(tare: Int, first: Int, last: Int, weight: Str) -> Text {
   lines
 }
 
-// Has Ann open a session on a bare left scale, and tare it.
-pub fn begin_bare_session(scale: net.Conn, open: Str, tare: Int) {
-  _ = receive("ann")
-  open_and_pair("{open}")
-  expect send("ann", "TARE") == "OK {tare}"
-  scale.add("TARED {tare}\n")
-  expect read_all(scale).ends_with("TARE {tare}\nOK")
-  expect receive("ann") == "EVENT TARED {tare}"
+// Starts the workshop with Ann's session paired with the left scale, on a bare connection.
+pub fn with_bare_scale(open: Str, scenario: fn(net.Conn)) {
+  with_workshop(() => {
+    close("left")
+    wait(1s)
+    scale = net.connect("127.0.0.1", scenarios.port)
+    scale.add("LOGIN scale {token("left")}\n")
+    wait(1s)
+    open_and_pair(open)
+    scenario(scale)
+  })
 }
 
-// Has Ann's session show a stable weight from a left scale that never reads its connection.
-pub fn weigh_on_deaf_scale() -> net.Conn {
-  scale = connect_bare_scale()
-  open_and_pair("ring issue gil")
-  expect send("ann", "TARE") == "OK 1"
-  expect Net.write(scale, "TARED 1\nREADING 1 1 12.500 stable\n") is :sent
-  expect receive("ann") == "EVENT TARED 1\nEVENT READING 1 1 12.500 stable"
-  scale
+pub fn tare_bare_scale(scale: net.Conn, number: Int) {
+  expect send("ann", "TARE") == "OK {number}"
+  scale.add("TARED {number}\n")
+  expect read_all(scale).ends_with("TARE {number}\nOK")
+  expect receive("ann") == "EVENT TARED {number}"
+}
+
+// Goes on to a stable 12.500, numbered 1, for the job "ring". The scale leaves its reply unread.
+pub fn with_ring_on_bare_scale(scenario: fn(net.Conn)) {
+  with_bare_scale("ring issue gil", scale => {
+    tare_bare_scale(scale, 1)
+    scale.add("READING 1 1 12.500 stable\n")
+    expect receive("ann") == "EVENT READING 1 1 12.500 stable"
+    scenario(scale)
+  })
 }

@@ -3,10 +3,8 @@ import net
 import sim
 import tasks
 import server/scenarios { wait, write_bytes }
-import ./bare { begin_bare_session, connect_bare_scale, read_all, readings, weigh_on_deaf_scale }
-import ./workshop {
-  begin_session, field, open_and_pair, receive, record, send, show, with_workshop,
-}
+import ./bare { read_all, readings, tare_bare_scale, with_bare_scale, with_ring_on_bare_scale }
+import ./workshop { begin_session, field, open_and_pair, receive, record, send, show }
 
 with scenarios
 
@@ -21,9 +19,8 @@ fn record_after(act: fn()) -> Text {
 }
 
 test "a RECORD doesn't overtake a burst of readings that reached the server before it" {
-  with_workshop(() => {
-    scale = connect_bare_scale()
-    begin_bare_session(scale, "a issue gil", 1)
+  with_bare_scale("a issue gil", scale => {
+    tare_bare_scale(scale, 1)
     scale.add("READING 1 1 12.500 stable\n")
     expect read_all(scale) == "OK"
 
@@ -69,8 +66,7 @@ test "a RECORD is answered as if the server had already run every whole line tha
   }
 
   text.add(ending.text)
-  with_workshop(() => {
-    scale = weigh_on_deaf_scale()
+  with_ring_on_bare_scale(scale => {
     heard = record_after(() => {
       for piece in text.bytes.chunks(1 + Int(bytes_per_write) * 40) { scale.add(piece) }
       if ending is :hangs_up { Net.shutdown(scale) }
@@ -81,9 +77,8 @@ test "a RECORD is answered as if the server had already run every whole line tha
 }
 
 test "a scale that streams or has half sent a line keeps no RECORD waiting" {
-  with_workshop(() => {
-    scale = connect_bare_scale()
-    begin_bare_session(scale, "c issue gil", 1)
+  with_bare_scale("c issue gil", scale => {
+    tare_bare_scale(scale, 1)
     reply = tasks.cancel_when(
       () => {
         wait(1s)
@@ -96,7 +91,8 @@ test "a scale that streams or has half sent a line keeps no RECORD waiting" {
     )
     expect reply == "OK job=c status=issued goldsmith=gil issued=5.000"
 
-    begin_bare_session(scale, "c topup t1", 2)
+    open_and_pair("c topup t1")
+    tare_bare_scale(scale, 2)
     scale.add("READING 2 1 1.000 stable\nREADING 2 2 9.0")
     expect record("1.000", timeout: 50ms)
       == "OK job=c status=issued goldsmith=gil issued=6.000 out=6.000"
@@ -111,9 +107,8 @@ test "a scale that streams or has half sent a line keeps no RECORD waiting" {
 const too_many_replies = 23_000
 
 test "a RECORD is refused while its scale's replies are backed up, and goes through afterward" {
-  with_workshop(() => {
-    scale = connect_bare_scale()
-    begin_bare_session(scale, "b issue gil", 1)
+  with_bare_scale("b issue gil", scale => {
+    tare_bare_scale(scale, 1)
     scale.add(readings(1, 1, too_many_replies, "12.500 stable"))
     scale.add("READING 1 {too_many_replies + 1} 20.000 stable\n")
     wait(5s)
@@ -127,9 +122,7 @@ test "a RECORD is refused while its scale's replies are backed up, and goes thro
 
 // Starts the workshop with Ann's session paired with a left scale whose replies are backed up.
 fn with_scale_behind(scenario: fn(net.Conn)) {
-  with_workshop(() => {
-    scale = connect_bare_scale()
-    open_and_pair("ring issue gil")
+  with_bare_scale("ring issue gil", scale => {
     scale.add("PING\n".repeat(too_many_replies))
     scenario(scale)
   })

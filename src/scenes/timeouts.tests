@@ -3,7 +3,7 @@ import net
 import tasks
 import server/scenarios { checkpoint, close, wait }
 import ../main { token }
-import ./bare { read_all, readings, weigh_on_deaf_scale }
+import ./bare { read_all, readings, with_ring_on_bare_scale }
 import ./workshop {
   begin_session, expect_ok, log_in, open_and_pair, receive, reconnect, record, send, show,
   with_workshop,
@@ -26,9 +26,7 @@ test "a scale that falls silent is dropped, and its clerk can choose another" {
 }
 
 test "a scale that has stopped reading is dropped after 30 silent seconds too" {
-  with_workshop(() => {
-    scale = weigh_on_deaf_scale()
-
+  with_ring_on_bare_scale(scale => {
     // The server is stuck on its replies to these, so it never hears that the weight has changed.
     lines = "PING\n".repeat(50_000) + "READING 1 2 3.000 settling\n"
     _ = tasks.limit_waits(1s, () => Net.write(scale, lines))
@@ -42,8 +40,7 @@ test "a scale is dropped 30 seconds after it falls silent, whatever it left unre
   line = each("PING\n", "TARED 1\n", "READING 1 1 3 settling\n", "JOB ring\n")
   count = each(0, 1, 3_000, 10_000, 30_000)
   unfinished = each("", "READING 1 2")
-  with_workshop(() => {
-    scale = weigh_on_deaf_scale()
+  with_ring_on_bare_scale(scale => {
     _ = tasks.limit_waits(500ms, () => Net.write(scale, line.repeat(count) + unfinished))
 
     wait(28s)
@@ -59,8 +56,7 @@ test "a scale is dropped 30 seconds after it falls silent, whatever it left unre
 
 test "a clerk's RECORDs don't keep a silent scale connected" {
   unfinished = each("", "READING 1 2")
-  with_workshop(() => {
-    scale = weigh_on_deaf_scale()
+  with_ring_on_bare_scale(scale => {
     scale.add(unfinished)
     for _ in 0..4 {
       wait(7s)
