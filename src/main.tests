@@ -42,14 +42,24 @@ test "a shutdown doesn't wait for an idle client" {
 
 const token_rule = "16 to 256 bytes, with no white space and no colon"
 
-// Checks that the server exits before it listens, and names the variable and the rule.
-fn expect_tokens_refused(variable: Str, listed: Str) -> Checkpoint {
+// Checks that this setting makes the server exit with code 2 before it listens.
+fn expect_start_refused(setting: Str) -> Checkpoint {
   since = checkpoint()
-  start(["{variable}={listed}"])
+  start([setting])
   expect since.exit_codes() == [2]
   expect since.output() == ""
+  since
+}
+
+// Also checks that it names the variable and the rule.
+fn expect_tokens_refused(variable: Str, listed: Str) -> Checkpoint {
+  since = expect_start_refused("{variable}={listed}")
   expect since.log_lines().any(line => line.contains("{variable}: ") and line.contains(token_rule))
   since
+}
+
+test "with DATA_THERE, the server doesn't start without its data folder" {
+  with_server(autostart: false, () => { _ = expect_start_refused("DATA_THERE=1") })
 }
 
 test "the server doesn't start with a token that's used twice, or a name that isn't one word" {
@@ -97,6 +107,12 @@ test "the server doesn't start with pairs that have run together, or a token of 
     since = expect_tokens_refused("CLERKS", listed)
     for part in ["AAAA", "BBBB", "horse"] { expect since.places_reached(part) == [] }
   })
+}
+
+test "the server doesn't start with a space after a comma, or a comma at the end of a list" {
+  (a, b) = ("A".repeat(32), "B".repeat(32))
+  listed = each("ann:{a}, bob:{b}", "ann:{a},bob:{b},")
+  with_server(autostart: false, () => { _ = expect_start_refused("CLERKS={listed}") })
 }
 
 test "a token may have 256 bytes, and no more" {

@@ -29,6 +29,13 @@ test "only the paired scale can confirm a tare, and only the latest one" {
   })
 }
 
+test "a scale that was never sent a TARE gets no STOP" {
+  with_workshop(() => {
+    expect_ok("ann", ["OPEN a issue gil", "PAIR left", "CANCEL"])
+    expect receive("left") == ""
+  })
+}
+
 test "a tare's number isn't used again after a power cut" {
   with_workshop(() => {
     open_and_pair("ring issue gil")

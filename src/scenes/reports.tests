@@ -117,3 +117,12 @@ test "a balance adds up one goldsmith's jobs by their status, and follows a sign
     expect send("left", "BALANCE gil") == "ERR forbidden"
   })
 }
+
+test "a held loss and a held gain cancel out in a balance" {
+  with_workshop(() => {
+    weigh_all(1, [("a issue gil", "10.000"), ("a return", "5.000")])
+    weigh_all(3, [("b issue gil", "10.000"), ("b return", "15.000")])
+    expect send("ann", "BALANCE gil")
+      == "OK goldsmith=gil jobs_out=0 out=0.000 jobs_held=2 held_loss=0.000 jobs_closed=0 closed_loss=0.000"
+  })
+}

@@ -1,8 +1,9 @@
 // Which jobs are held, and how a supervisor closes them.
 import tasks
-import server/scenarios
+import server/scenarios { start }
+import ../main { token, with_server }
 import ./workshop {
-  field, hold_ring, last_words, log_in, restart_workshop, send, weigh, with_workshop,
+  field, hold_ring, last_words, log_in, restart_workshop, send, weigh, weigh_all, with_workshop,
 }
 
 with scenarios
@@ -79,6 +80,19 @@ test "an excess loss keeps the job open until a supervisor signs it off" {
     expect send("sue", "SIGNOFF ring")
       == "OK job=ring status=closed goldsmith=gil issued=12.500 returned=12.449 loss=0.051 tolerance=0.050 signed_by=sue"
     expect send("sue", "SIGNOFF ring") == "ERR not_held"
+  })
+}
+
+test "a clerk who is also a supervisor can sign off a job that she weighed" {
+  with_server(autostart: false, () => {
+    start(["SUPERVISORS=ann:{token("ann-as-supervisor")}"])
+    log_in("clerk", "ann")
+    log_in("scale", "left")
+    weigh_all(1, [("a issue gil", "10.000"), ("a return", "5.000")])
+
+    expect send("office", "LOGIN supervisor {token("ann-as-supervisor")}") == "OK ann"
+    expect send("office", "SIGNOFF a")
+      == "OK job=a status=closed goldsmith=gil issued=10.000 returned=5.000 loss=5.000 tolerance=0.050 signed_by=ann"
   })
 }
 

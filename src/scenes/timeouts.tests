@@ -1,7 +1,7 @@
 // Clients that fall silent, leave a line half sent or stop reading.
 import net
 import tasks
-import server/scenarios { checkpoint, close, wait }
+import server/scenarios { checkpoint, close, wait, write_bytes }
 import ../main { token }
 import ./bare { read_all, readings, with_ring_on_bare_scale }
 import ./workshop {
@@ -79,6 +79,18 @@ test "a terminal that's left alone is signed out, and its session ends" {
     wait(2m, jumps: 5)
     for name in ["ann", "sue"] { expect receive(name) == "BYE idle" }
     expect_ok("bob", ["OPEN ring issue gil"])
+  })
+}
+
+test "a clerk who leaves a line half sent loses its session after 30 seconds" {
+  with_workshop(() => {
+    expect_ok("bob", ["OPEN c issue gil"])
+    expect write_bytes("bob", "PAIR le", 25s).bytes().is_empty()
+    expect send("ann", "OPEN c issue gil") == "ERR job_busy"
+
+    wait(5s)
+    expect receive("bob") == "BYE idle"
+    expect_ok("ann", ["OPEN c issue gil"])
   })
 }
 
