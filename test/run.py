@@ -1,6 +1,7 @@
 #!/usr/bin/env python3
-"""Checks the built server over real sockets: a kill, the largest values, many benches, and no room.
+"""Checks the built server for what a simulation can't show: real sockets, signals, files and memory.
 
+SCENARIOS, at the end, lists the checks. Each runs in a folder of its own, so none relies on another.
 The test runner starts this in an empty folder, and sets PROGRAM and PORT.
 """
 import contextlib
@@ -12,6 +13,7 @@ import socket
 import subprocess
 from concurrent.futures import ThreadPoolExecutor
 
+PROGRAM = os.path.abspath(os.environ["PROGRAM"])
 PORT = int(os.environ["PORT"])
 DATA = "ledger"
 BENCHES = 50
@@ -51,7 +53,14 @@ ENV = {
 
 def command(tolerance, port=PORT):
     flags = [f"--listen=127.0.0.1:{port}", f"--tolerance={tolerance}", f"--data={DATA}"]
-    return [os.environ["PROGRAM"], *flags]
+    return [PROGRAM, *flags]
+
+
+def run_to_exit(tolerance, port=PORT, env=ENV):
+    """Runs a server that should refuse to start."""
+    return subprocess.run(
+        command(tolerance, port), env=env, capture_output=True, text=True, timeout=60
+    )
 
 
 @contextlib.contextmanager
@@ -107,8 +116,13 @@ class Client:
         return [self.read() for _ in range(int(self.ok(line)))]
 
 
+def bench(name):
+    """Signs in the clerk and the scale that have this name."""
+    return Client("clerk", name), Client("scale", name)
+
+
 def begin_session(clerk, scale, session):
-    """Returns the number of its tare."""
+    """Opens, pairs and tares a session. Returns the number of its tare."""
     clerk.ok(f"OPEN {session}")
     clerk.ok(f"PAIR {scale.name}")
     tare = clerk.ok("TARE")
@@ -129,7 +143,7 @@ def weigh(clerk, scale, session, grams, readings=READINGS_PER_WEIGHING):
 
 
 def work_at_bench(i):
-    clerk, scale = Client("clerk", f"bench-{i}"), Client("scale", f"bench-{i}")
+    clerk, scale = bench(f"bench-{i}")
     for n in range(JOBS_PER_BENCH):
         weigh(clerk, scale, f"job-{i}-{n} issue gil", f"{i + 1}.500")
         job = weigh(clerk, scale, f"job-{i}-{n} return", f"{i + 1}.450")
@@ -138,7 +152,7 @@ def work_at_bench(i):
 
 def fill_jobs_at_bench(i):
     """Gives this bench's share of a page of jobs the most slips, with the longest names."""
-    clerk, scale = Client("clerk", longest(f"bench-{i}")), Client("scale", longest(f"bench-{i}"))
+    clerk, scale = bench(longest(f"bench-{i}"))
     for n in range(i, JOBS_PER_PAGE, BENCHES):
         job = longest(f"full-{n}")
         weigh(clerk, scale, f"{job} issue {longest('gus')}", "1000000.000", readings=0)
@@ -181,155 +195,204 @@ def fill_server():
             return terminals, reply
 
 
-for bad in ["-0.001", "0.0005", "1%"]:
-    assert subprocess.run(command(bad), env=ENV, capture_output=True, timeout=30).returncode == 2, bad
+# Scenarios
 
-# A PIN, two pairs that ran together or a huge token stops the server before it listens, even behind
-# many good tokens.
-BAD_TOKENS = ["4821", f"{'4821' * 8};bo:{'4821' * 9}", "4821" * 25_000]
-for variable, bad in itertools.product(["CLERKS", "SCALES", "SUPERVISORS"], BAD_TOKENS):
-    env = {**ENV, variable: f"{ENV[variable]},kim:{bad}"}
-    ended = subprocess.run(command("0.050"), env=env, capture_output=True, text=True, timeout=30)
-    assert (ended.returncode, ended.stdout) == (2, ""), ended
-    assert "16 to 256 bytes" in ended.stderr, ended
-    assert variable in ended.stderr and "4821" not in ended.stderr, ended
 
-with server("0.050"):
-    clerk, scale = Client("clerk", LONGEST_NAME), Client("scale", LONGEST_NAME)
-    weigh(clerk, scale, f"{LONGEST_NAME} issue {LONGEST_NAME}", "1000000.000")
-    held = weigh(clerk, scale, f"{LONGEST_NAME} return", "0.000")
-    assert " status=held " in held and " loss=1000000.000 " in held, held
+def bad_tolerance_stops_the_start():
+    for bad in ["-0.001", "0.0005", "1%"]:
+        assert run_to_exit(bad).returncode == 2, bad
 
-    with ThreadPoolExecutor(BENCHES) as pool:
-        list(pool.map(work_at_bench, range(BENCHES)))
 
-    # The jobs are where --data says, and neither another user nor a second server can get at them.
-    assert os.listdir(DATA) and not os.path.exists("data")
-    assert os.stat(DATA).st_mode & 0o077 == 0
-    second = subprocess.run(command("0.050", PORT + 1), env=ENV, capture_output=True, timeout=60)
-    assert second.returncode == 3, second
+def bad_token_stops_the_start():
+    """A PIN, two pairs that ran together or a huge token is found even behind many good tokens."""
+    bad_tokens = ["4821", f"{'4821' * 8};bo:{'4821' * 9}", "4821" * 25_000]
+    for variable, bad in itertools.product(["CLERKS", "SCALES", "SUPERVISORS"], bad_tokens):
+        ended = run_to_exit("0.050", env={**ENV, variable: f"{ENV[variable]},kim:{bad}"})
+        assert (ended.returncode, ended.stdout) == (2, ""), ended
+        assert "16 to 256 bytes" in ended.stderr, ended
+        assert variable in ended.stderr and "4821" not in ended.stderr, ended
 
-# Everything survives the kill, and a wider tolerance doesn't release a job that's already held.
-with server("1000000") as process:
-    sue = Client("supervisor", "sue")
-    assert sue.listing("JOBS held") == [held]
-    assert " status=closed " in sue.ok(f"SIGNOFF {LONGEST_NAME}")
 
-    closed = []
-    while page := sue.listing(f"JOBS closed {closed[-1] if closed else ''}"):
-        assert len(page) <= 100
-        closed += [row.split()[0].removeprefix("job=") for row in page]
-    jobs = [f"job-{i}-{n}" for i in range(BENCHES) for n in range(JOBS_PER_BENCH)]
-    assert closed == sorted(jobs + [LONGEST_NAME])
+def data_folder_is_private():
+    """The jobs are where --data says, and neither another user nor a second server gets at them."""
+    with server("0.050"):
+        weigh(*bench("bench-0"), "ring issue gil", "12.500")
+        assert os.listdir(DATA) and not os.path.exists("data")
+        assert os.stat(DATA).st_mode & 0o077 == 0
+        second = run_to_exit("0.050", port=PORT + 1)
+        assert second.returncode == 3, second
 
-    process.terminate()
-    assert sue.read() == "BYE shutdown"
-    assert process.wait(timeout=10) == 0
 
-# A clerk who reads nothing during a run of the longest bad lines ends up with no reading. The
-# largest gain is held.
-with server("999999.998"):
-    clerk, scale = Client("clerk", "bench-0"), Client("scale", "bench-0")
-    clerk.ok("OPEN gain issue gil")
-    clerk.ok(f"PAIR {scale.name}")
-    tare = clerk.ok("TARE")
-    scale.ok(f"TARED {tare}")
-    for number in range(WITHDRAWALS):
-        scale.ok(f"READING {tare} {number} 12.500 stable")
-        assert scale.ask(f"READING {tare} {number} ".ljust(505, "9") + " stable") == "ERR malformed"
+def work_of_many_benches_survives_a_kill_and_a_shutdown():
+    with server("0.050"):
+        clerk, scale = bench(LONGEST_NAME)
+        weigh(clerk, scale, f"{LONGEST_NAME} issue {LONGEST_NAME}", "1000000.000")
+        held = weigh(clerk, scale, f"{LONGEST_NAME} return", "0.000")
+        assert " status=held " in held and " loss=1000000.000 " in held, held
 
-    clerk.socket.sendall(b"RECORD 12.500\nPING\n")
-    heard = list(iter(clerk.read, "OK"))
-    assert sorted(heard[-2:]) == ["ERR no_reading", f"EVENT WITHDRAWN {tare}"], heard[-2:]
-    clerk.ok("CANCEL")
+        with ThreadPoolExecutor(BENCHES) as pool:
+            list(pool.map(work_at_bench, range(BENCHES)))
 
-    weigh(clerk, scale, "gain issue gil", "0.001")
-    gain = weigh(clerk, scale, "gain return", "1000000.000")
-    assert " status=held " in gain and " loss=-999999.999 " in gain, gain
+    # A wider tolerance doesn't release a job that's already held.
+    with server("1000000") as process:
+        sue = Client("supervisor", "sue")
+        assert sue.listing("JOBS held") == [held]
+        assert " status=closed " in sue.ok(f"SIGNOFF {LONGEST_NAME}")
 
-# The widest swing spoils the largest weight, and a long run of flickers with the highest numbers
-# doesn't.
-with server("0.050"):
-    clerk, scale = Client("clerk", "bench-0"), Client("scale", "bench-0")
-    weigh(clerk, scale, "flicker issue gil", "1000000.000")
-    clerk.ok("OPEN flicker return")
-    clerk.ok(f"PAIR {scale.name}")
-    tare = clerk.ok("TARE")
-    scale.ok(f"TARED {tare}")
-    for number, weight in enumerate(["1000000 stable", "-1000000 settling", "1000000 settling"]):
-        scale.ok(f"READING {tare} {number} {weight}")
-    assert clerk.ask("RECORD 1000000") == "ERR settling"
+        closed = []
+        while page := sue.listing(f"JOBS closed {closed[-1] if closed else ''}"):
+            assert len(page) <= 100
+            closed += [row.split()[0].removeprefix("job=") for row in page]
+        jobs = [f"job-{i}-{n}" for i in range(BENCHES) for n in range(JOBS_PER_BENCH)]
+        assert closed == sorted(jobs + [LONGEST_NAME])
 
-    stable = 2**63 - 1 - FLICKERS
-    scale.ok(f"READING {tare} {stable} 999999.998 stable")
-    for first in range(stable + 1, 2**63, FLICKERS_PER_BURST):
-        burst = [
-            f"READING {tare} {number} {['999999.996', '1000000.000'][number % 2]} settling"
-            for number in range(first, first + FLICKERS_PER_BURST)
-        ]
-        scale.send(*burst)
-        assert all(scale.read() == "OK" for _ in burst)
-        clerk.wait_for(f"EVENT {burst[-1]}")
+        process.terminate()
+        assert sue.read() == "BYE shutdown"
+        assert process.wait(timeout=10) == 0
 
-    assert clerk.ask("RECORD 1000000") == "ERR weight_differs"
-    assert " returned=999999.998 loss=0.002 " in clerk.ok("RECORD 999999.998")
-    assert f" return_reading={stable} " in clerk.ok("JOB flicker")
+    with server("0.050"):
+        assert f" jobs_closed={len(jobs)} " in Client("supervisor", "sue").ok("BALANCE gil")
 
-# A whole page of the largest jobs survives a kill, and fits in one connection's memory.
-with server("0.050"), ThreadPoolExecutor(BENCHES) as pool:
-    list(pool.map(fill_jobs_at_bench, range(BENCHES)))
 
-with server("0.050"):
-    sue = Client("supervisor", "sue")
-    totals = f"goldsmith={longest('gus')} issued=1000000.000 stones=100000000.000 out=101000000.000"
-    jobs = sorted(longest(f"full-{n}") for n in range(JOBS_PER_PAGE))
-    assert sue.listing("JOBS issued") == [f"job={job} status=issued {totals}" for job in jobs]
-    assert " jobs_out=100 out=10100000000.000 " in sue.ok(f"BALANCE {longest('gus')}")
+def longest_bad_lines_leave_no_reading():
+    """The clerk reads nothing until the scale has sent them all."""
+    with server("0.050"):
+        clerk, scale = bench("bench-0")
+        tare = begin_session(clerk, scale, "ring issue gil")
+        for number in range(WITHDRAWALS):
+            scale.ok(f"READING {tare} {number} 12.500 stable")
+            too_heavy = f"READING {tare} {number} ".ljust(505, "9") + " stable"
+            assert scale.ask(too_heavy) == "ERR malformed"
 
-    clerk, scale = Client("clerk", LONGEST_NAME), Client("scale", LONGEST_NAME)
-    assert " loss=101000000.000 " in weigh(clerk, scale, f"{jobs[0]} return", "0.000")
-    rows = [row.split() for row in sue.listing(f"LEDGER {jobs[0]}")]
-    assert [row[0] for row in rows] == ["kind=issue", *["kind=stones"] * MAX_SLIPS, "kind=return"]
-    assert [row[1] for row in rows[1:-1]] == [f"slip={longest(str(n))}" for n in range(MAX_SLIPS)]
-
-# A full server turns a newcomer away, and a bench that's already there can still weigh and save.
-with server("0.050", allow_few_files):
-    clerk, scale = Client("clerk", "bench-0"), Client("scale", "bench-0")
-    terminals, reply = fill_server()
-    assert reply == "BYE full\n" and len(terminals) > FEW_FILES // 4, (reply, len(terminals))
-    issued = weigh(clerk, scale, "late issue gil", "1.000")
-    assert issued == "job=late status=issued goldsmith=gil issued=1.000", issued
-
-# A RECORD overtakes none of its scale's lines, whether they're in the server's buffer or the system's.
-with server("0.050") as process:
-    clerk, scale = Client("clerk", "bench-0"), Client("scale", "bench-0")
-    for race in range(RACES):
-        tare = begin_session(clerk, scale, "race issue gil")
-        scale.ok(f"READING {tare} 0 12.500 stable")
-        burst = [f"READING {tare} {number} 12.501 settling" for number in range(1, 2 + 10 * race)]
-        with paused(process) if race % 2 else contextlib.nullcontext():
-            scale.send(*burst, f"READING {tare} {len(burst) + 1} 20.000 settling")
-            clerk.send("RECORD 12.500")
-        assert clerk.reply() == "ERR settling", race
+        clerk.socket.sendall(b"RECORD 12.500\nPING\n")
+        heard = list(iter(clerk.read, "OK"))
+        assert sorted(heard[-2:]) == ["ERR no_reading", f"EVENT WITHDRAWN {tare}"], heard[-2:]
         clerk.ok("CANCEL")
 
-    tare = begin_session(clerk, scale, "race issue gil")
-    scale.ok(f"READING {tare} 0 12.500 stable")
-    with paused(process):
-        clerk.send("RECORD 12.500")
-        scale.socket.shutdown(socket.SHUT_WR)
-    assert clerk.reply() == "ERR not_paired"
 
-# It's refused while the scale's replies are backed up, and then half a line doesn't hold it up.
-with server("0.050"):
-    clerk, scale = Client("clerk", "bench-0"), Client("scale", "bench-0")
-    tare = begin_session(clerk, scale, "behind issue gil")
-    scale.ok(f"READING {tare} 0 12.500 stable")
-    lines, extra = divmod(back_up_replies(scale), len("PING\n"))
-    assert clerk.ask("RECORD 12.500") == "ERR scale_behind"
-    assert clerk.ask("JOB behind") == "ERR unknown_job"
+def largest_gain_is_held():
+    with server("999999.998"):
+        clerk, scale = bench("bench-0")
+        weigh(clerk, scale, "gain issue gil", "0.001")
+        gain = weigh(clerk, scale, "gain return", "1000000.000")
+        assert " status=held " in gain and " loss=-999999.999 " in gain, gain
 
-    assert scale.lines.read(lines * len("OK\n")) == "OK\n" * lines
-    assert scale.ask("PING"[extra:]) == "OK"
-    scale.socket.sendall(f"READING {tare} 1 20.000 stable\nREADING {tare} 2 9.0".encode())
-    assert clerk.ok("RECORD 20.000").endswith(" issued=20.000")
+
+def largest_weight_survives_flickers_but_not_a_swing():
+    """The swing is the widest that there is, and the flickers have the highest numbers."""
+    with server("0.050"):
+        clerk, scale = bench("bench-0")
+        weigh(clerk, scale, "flicker issue gil", "1000000.000")
+        tare = begin_session(clerk, scale, "flicker return")
+        for number, weight in enumerate(["1000000 stable", "-1000000 settling", "1000000 settling"]):
+            scale.ok(f"READING {tare} {number} {weight}")
+        assert clerk.ask("RECORD 1000000") == "ERR settling"
+
+        stable = 2**63 - 1 - FLICKERS
+        scale.ok(f"READING {tare} {stable} 999999.998 stable")
+        for first in range(stable + 1, 2**63, FLICKERS_PER_BURST):
+            burst = [
+                f"READING {tare} {number} {['999999.996', '1000000.000'][number % 2]} settling"
+                for number in range(first, first + FLICKERS_PER_BURST)
+            ]
+            scale.send(*burst)
+            assert all(scale.read() == "OK" for _ in burst)
+            clerk.wait_for(f"EVENT {burst[-1]}")
+
+        assert clerk.ask("RECORD 1000000") == "ERR weight_differs"
+        assert " returned=999999.998 loss=0.002 " in clerk.ok("RECORD 999999.998")
+        assert f" return_reading={stable} " in clerk.ok("JOB flicker")
+
+
+def page_of_largest_jobs_survives_a_kill():
+    """It also has to fit in one connection's memory."""
+    with server("0.050"), ThreadPoolExecutor(BENCHES) as pool:
+        list(pool.map(fill_jobs_at_bench, range(BENCHES)))
+
+        # This job belongs neither on the page nor in the balance.
+        clerk, scale = bench("bench-0")
+        weigh(clerk, scale, "closed issue gil", "1.000")
+        weigh(clerk, scale, "closed return", "1.000")
+
+    with server("0.050"):
+        sue = Client("supervisor", "sue")
+        totals = f"goldsmith={longest('gus')} issued=1000000.000 stones=100000000.000 out=101000000.000"
+        jobs = sorted(longest(f"full-{n}") for n in range(JOBS_PER_PAGE))
+        assert sue.listing("JOBS issued") == [f"job={job} status=issued {totals}" for job in jobs]
+        assert " jobs_out=100 out=10100000000.000 " in sue.ok(f"BALANCE {longest('gus')}")
+
+        clerk, scale = bench(LONGEST_NAME)
+        assert " loss=101000000.000 " in weigh(clerk, scale, f"{jobs[0]} return", "0.000")
+        rows = [row.split() for row in sue.listing(f"LEDGER {jobs[0]}")]
+        assert [row[0] for row in rows] == ["kind=issue", *["kind=stones"] * MAX_SLIPS, "kind=return"]
+        assert [row[1] for row in rows[1:-1]] == [f"slip={longest(str(n))}" for n in range(MAX_SLIPS)]
+
+
+def full_server_turns_only_newcomers_away():
+    """A bench that's already there can still weigh and save."""
+    with server("0.050", allow_few_files):
+        clerk, scale = bench("bench-0")
+        terminals, reply = fill_server()
+        assert reply == "BYE full\n" and len(terminals) > FEW_FILES // 4, (reply, len(terminals))
+        issued = weigh(clerk, scale, "late issue gil", "1.000")
+        assert issued == "job=late status=issued goldsmith=gil issued=1.000", issued
+
+
+def record_overtakes_nothing_from_its_scale():
+    """The lines may be in the server's buffer or the system's, and a disconnection counts too."""
+    with server("0.050") as process:
+        clerk, scale = bench("bench-0")
+        for race in range(RACES):
+            tare = begin_session(clerk, scale, "race issue gil")
+            scale.ok(f"READING {tare} 0 12.500 stable")
+            burst = [f"READING {tare} {number} 12.501 settling" for number in range(1, 2 + 10 * race)]
+            with paused(process) if race % 2 else contextlib.nullcontext():
+                scale.send(*burst, f"READING {tare} {len(burst) + 1} 20.000 settling")
+                clerk.send("RECORD 12.500")
+            assert clerk.reply() == "ERR settling", race
+            clerk.ok("CANCEL")
+
+        tare = begin_session(clerk, scale, "race issue gil")
+        scale.ok(f"READING {tare} 0 12.500 stable")
+        with paused(process):
+            clerk.send("RECORD 12.500")
+            scale.socket.shutdown(socket.SHUT_WR)
+        assert clerk.reply() == "ERR not_paired"
+
+
+def record_is_refused_while_replies_are_backed_up():
+    """Once the scale has read them, half a line doesn't hold the RECORD up."""
+    with server("0.050"):
+        clerk, scale = bench("bench-0")
+        tare = begin_session(clerk, scale, "behind issue gil")
+        scale.ok(f"READING {tare} 0 12.500 stable")
+        lines, extra = divmod(back_up_replies(scale), len("PING\n"))
+        assert clerk.ask("RECORD 12.500") == "ERR scale_behind"
+        assert clerk.ask("JOB behind") == "ERR unknown_job"
+
+        assert scale.lines.read(lines * len("OK\n")) == "OK\n" * lines
+        assert scale.ask("PING"[extra:]) == "OK"
+        scale.socket.sendall(f"READING {tare} 1 20.000 stable\nREADING {tare} 2 9.0".encode())
+        assert clerk.ok("RECORD 20.000").endswith(" issued=20.000")
+
+
+SCENARIOS = [
+    bad_tolerance_stops_the_start,
+    bad_token_stops_the_start,
+    data_folder_is_private,
+    work_of_many_benches_survives_a_kill_and_a_shutdown,
+    longest_bad_lines_leave_no_reading,
+    largest_gain_is_held,
+    largest_weight_survives_flickers_but_not_a_swing,
+    page_of_largest_jobs_survives_a_kill,
+    full_server_turns_only_newcomers_away,
+    record_overtakes_nothing_from_its_scale,
+    record_is_refused_while_replies_are_backed_up,
+]
+
+for scenario in SCENARIOS:
+    print(scenario.__name__, flush=True)
+    os.mkdir(scenario.__name__)
+    os.chdir(scenario.__name__)
+    scenario()
+    os.chdir("..")
