@@ -4,6 +4,8 @@
 // All connections edit one Bench in place, where a panic would end the server.
 must not panic
 
+part bench_proofs
+
 import tasks
 import ./pairing { is_earlier_tare, is_near, Pairing, Reading, Weighing }
 import ./refusal { Refusal }
@@ -355,197 +357,4 @@ pub fn Bench.caught_up_pairing(self, job: JobId) -> Pairing fails Refusal {
   pairing = @pairing_of(job) else fail Refusal.not_paired
   if @is_awaited(pairing.scale) { fail Refusal.scale_behind }
   pairing
-}
-
-// ## Whole sessions
-//
-// Nothing calls these. Each takes a few steps in a row, and is proved from any bench at all.
-
-// A clerk with a free scale can always get a stable weight, whatever the other sessions are doing.
-pub fn stable_weight_counts(
-  edit bench: Bench,
-  job: JobId,
-  scale: ScaleName,
-  tare: TareNumber,
-  number: Int,
-  grams: Weight,
-  clerk: Name,
-  at: Moment,
-) -> Bool {
-  claim succeeds and result
-
-  if bench.sessions.has(job) or bench.scales.get(scale) != some(:free) { return true }
-  bench.open_session(job)
-  _ = bench.pair(job, scale)
-  _ = bench.request_tare(job, tare)
-  bench.confirm_tare(scale, tare)
-  bench.accept_reading(scale, Reading { tare, number, grams, is_stable: true })
-  pairing = bench.pairing_of(job) else return false
-  pairing.weigh(grams, clerk, at).grams == grams
-}
-
-// After a new tare, the session has no reading to record, even if one from another tare or another
-// scale arrives before the confirmation or after it.
-pub fn delayed_reading_is_lost(
-  edit bench: Bench,
-  job: JobId,
-  tare: TareNumber,
-  sender: ScaleName,
-  delayed: Reading,
-) -> Bool {
-  claim succeeds and result
-
-  scale = (bench.pairing_of(job) else return true).scale
-  if sender == scale and delayed.tare == tare { return true }
-  _ = bench.request_tare(job, tare)
-  bench.accept_reading(sender, delayed) catch _ {}
-  bench.confirm_tare(scale, tare)
-  bench.accept_reading(sender, delayed) catch _ {}
-  bench.pairing_of(job) is some(pairing) and pairing.latest is :nothing
-}
-
-// A scale that comes back can't give its session a weight without a new tare, whatever it sends.
-pub fn reconnected_scale_needs_tare(
-  edit bench: Bench,
-  job: JobId,
-  tare: TareNumber,
-  reading: Reading,
-) -> Bool {
-  claim succeeds and result
-
-  scale = (bench.pairing_of(job) else return true).scale
-  bench.disconnect_scale(scale)
-  bench.connect_scale(scale)
-  _ = bench.pair(job, scale)
-  bench.confirm_tare(scale, tare) catch _ {}
-  bench.accept_reading(scale, reading) catch _ {}
-  bench.pairing_of(job) is some(pairing) and pairing.latest is :nothing
-}
-
-// Once a reading is withdrawn, no weight can be taken, even if the scale confirms its tare again
-// and repeats that reading or an earlier one, or another scale sends any reading at all.
-pub fn withdrawn_reading_is_lost(
-  edit bench: Bench,
-  job: JobId,
-  sender: ScaleName,
-  next: Reading,
-  grams: Weight,
-  clerk: Name,
-  at: Moment,
-) -> Bool {
-  claim succeeds and result
-
-  was = bench.pairing_of(job) else return true
-  :standing(doubted) = was.latest else return true
-  if sender == was.scale and next.number > doubted.number { return true }
-  bench.withdraw_reading(was.scale)
-  bench.confirm_tare(was.scale, doubted.tare)
-  bench.accept_reading(sender, next) catch _ {}
-  pairing = bench.pairing_of(job) else return false
-  _ = pairing.weigh(grams, clerk, at) catch reason { return reason is :no_reading }
-  false
-}
-
-// Nor does any run of later readings bring back the withdrawn one, or a stable one from before it.
-pub fn flicker_undoes_no_withdrawal(
-  edit bench: Bench,
-  job: JobId,
-  later: [Reading],
-  grams: Weight,
-  clerk: Name,
-  at: Moment,
-) -> Bool {
-  claim succeeds and result
-
-  was = bench.pairing_of(job) else return true
-  :standing(doubted) = was.latest else return true
-  bench.withdraw_reading(was.scale)
-  for reading in later {
-    invariant bench.pairing_of(job) is some(now)
-      and now.scale == was.scale
-      and not now.latest.is_before(doubted.number)
-      and if now.steady is some(stable) { stable.number > doubted.number }
-
-    bench.accept_reading(was.scale, reading) catch _ {}
-  }
-
-  pairing = bench.pairing_of(job) else return false
-  weighing = pairing.weigh(grams, clerk, at) catch _ { return true }
-  weighing.reading > doubted.number
-}
-
-// A stable reading can be taken after any number of flickers around it.
-pub fn stable_weight_survives_flickers(
-  edit bench: Bench,
-  job: JobId,
-  flickers: [Reading],
-  grams: Weight,
-  clerk: Name,
-  at: Moment,
-) -> Bool {
-  claim succeeds and result
-
-  was = bench.pairing_of(job) else return true
-  :standing(stable) = was.latest else return true
-  if not stable.is_stable or stable.grams != grams { return true }
-  for flicker in flickers {
-    invariant bench.pairing_of(job) is some(now)
-      and now.scale == was.scale
-      and now.steady == some(stable)
-
-    if flicker.is_stable or (flicker.grams - grams).abs() > 0.002 { return true }
-    bench.accept_reading(was.scale, flicker) catch _ { return true }
-  }
-
-  pairing = bench.pairing_of(job) else return false
-  pairing.weigh(grams, clerk, at).reading == stable.number
-}
-
-// Whatever readings follow a tare, accepted or not, a weight that's taken is one that the scale
-// sent as stable, with that number. Every reading since was delayed from an earlier tare, or else
-// shows that the tray hasn't moved more than 0.002 g.
-pub fn weight_is_of_a_still_tray(
-  edit bench: Bench,
-  job: JobId,
-  tare: TareNumber,
-  sent: [Reading],
-  grams: Weight,
-  clerk: Name,
-  at: Moment,
-) -> Weighing {
-  claim if succeeds {
-    any from in 0..sent.size {
-      sent[from] == Reading { tare, number: result.reading, grams: result.grams, is_stable: true }
-        and every later in from..sent.size {
-          1 <= Int(sent[later].tare) < Int(tare)
-            or (sent[later].tare == tare and is_near(sent[later].grams, result.grams))
-        }
-    }
-  }
-
-  scale = bench.request_tare(job, tare).scale
-  bench.confirm_tare(scale, tare)
-  spec var from = 0
-  for i, reading in sent {
-    invariant bench.pairing_of(job) is some(now)
-      and now.scale == scale
-      and now.tare == :confirmed(tare)
-    invariant if bench.pairing_of(job)?.steady is some(stable) {
-      0 <= from < i and sent[from] == stable and every later in from..i {
-        1 <= Int(sent[later].tare) < Int(tare)
-          or (sent[later].tare == tare and is_near(sent[later].grams, stable.grams))
-      }
-    }
-
-    // This is what `scale.run_line` does with a reading.
-    bench.accept_reading(scale, reading) catch _ {
-      if not is_earlier_tare(reading.tare, tare) { bench.withdraw_reading(scale) }
-      continue
-    }
-
-    spec from = if reading.is_stable { i } else { from }
-  }
-
-  pairing = bench.pairing_of(job) else fail Refusal.not_paired
-  pairing.weigh(grams, clerk, at)
 }
