@@ -21,7 +21,7 @@ pub fn Balance.add(edit self, job: Job) {
     was = (old self).tally(status)
     now = @tally(status)
     if job.status() == status {
-      now.jobs == was.jobs + 1 and now.grams.units == was.grams.units + job.unreturned_mg()
+      now.jobs == was.jobs + 1 and now.grams.units == was.grams.units + job.mg_out_or_lost()
     } else {
       now == was
     }
@@ -36,7 +36,7 @@ pub fn Balance.add(edit self, job: Job) {
 
 fn Tally.add(edit self, job: Job) {
   @jobs += 1
-  @grams = @grams.checked_add(job.unreturned())
+  @grams = @grams.checked_add(job.out_or_lost())
     else panic("it would take more jobs than fit in memory to overflow a total")
 }
 
@@ -59,7 +59,7 @@ pub spec fn mg_in(jobs: SpecMap<JobId, Job>, status: Status) -> Int {
   claim if jobs.size() == 0 { result == 0 }
 
   jobs.entry_list()
-    .sum(it => if it.value.status() == status { it.value.unreturned_mg() } else { 0 })
+    .sum(it => if it.value.status() == status { it.value.mg_out_or_lost() } else { 0 })
 }
 
 pub proof fn taking_one_out(jobs: SpecMap<JobId, Job>, id: JobId, job: Job) {
@@ -71,6 +71,6 @@ pub proof fn taking_one_out(jobs: SpecMap<JobId, Job>, id: JobId, job: Job) {
 
   claim every status: Status {
     mg_in(jobs, status) - mg_in(jobs.without(id), status)
-      == if job.status() == status { job.unreturned_mg() } else { 0 }
+      == if job.status() == status { job.mg_out_or_lost() } else { 0 }
   }
 }

@@ -41,55 +41,61 @@ pub type Status = issued | held | closed
 
 pub type Job {
   pub readonly goldsmith: Name,
-  pub readonly issued: Weighing,
+  pub readonly issue_tray: Weighing,
   pub readonly slips: Slips = [],  // These are in the order that they were recorded.
-  pub readonly returned: Return? = none,
+  pub readonly return_tray: Return? = none,
   pub readonly signed_off: SignOff? = none,
-} where signed_off is none or returned is not none
+} where signed_off is none or return_tray is not none
   // Until its return, a job never has more back than went out.
-  claim @mg_to_return() >= 0
+  claim @mg_out_before_return() >= 0
   // No slip is recorded twice, even as another kind.
   claim every later in 0..@slips.size {
     every earlier in 0..later { @slips[earlier].name != @slips[later].name }
   }
 
-pub Job is store.Row, Equal
+// The trays are saved under the names that they had first.
+pub Job is store.Row { issue_tray as "issued", return_tray as "returned" }
+pub Job is Equal
 
-pub fn Job.new(goldsmith: Name, issued: Weighing) -> Job {
+pub fn Job.new(goldsmith: Name, issue_tray: Weighing) -> Job {
   // An empty tray is never recorded as an issue.
-  claim succeeds == (issued.grams > 0)
+  claim succeeds == (issue_tray.grams > 0)
   claim if succeeds {
-    result == Job { goldsmith, issued, slips: [], returned: none, signed_off: none }
+    result == Job { goldsmith, issue_tray, slips: [], return_tray: none, signed_off: none }
   }
 
-  if issued.grams == 0 { fail Refusal.empty_tray }
-  Job { goldsmith, issued }
+  if issue_tray.grams == 0 { fail Refusal.empty_tray }
+  Job { goldsmith, issue_tray }
 }
 
 // ## Totals
 
-// The milligrams that the issue and the slips leave out, counting each tray once.
-pub spec fn Job.mg_to_return(self) -> Int {
-  @issued.grams.units + @slips.sum(slip => slip.change_mg())
+// The milligrams that the issue and the slips leave out. The return doesn't change this.
+pub spec fn Job.mg_out_before_return(self) -> Int {
+  @issue_tray.grams.units + @slips.sum(slip => slip.change_mg())
 }
 
-pub spec fn Job.unreturned_mg(self) -> Int {
-  @mg_to_return() - (@returned?.weighing.grams.units else 0)
+// The same, less the return if there has been one.
+pub spec fn Job.mg_out_or_lost(self) -> Int {
+  @mg_out_before_return() - (@return_tray?.weighing.grams.units else 0)
 }
 
 fn Job.total_of(self, kind: SlipKind) -> Grams {
   @slips.sum(slip => if slip.kind == kind { Grams(slip.weighing.grams) } else { 0 })
 }
 
-pub fn Job.total_issued(self) -> Grams { @issued.grams + @total_of(:topup) }
+// These three are the protocol's `issued`, `stones` and `returned`.
+pub fn Job.total_issued(self) -> Grams { @issue_tray.grams + @total_of(:topup) }
 
 pub fn Job.total_stones(self) -> Grams { @total_of(:stones) }
 
-pub fn Job.total_returned(self) -> Grams { @total_of(:part) + (@returned?.weighing.grams else 0) }
+pub fn Job.total_returned(self) -> Grams {
+  @total_of(:part) + (@return_tray?.weighing.grams else 0)
+}
 
 // What's still out before the return, and the loss after it.
-pub fn Job.unreturned(self) -> Grams {
-  claim result.units == @unreturned_mg()
+pub fn Job.out_or_lost(self) -> Grams {
+  claim result.units == @mg_out_or_lost()
 
   @total_issued() + @total_stones() - @total_returned()
 }
@@ -97,22 +103,24 @@ pub fn Job.unreturned(self) -> Grams {
 // This is negative if more came back than went out.
 pub fn Job.loss(self) -> Grams? {
   // Every milligram that went out either came back or is counted as lost.
-  claim match @returned {
-    some(back) => result is some(loss) and back.weighing.grams.units + loss.units == @mg_to_return()
+  claim match @return_tray {
+    some(back) =>
+      result is some(loss) and back.weighing.grams.units + loss.units == @mg_out_before_return()
     none => result is none
   }
 
-  if @returned is none { none } else { @unreturned() }
+  if @return_tray is none { none } else { @out_or_lost() }
 }
 
 pub fn Job.status(self) -> Status {
-  claim (result is :issued) == (@returned is none)
+  claim (result is :issued) == (@return_tray is none)
 
   // A job is closed exactly when its return is within the tolerance, or a supervisor signed it off.
   claim (result is :closed)
-    == (@returned is some(back) and (back.is_close_to(@mg_to_return()) or @signed_off is not none))
+    == (@return_tray is some(back)
+      and (back.is_close_to(@mg_out_before_return()) or @signed_off is not none))
 
-  back = @returned else return :issued
+  back = @return_tray else return :issued
   is_excess = @loss() is some(loss)
     and (loss > back.tolerance or (back.limits_gain and -loss > back.tolerance))
   if is_excess and @signed_off is none { :held } else { :closed }
@@ -121,16 +129,16 @@ pub fn Job.status(self) -> Status {
 // ## Changes
 
 pub spec fn Job.can_take(self, kind: SlipKind, name: Name, grams: Weight) -> Bool {
-  @returned is none
+  @return_tray is none
     and @slips.size < 100
     and (every slip in @slips { slip.name != name })
     and grams > 0
-    and (kind is not :part or grams.units <= @mg_to_return())
+    and (kind is not :part or grams.units <= @mg_out_before_return())
 }
 
 // Fails unless the job could take a slip with this name.
 pub fn Job.check_ready_for_slip(self, name: Name) {
-  if @returned is not none { fail Refusal.already_returned }
+  if @return_tray is not none { fail Refusal.already_returned }
   if @slips.any(slip => slip.name == name) { fail Refusal.slip_used }
   if @slips.size == max_slips { fail Refusal.job_full }
 }
@@ -145,32 +153,32 @@ pub fn Job.record_slip(edit self, slip: Slip) {
   }
 
   // A repeat is always called one, whatever it weighs and even if the first filled the job.
-  claim if old @returned is none and (old @slips).any(it => it.name == slip.name) {
+  claim if old @return_tray is none and (old @slips).any(it => it.name == slip.name) {
     fails Refusal.slip_used
   }
 
   // This comes first, so that a part that's repeated isn't taken for one that's too heavy.
   @check_ready_for_slip(slip.name)
   if slip.weighing.grams == 0 { fail Refusal.empty_tray }
-  if slip.kind is :part and slip.weighing.grams > @unreturned() { fail Refusal.more_than_out }
+  if slip.kind is :part and slip.weighing.grams > @out_or_lost() { fail Refusal.more_than_out }
   @slips.push(slip)
 }
 
 pub fn Job.record_return(edit self, weighing: Weighing, tolerance: Weight) {
   // Gold comes back once, and a return never arrives already signed off.
-  claim succeeds == (old @returned is none)
+  claim succeeds == (old @return_tray is none)
   claim if succeeds {
     self == Job {
       ..old self,
-      returned: Return { weighing, tolerance, limits_gain: true },
+      return_tray: Return { weighing, tolerance, limits_gain: true },
       signed_off: none,
     }
   } else {
     self == old self
   }
 
-  if @returned is not none { fail Refusal.already_returned }
-  @returned = Return { weighing, tolerance, limits_gain: true }
+  if @return_tray is not none { fail Refusal.already_returned }
+  @return_tray = Return { weighing, tolerance, limits_gain: true }
 }
 
 pub fn Job.sign_off(edit self, supervisor: Supervisor, at: Moment) {

@@ -64,7 +64,7 @@ test "the tolerance applies once, to the whole job, however its weight was split
   job.record_slip(fake_slip(:stones, "s1", 0.600))
   job.record_slip(fake_slip(:part, "p2", 2))
   expect (job.total_issued(), job.total_stones(), job.total_returned()) == (15, 0.600, 3)
-  expect (job.unreturned(), job.loss(), job.status()) == (12.600, none, :issued)
+  expect (job.out_or_lost(), job.loss(), job.status()) == (12.600, none, :issued)
 
   job.record_return(fake_weighing(last_tray), 0.050)
   expect (job.loss(), job.status()) == (some(loss), status)

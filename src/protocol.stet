@@ -48,7 +48,7 @@ pub fn parse(line: [u8]) -> Request {
       :clerk(:open(parse_job_id(id), :issue(parse_name(goldsmith))))
     ["OPEN", id, kind, slip] =>
       :clerk(:open(parse_job_id(id), :slip(parse_slip_kind(kind), parse_name(slip))))
-    ["OPEN", id, "return"] => :clerk(:open(parse_job_id(id), :take_back))
+    ["OPEN", id, "return"] => :clerk(:open(parse_job_id(id), :final_return))
     ["PAIR", scale] => :clerk(:pair(ScaleName(parse_name(scale))))
     ["TARE"] => :clerk(:tare)
     ["RECORD", grams] => :clerk(:record(Weight.of(parse_grams(grams)) else fail Refusal.malformed))

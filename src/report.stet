@@ -43,8 +43,8 @@ fn describe_balance(goldsmith: Name, total: Balance) -> Text {
 }
 
 fn describe_job(id: JobId, job: Job) -> Text {
-  var text = "{summarize(id, job)} {describe_weighing("issue", job.issued)}"
-  if job.returned is some(back) { text.add(" {describe_weighing("return", back.weighing)}") }
+  var text = "{summarize(id, job)} {describe_weighing("issue", job.issue_tray)}"
+  if job.return_tray is some(back) { text.add(" {describe_weighing("return", back.weighing)}") }
   if job.signed_off is some(sign_off) { text.add(" signed_at={sign_off.at}") }
   text
 }
@@ -55,11 +55,11 @@ pub fn summarize(id: JobId, job: Job) -> Text {
   stones = job.total_stones()
   if stones > 0 { text.add(" stones={stones}") }
   returned = job.total_returned()
-  if returned > 0 or job.returned is not none { text.add(" returned={returned}") }
-  if job.returned is some(back) and job.loss() is some(loss) {
+  if returned > 0 or job.return_tray is not none { text.add(" returned={returned}") }
+  if job.return_tray is some(back) and job.loss() is some(loss) {
     text.add(" loss={loss} tolerance={back.tolerance}")
   } else if not job.slips.is_empty() {
-    text.add(" out={job.unreturned()}")
+    text.add(" out={job.out_or_lost()}")
   }
 
   if job.signed_off is some(sign_off) { text.add(" signed_by={sign_off.supervisor}") }
@@ -73,12 +73,12 @@ fn describe_weighing(label: Str, weighing: Weighing) -> Text {
 
 // The order is the one in which the weighings were recorded, even if the clock has been set back.
 fn ledger_of(job: Job) -> List<Text> {
-  var rows: List<Text> = [ledger_row("kind=issue", job.issued)]
+  var rows: List<Text> = [ledger_row("kind=issue", job.issue_tray)]
   for slip in job.slips {
     rows.push(ledger_row("kind={slip.kind.name} slip={slip.name}", slip.weighing))
   }
 
-  if job.returned is some(back) { rows.push(ledger_row("kind=return", back.weighing)) }
+  if job.return_tray is some(back) { rows.push(ledger_row("kind=return", back.weighing)) }
   rows
 }
 

@@ -10,8 +10,9 @@ import ./pairing { Weighing }
 import ./refusal { Refusal }
 import ./values { JobId, Name, TareNumber, Weight }
 
-// What a session's weight is for.
-pub type Purpose = issue(goldsmith: Name) | slip(kind: SlipKind, name: Name) | take_back
+// What a session's weight is for. The protocol calls the last one `return`, which is a keyword
+// here.
+pub type Purpose = issue(goldsmith: Name) | slip(kind: SlipKind, name: Name) | final_return
 
 data JobIndexes { status: store.Index<Text>, goldsmith: store.Index<Text> }
 
@@ -51,9 +52,9 @@ fn only_adds_to(before: Job?, after: Job?) -> Bool {
   was = before else return true
   now = after else return false
   now.goldsmith == was.goldsmith
-    and now.issued == was.issued
+    and now.issue_tray == was.issue_tray
     and now.slips.first_items(was.slips.size) == was.slips
-    and (was.returned is none or (now.returned == was.returned and now.slips == was.slips))
+    and (was.return_tray is none or (now.return_tray == was.return_tray and now.slips == was.slips))
     and (was.signed_off is none or now.signed_off == was.signed_off)
 }
 
@@ -186,7 +187,7 @@ pub fn State.check_ready_for(self, id: JobId, purpose: Purpose) {
   match purpose {
     :issue(_) => if @jobs.has(id) { fail Refusal.already_issued }
     :slip(_, name) => @job(id).check_ready_for_slip(name)
-    :take_back => if @job(id).returned is not none { fail Refusal.already_returned }
+    :final_return => if @job(id).return_tray is not none { fail Refusal.already_returned }
   }
 }
 
@@ -203,38 +204,43 @@ fn State.record(
     :issue(_) => (old @jobs).row(id) is none and weighing.grams > 0
     :slip(kind, name) =>
       (old @jobs).row(id) is some(job) and job.can_take(kind, name, weighing.grams)
-    :take_back => (old @jobs).row(id) is some(job) and job.returned is none
+    :final_return => (old @jobs).row(id) is some(job) and job.return_tray is none
   }
 
   // The weight goes to this job, as the issue, the slip or the return that it was taken for.
   claim if succeeds {
     @jobs.row(id) == some(result) and match purpose {
-      :issue(goldsmith) => result.goldsmith == goldsmith and result.issued == weighing
+      :issue(goldsmith) => result.goldsmith == goldsmith and result.issue_tray == weighing
       :slip(kind, name) => (old @jobs).row(id) is some(was)
         and result.slips == was.slips + [Slip { kind, name, weighing }]
-      :take_back =>
-        result.returned is some(back) and back.weighing == weighing and back.tolerance == tolerance
+      :final_return => result.return_tray is some(back)
+        and back.weighing == weighing
+        and back.tolerance == tolerance
     }
   }
 
   // The weight counts exactly once toward what the job has out or has lost, and the right way
   // round.
   claim if succeeds {
-    result.unreturned_mg() - ((old @jobs).row(id)?.unreturned_mg() else 0) == match purpose {
+    result.mg_out_or_lost() - ((old @jobs).row(id)?.mg_out_or_lost() else 0) == match purpose {
       :issue(_) | :slip(:topup, _) | :slip(:stones, _) => weighing.grams.units
-      :slip(:part, _) | :take_back => -weighing.grams.units
+      :slip(:part, _) | :final_return => -weighing.grams.units
     }
   }
 
   // Until the return, a slip that's been saved is refused as a repeat, whatever it weighs now.
-  claim if purpose is :slip(_, name) and (old @jobs).row(id) is some(was) and was.returned is none {
+  claim if purpose is :slip(_, name)
+      and (old @jobs).row(id) is some(was)
+      and was.return_tray is none {
     if was.slips.any(slip => slip.name == name) { fails Refusal.slip_used }
   }
 
   // A new return is held exactly when it differs from what was out by more than the tolerance.
-  claim if succeeds and purpose is :take_back {
+  claim if succeeds and purpose is :final_return {
     (result.status() is :held)
-      == not (-tolerance.units <= weighing.grams.units - result.mg_to_return() <= tolerance.units)
+      == not (-tolerance.units
+        <= weighing.grams.units - result.mg_out_before_return()
+        <= tolerance.units)
   }
 
   claim if succeeds { result.signed_off is none }
@@ -244,7 +250,7 @@ fn State.record(
   match purpose {
     :issue(goldsmith) => @jobs.insert(id, Job(goldsmith, weighing))
     :slip(kind, name) => _ = @jobs.update(id, job => job.record_slip(Slip { kind, name, weighing }))
-    :take_back => _ = @jobs.update(id, job => job.record_return(weighing, tolerance))
+    :final_return => _ = @jobs.update(id, job => job.record_return(weighing, tolerance))
   }
 
   @job(id)

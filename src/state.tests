@@ -7,7 +7,7 @@ fn state_with_ring() -> State {
   var state = State {}
   _ = state.next_tare()
   _ = state.record("ring", :issue("gil"), fake_weighing(10), 0.050)
-  _ = state.record("ring", :take_back, fake_weighing(9), 0.050)
+  _ = state.record("ring", :final_return, fake_weighing(9), 0.050)
   _ = state.sign_off("ring", identity.fake_supervisor("sue"), Moment.epoch())
   state
 }
@@ -15,8 +15,8 @@ fn state_with_ring() -> State {
 test "a job is issued once, and then returned once" {
   var state = state_with_ring()
   expect state.record("ring", :issue("gil"), fake_weighing(9), 0) fails :already_issued
-  expect state.record("ring", :take_back, fake_weighing(10), 0) fails :already_returned
-  expect state.record("chain", :take_back, fake_weighing(10), 0) fails :unknown_job
+  expect state.record("ring", :final_return, fake_weighing(10), 0) fails :already_returned
+  expect state.record("chain", :final_return, fake_weighing(10), 0) fails :unknown_job
   expect state.job("ring").loss() == some(1)
 }
 
