@@ -44,13 +44,30 @@ pub fn serve(edit connection: listener.Connection, clerk: Clerk, tolerance: Weig
   loop {
     // One deadline runs from each line to the next. The connection's own timeouts apply to each
     // read or write, so an event could make them start again.
-    line = tasks.limit_waits(idle_timeout, () => {
-      // A RECORD may wait for its scale, and the replies before it shouldn't.
-      if protocol.is_record(line) { connection.flush() }
-      if not wire.answer(edit connection, () => terminal.run(protocol.parse(line))) { return none }
-      some(terminal.next_line(edit connection))
-    }) else return
+    match tasks.limit_waits(idle_timeout, () => terminal.take_turn(edit connection, line)) {
+      :next_line(next) => line = next
+      :unknown_command => return
+    }
   }
+}
+
+// A timeout or a lost connection ends a turn too, but as a failure that the listener handles.
+type TurnEnd = next_line(List<u8>) | unknown_command
+
+fn Terminal.take_turn(edit self, edit connection: listener.Connection, line: [u8]) -> TurnEnd {
+  stays_open = @answer(edit connection, line)
+  if stays_open { :next_line(@next_line(edit connection)) } else { :unknown_command }
+}
+
+// Returns false if the connection has to close.
+fn Terminal.answer(edit self, edit connection: listener.Connection, line: [u8]) -> Bool {
+  request = protocol.parse(line) catch reason {
+    return wire.answer_refusal(edit connection, reason)
+  }
+
+  // A RECORD may wait for its scale, and the replies before it shouldn't.
+  if request is :clerk(:record(_)) { connection.flush() }
+  wire.answer(edit connection, () => @run(request))
 }
 
 // Sends events until the clerk's next line has arrived.

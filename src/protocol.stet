@@ -66,8 +66,6 @@ pub fn parse(line: [u8]) -> Request {
   }
 }
 
-pub fn is_record(line: [u8]) -> Bool { line.trim_start().starts_with("RECORD") }
-
 fn is_command(word: Str) -> Bool {
   word is "LOGIN" | "PING" | "JOB" | "JOBS" | "LEDGER" | "BALANCE" | "SCALES" | "OPEN" | "PAIR"
     | "TARE" | "RECORD" | "CANCEL" | "SIGNOFF" | "TARED" | "READING"
