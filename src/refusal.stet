@@ -25,8 +25,8 @@ pub type Refusal =
   | stale_tare         // That isn't the number of the current tare.
   | not_tared          // The scale hasn't confirmed the current tare.
   | out_of_order       // The reading's number isn't higher than the last one's.
-  | no_reading         // The scale hasn't sent a reading since the tare.
-  | settling           // The scale's latest reading isn't stable, or a flicker around one that was.
+  | no_reading         // No reading has been accepted since the tare, or the last was withdrawn.
+  | settling           // The latest reading is settling, and there's no stable one to fall back on.
   | weight_differs     // The scale's stable reading isn't the weight that the clerk gave.
   | empty_tray         // An issue or a slip has to weigh something.
   | more_than_out      // The part is heavier than all that the job still has out.

@@ -70,15 +70,15 @@ fn run_line(scale: Scale, line: [u8]) -> Text {
   claim after protocol.parse(_) returned request { run(_, request) called }
   claim succeeds == (run returned _)
 
-  request = protocol.parse(line) catch reason {
-    Workshop.withdraw_reading(scale.name)
-    fail reason
-  }
-
-  run(scale, request) catch reason {
-    is_delayed = request is :scale(message)
+  var marked_tare: TareNumber? = none  // Only a well-formed READING or TARED has one.
+  {
+    request = protocol.parse(line)
+    if request is :scale(message) { marked_tare = message.tare() }
+    run(scale, request)
+  } catch reason {
+    is_delayed = marked_tare is some(marked)
       and Workshop.wanted_tare(scale.name) is some(current)
-      and pairing.is_earlier_tare(message.tare(), current)
+      and pairing.is_earlier_tare(marked, current)
     if not is_delayed { Workshop.withdraw_reading(scale.name) }
     fail reason
   }
