@@ -14,7 +14,7 @@ export SUPERVISORS=sue:example-token-for-sue
 tmp/main --listen 127.0.0.1:9000 --tolerance 0.050 --data "$(mktemp -d)"
 ```
 
-Once it says that it's listening, run `bash` in a second terminal and paste in all of the next block. It plays the three clients, each on its own connection. The comment beside each step is the line that it prints.
+It warns that it has no data yet and no backup, which doesn't matter here. Once it says that it's listening, run `bash` in a second terminal and paste in all of the next block. It plays the three clients, each on its own connection. The comment beside each step is the line that it prints.
 
 ```bash
 ann=3 left=4 sue=5
@@ -196,9 +196,9 @@ If a scale disconnects, or is silent for 30 seconds, its session stays open but 
 - One signed-in client can take every free connection. Newcomers then get `BYE full`, though those who are already signed in carry on.
 
 ## What's proved
-The compiler proves these rules for every case. They cover what the server decides, from a line that it has read and understood to the change that it hands over to be saved.
+The compiler proves these rules for every case. They cover what the server decides, from a line that it has read and understood to the change that it hands over to be saved. The rules on weights apply once the server has caught up with the scale, and count the lines that it has run by then.
 
-- **Only a steady weight is recorded.** It's the last one that the session's own scale reported as stable after the current tare. No reading accepted since is more than 0.002 g away, and every line refused since was a delayed one. Flickers alone never spoil it, but a new tare or a disconnection does.
+- **Only a steady weight is recorded.** It's the last one that the session's own scale reported as stable after the current tare. No reading accepted since is more than 0.002 g away, and every line refused since was a delayed one. Flickers that are accepted never spoil it, but a new tare or a disconnection does.
 - **A weight goes where the clerk said.** Only RECORD saves one, for the job and the goldsmith or slip that OPEN named, with the clerk's name, the reading's number and the time.
 - **Sessions stay apart.** A scale or a job has one session at a time. No terminal's command ends another's session, though this doesn't cover a command that crashes partway.
 - **Every milligram counts once.** A job's loss is exactly what went out less what came back. No slip is recorded twice, and before the return no more comes back than went out. A balance counts each of its goldsmith's jobs once, and nobody else's.
@@ -211,10 +211,10 @@ The proofs assume that the store, the check of a token and the other libraries w
 ## What's only tested
 - **Reading and answering lines** is only tested. That includes sending `OK` or `ERR` to match what was decided, choosing among several refusals, and the events, TARE and STOP.
 - **The figures in replies** are only tested. Those are a job's separate `issued`, `stones` and `returned`, the time of a sign-off, what BALANCE prints, and that LEDGER and JOBS leave nothing out.
-- **Catching up with a scale** is only tested. The proofs count the lines that the server has run by the time it takes a weight. Tests show that those include every whole line that arrived before the RECORD, and that the wait is short.
+- **Catching up with a scale** is only tested. Every whole line that arrived before a RECORD counts first, and the RECORD waits two seconds at most.
 - **Connections** are only tested, including timeouts, a full server, a client that stops reading, and noticing that one has gone.
 - **The disk** is only tested. A confirmed change survives crashes, power cuts and disk faults, an unconfirmed one is saved whole or not at all, no tare's number comes twice, and earlier versions' data reads as it did.
 - **Accepting a good OPEN or TARE** is only tested, and so is a working store's saving of a good weight or sign-off.
-- **Tokens** are only tested. Each list comes from the right variable, a bad token stops the server, any other can sign in, a wrong or withdrawn one is refused, and none is logged, saved or sent back.
+- **Tokens** are only tested. Each list comes from the right variable, a token that breaks the rules stops the server, any other can sign in, a wrong or withdrawn one is refused, and none is logged, saved or sent back.
 
 The tests also race clients against each other, and compare the whole server with a plain model through power cuts and changes of tolerance. Nothing tests `ERR try_later`, which only a public address can get.

@@ -3,6 +3,7 @@
 // Nothing calls these functions. Each takes a few steps in a row, and its claim is proved for every
 // bench and every argument that meet its `require` lines. One that returns a Bool returns whether
 // the rule held, so `claim succeeds and result` says that it always does.
+// `stet check --unused` lists them, but README.md's account of what's proved relies on them.
 part of bench
 
 // ## Getting a weight
