@@ -143,51 +143,6 @@ Every whole line from the session's scale that reached the server before a RECOR
 
 If the server is still behind after that, RECORD gets `ERR scale_behind`. Nothing is saved, and the session stays open so that the clerk can try again. Only `no_session` and `not_paired` come ahead of that refusal.
 
-## Slips
-Between its issue and its return, a job can take up to 100 more weighings. Each is paired, tared and recorded in the same way, under the name on its tray's paper slip, which that job can use only once.
-
-| Session | Weighs | Adds to |
-|-|-|-|
-| `OPEN job topup slip` | More gold for the job's goldsmith | `issued` |
-| `OPEN job stones slip` | Stones and findings, which have to come back, set or loose | `stones` |
-| `OPEN job part slip` | Anything that comes back before the return | `returned` |
-
-`issued` plus `stones` less `returned` is `out` before the return, and `loss` after it. The tolerance applies once, at the return, to the whole job. A job stays `issued` until then, even if nothing is left out. Its line has `stones` only if there are some, `returned` once anything is back, and `out` only while it's `issued` and has a slip.
-
-    job=ring status=issued goldsmith=gil issued=15.000 stones=0.600 returned=3.000 out=12.600
-
-A slip's OPEN gives the first that applies of `session_open`, `unknown_job`, `already_returned`, `slip_used`, `job_full` and `job_busy`. Its RECORD refuses zero with `empty_tray`, and a part that's heavier than what's out with `more_than_out`. Both leave the session open.
-
-## The protocol
-A line has at most 512 bytes, and ends in LF or CR LF. Each gets one reply, in order, which is `OK …` or `ERR reason` (src/refusal.stet lists the reasons). A listing is `OK n` and then n lines. A name has 1 to 64 letters, digits or any of `-_./`. A weight is in grams, to the milligram, up to 1,000,000, though a total may be more.
-
-| Who | Sends | To |
-|-|-|-|
-| Anyone | `LOGIN clerk\|scale\|supervisor token` | Sign in. It has to be the first line |
-| Anyone | `PING` | Stay connected |
-| Clerk | `OPEN job issue goldsmith`, `OPEN job topup\|stones\|part slip`, `OPEN job return` | Open a session |
-| Clerk | `PAIR scale` | Take a free scale |
-| Clerk | `TARE` | Zero the scale, and discard its readings so far. The reply has the tare's number |
-| Clerk | `RECORD grams` | Record the last stable reading, if it shows this weight and only flickers have followed it, and end the session |
-| Clerk | `CANCEL` | End the session with nothing recorded |
-| Scale | `TARED tare` | Confirm that it has zeroed |
-| Scale | `READING tare number grams stable\|settling` | Report a reading, with the tare that it was taken after. Numbers have to rise within a tare |
-| Supervisor | `SIGNOFF job` | Close a held job |
-| Clerk, supervisor | `JOB job` | See a job, with who weighed its issue and its return, when, and from which reading |
-| Clerk, supervisor | `JOBS issued\|held\|closed [after]` | List up to 100 jobs by id. For the next page, pass the last id |
-| Clerk, supervisor | `LEDGER job` | List a job's weighings in the order that they were recorded, each as `kind=K slip=S grams=G scale=S tare=N reading=N clerk=C at=TIME`. The issue and the return have no `slip` |
-| Clerk, supervisor | `BALANCE goldsmith` | Count a goldsmith's issued, held and closed jobs, and add up what's out or lost, as `goldsmith=G jobs_out=N out=G jobs_held=N held_loss=G jobs_closed=N closed_loss=G`. A gain is a negative loss |
-| Clerk, supervisor | `SCALES` | List the connected scales |
-
-The server also sends lines unasked, between replies.
-- **A scale** gets `TARE tare` when it should zero and start streaming, and `STOP` when its session ends.
-- **A clerk** gets `EVENT TARED tare`, `EVENT READING …`, `EVENT WITHDRAWN tare` and `EVENT DISCONNECTED scale`. A terminal that falls behind skips to the latest reading, or to its withdrawal. It should stop showing a reading on WITHDRAWN or DISCONNECTED, and when its own PAIR, TARE, RECORD or CANCEL gets OK.
-- **Anyone** may get `BYE idle`, `BYE too_long`, `BYE full` or `BYE shutdown` as the server closes the connection. It also closes it after a refused sign-in or an unknown command.
-
-Any line from a session's scale that's refused withdraws its latest reading, and RECORD gets `ERR no_reading` until another is accepted. The one exception is a delayed line, which is a well-formed READING or TARED whose tare is at least 1 and below the current one. That gets `ERR stale_tare`, and changes nothing.
-
-If a scale disconnects, or is silent for 30 seconds, its session stays open but has to be paired and tared again. If a clerk disconnects, or sends no whole line for 15 minutes, the session ends and its scale is free. Nothing that the scale does extends that time. A restart ends all sessions and keeps all jobs. After `ERR maybe_saved`, or no reply, it's safe to repeat a weighing or a sign-off, since it's refused if the first was saved. Repeat a slip under the same name, and that refusal is `ERR slip_used`.
-
 ## Limits
 - A line that's still on its way to the server, or has only partly arrived, can't count. It won't stop a RECORD, even if the scale sent it first.
 - A reading doesn't expire, since some scales report only changes. The last stable one can be recorded however old it is, even through flickers, for as long as its scale counts as connected, which may be 30 seconds after it has lost power.
