@@ -56,10 +56,10 @@ def command(tolerance, port=PORT):
     return [PROGRAM, *flags]
 
 
-def run_to_exit(tolerance, port=PORT, env=ENV):
+def run_to_exit(tolerance, port=PORT, env=ENV, timeout=30):
     """Runs a server that should refuse to start."""
     return subprocess.run(
-        command(tolerance, port), env=env, capture_output=True, text=True, timeout=60
+        command(tolerance, port), env=env, capture_output=True, text=True, timeout=timeout
     )
 
 
@@ -219,7 +219,7 @@ def data_folder_is_private():
         weigh(*bench("bench-0"), "ring issue gil", "12.500")
         assert os.listdir(DATA) and not os.path.exists("data")
         assert os.stat(DATA).st_mode & 0o077 == 0
-        second = run_to_exit("0.050", port=PORT + 1)
+        second = run_to_exit("0.050", port=PORT + 1, timeout=60)
         assert second.returncode == 3, second
 
 
